@@ -1,0 +1,16 @@
+# Notes
+
+## Open questions about the spec
+- **What does the grid size count?** Here it's the squares along one side of a plate, frame
+  included. It's odd, since slots and walls alternate, and at most 63, since a row is one word of a
+  bitboard. At 2 mm a square, that's already more than a hand can hold.
+- **What is a decoration?** Here it's a drawing that pins squares of one plate as solid or as cut.
+- **Where does the route start and end?** The spec doesn't say, so the search chooses both.
+- **How does a longer route weigh against more dead ends?** The search raises their product.
+
+## Rules that must always hold
+1. Every plate stays in one piece, so nothing falls out when I cut it.
+2. All three plates let the rod make each step of the solution, and it ends at the goal.
+3. The stated length is the solution's, and there's no shorter way to the goal.
+4. My pinned decorations come out exactly as I drew them.
+5. The outlines that I cut are those of the maze that the solution solves.

@@ -1,4 +1,5 @@
 // Slow and obvious versions of the spec's rules, which the tests compare the real code with.
+import ./cube { Cube, Position }
 import ./grid { Square, Squares }
 
 // Returns the squares of a plate that pass the test.
@@ -24,4 +25,45 @@ pub fn loose_squares(size: Int, slots: Squares) -> Squares {
   }
 
   loose
+}
+
+pub fn is_possible(cube: Cube, position: Position) -> Bool {
+  Position { x, y, z } = position
+  cube.plates[0].has(Square { column: x, row: y })
+    and cube.plates[1].has(Square { column: x, row: z })
+    and cube.plates[2].has(Square { column: z, row: y })
+}
+
+pub fn ways_out(cube: Cube, position: Position) -> List<Position> {
+  Position { x, y, z } = position
+  [-1, 1]
+    .flat_map(by => [
+      Position { x: x + by, y, z },
+      Position { x, y: y + by, z },
+      Position { x, y, z: z + by },
+    ])
+    .filter(next => is_possible(cube, next))
+}
+
+// Returns the fewest steps to each position that the rod can reach.
+pub fn distances(cube: Cube, start: Position) -> Map<Position, Int> {
+  var found = Map<Position, Int>(), front: List<Position> = [start], steps = 0
+  while not front.is_empty() {
+    var next = List<Position>()
+    for position in front {
+      if found.has(position) { continue }
+      found[position] = steps
+      next.append(ways_out(cube, position))
+    }
+
+    front = next
+    steps += 1
+  }
+
+  found
+}
+
+pub fn dead_ends(cube: Cube, start: Position, goal: Position) -> Int {
+  distances(cube, start)
+    .count((at, _) => at != start and at != goal and ways_out(cube, at).size == 1)
 }

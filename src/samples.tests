@@ -1,9 +1,12 @@
 // Inputs that several modules' tests share.
+import arrays
 import random
+import ./cube { Cube }
 import ./grid { GridSize, Squares }
 import ./plain
 
 pub type Percent = Int where 0 <= it <= 100
+pub type SmallSize = GridSize where it <= 13
 
 // Reads the rows of a whole plate, with spaces between them. An o is a slot.
 pub fn drawn(drawing: Str) -> Squares {
@@ -15,4 +18,20 @@ pub fn drawn(drawing: Str) -> Squares {
 pub fn scattered(size: GridSize, density: Percent, seed: i128) -> Squares {
   var rng = random.new(seed)
   plain.squares_where(size, square => square.is_inside_frame(size) and rng.below(100) < density)
+}
+
+pub fn scattered_cube(size: GridSize, density: Percent, seed: u32) -> Cube {
+  Cube {
+    size,
+    plates: arrays.map([0, 1, 2], face => scattered(size, density, 3 * Int(seed) + face)),
+  }
+}
+
+// From (1, 1, 1), the rod can go right, down and to the front, two steps each, to (3, 3, 3). Its
+// only other choice is to go down at once, into a dead end.
+pub fn small_cube() -> Cube {
+  front = drawn("##### #ooo# #o#o# #o#o# #####")
+  top = drawn("##### #ooo# ###o# ###o# #####")
+  left = drawn("##### #o### #o### #ooo# #####")
+  Cube { size: 5, plates: [front, top, left] }
 }

@@ -1,0 +1,77 @@
+import ./plain
+import ./samples { Percent, SmallSize, drawn, scattered }
+
+test "a drawing is centered, or put where its heading says" {
+  pins = Pins.parse(5, "front\no#.\n\nleft 3 1\no\no\n")
+  expect pins.on(:front).cut == drawn("..... ..... .o... ..... .....")
+  expect pins.on(:front).solid.list() == [Square { column: 2, row: 2 }]
+  expect pins.on(:top) == Decoration {}
+  expect pins.on(:left) == Decoration { cut: drawn("..... ...o. ...o. ..... .....") }
+}
+
+test "comments, indents and a Windows editor's marks are ignored" {
+  expect Pins.parse(5, "\u{feff}// A dot\r\ntop // here\r\n  o \r\n") == Pins.parse(5, "top\no")
+  expect Pins.parse(5, "") == Pins.blank(5)
+}
+
+test "drawings may overlap where they agree" {
+  expect Pins.parse(5, "top\no#.\ntop\n.#o") == Pins.parse(5, "top\no#o")
+}
+
+test "each mistake is reported with its line" {
+  expect Pins.parse(5, "ooo") fails :on_line(1, :bad_heading)
+  expect Pins.parse(5, "\n{each("roof", "top 1", "top a 1", "top 1 1 1")}\no") fails :on_line(
+    2,
+    :bad_heading,
+  )
+  expect Pins.parse(5, "top\noxo") fails :on_line(2, :unknown_symbol)
+  expect Pins.parse(5, "top\nleft\no") fails :on_line(1, :no_drawing)
+  expect Pins.parse(5, "top\noo\no") fails :on_line(3, :ragged)
+  expect Pins.parse(5, "top\n######") fails :on_line(1, :off_plate)
+  expect Pins.parse(5, "top\no\ntop\n#") fails :on_line(4, :conflict)
+  expect Pins.parse(5, "top\n#\ntop\no") fails :on_line(4, :conflict)
+}
+
+test "a drawing can't leave the plate" {
+  place = each("-1 1", "1 -1", "5 1", "1 5", "9223372036854775807 1")
+  expect Pins.parse(5, "top {place}\n#") fails :on_line(1, :off_plate)
+}
+
+test "the frame can be pinned solid, but not cut" {
+  place = each("0 2", "4 2", "2 0", "2 4")
+  expect Pins.parse(5, "top {place}\n#").on(:top).solid.list().size == 1
+  expect Pins.parse(5, "top {place}\no") fails :on_line(2, :cuts_frame)
+}
+
+test "a letter O needs a bridge, even if it's drawn in two parts" {
+  expect Pins.parse(5, "left\nooo\no#o\nooo") fails :island(:left, Square { column: 2, row: 2 })
+  expect Pins.parse(5, "top\nooo\no.o\no.o\ntop 2 3\no") fails :island(:top, _)
+}
+
+test "a whole plate reads back, unless it has an island" (
+  size: SmallSize,
+  density: Percent,
+  seed: u32,
+) {
+  slots = scattered(size, density, seed)
+  var text = "front"
+  for row in 0..size {
+    text.add("\n")
+    for column in 0..size {
+      text.add(if slots.has(Square { column, row }) { "o" } else { "#" })
+    }
+  }
+
+  if plain.loose_squares(size, slots).is_empty() {
+    solid = plain.squares_where(size, square => not slots.has(square))
+    expect Pins.parse(size, text).on(:front) == Decoration { solid, cut: slots }
+  } else {
+    expect Pins.parse(size, text) fails :island(:front, _)
+  }
+}
+
+test "a damaged file is read or refused, and never panics" (at: u8, junk: Text) {
+  valid = "front 1 1 // a hook\noo\n#o\n\ntop\n.o.\n"
+  index = Int(at) % valid.size
+  _ = Pins.parse(7, valid[..index] + junk + valid[index + 1..]) catch _ {}
+}

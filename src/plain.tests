@@ -1,6 +1,7 @@
 // Slow and obvious versions of the spec's rules, which the tests compare the real code with.
 import ./cube { Cube, Position }
-import ./grid { Square, Squares }
+import ./grid { GridSize, Square, Squares }
+import ./pins { Decoration }
 
 // Returns the squares of a plate that pass the test.
 pub fn squares_where(size: Int, is_wanted: fn(Square) -> Bool) -> Squares {
@@ -66,4 +67,11 @@ pub fn distances(cube: Cube, start: Position) -> Map<Position, Int> {
 pub fn dead_ends(cube: Cube, start: Position, goal: Position) -> Int {
   distances(cube, start)
     .count((at, _) => at != start and at != goal and ways_out(cube, at).size == 1)
+}
+
+pub fn expect_sound_plate(size: GridSize, decoration: Decoration, slots: Squares) {
+  expect loose_squares(size, slots).is_empty()
+  expect slots.list().all(square => 0 < square.column < size - 1 and 0 < square.row < size - 1)
+  expect decoration.cut.list().all(square => slots.has(square))
+  expect decoration.solid.list().all(square => not slots.has(square))
 }

@@ -1,8 +1,10 @@
 // Inputs that several modules' tests share.
 import arrays
 import random
-import ./cube { Cube }
-import ./grid { GridSize, Squares }
+import ./cube { Cube, Face }
+import ./grid { GridSize, Square, Squares }
+import ./islands
+import ./pins { Pins }
 import ./plain
 
 pub type Percent = Int where 0 <= it <= 100
@@ -34,4 +36,30 @@ pub fn small_cube() -> Cube {
   top = drawn("##### #ooo# ###o# ###o# #####")
   left = drawn("##### #o### #o### #ooo# #####")
   Cube { size: 5, plates: [front, top, left] }
+}
+
+// Pins random squares of each plate, and leaves out any cut that would make an island.
+pub fn random_pins(size: GridSize, density: Percent, seed: u32) -> Pins {
+  var rng = random.new(seed), text = ""
+  for face in Face.all {
+    var cut = Squares {}
+    text.add("\n{face.name}")
+    for row in 1..size - 1 {
+      text.add("\n")
+      for column in 1..size - 1 {
+        var more = cut
+        more.add(Square { column, row })
+        if rng.below(100) >= density {
+          text.add(".")
+        } else if rng.chance(0.6) and islands.find(size, more).is_empty() {
+          text.add("o")
+          cut = more
+        } else {
+          text.add("#")
+        }
+      }
+    }
+  }
+
+  Pins.parse(size, text)
 }

@@ -6,7 +6,9 @@
   bitboard. At 2 mm a square, that's already more than a hand can hold.
 - **What is a decoration?** Here it's a drawing that pins squares of one plate as solid or as cut.
 - **Where does the route start and end?** The spec doesn't say, so the search chooses both.
-- **How does a longer route weigh against more dead ends?** The search raises their product.
+- **How does a longer route weigh against more dead ends?** The search raises their product. By
+  itself, that gives one corridor lined with stubs, so deeper dead ends earn something too. That
+  costs about a quarter of the route's length at size 15.
 
 ## Rules that must always hold
 1. Every plate stays in one piece, so nothing falls out when I cut it.

@@ -5,8 +5,8 @@ import ./grid { GridSize }
 
 // What a flood found. The goal is a position that's as far as any from the start, and `length` is
 // that distance in steps. A dead end is any other position that the rod can reach, apart from the
-// start, and can leave in only one direction.
-pub data Survey { goal: Position, length: Int, dead_ends: Int }
+// start, and can leave in only one direction. `reachable` counts every position that it can reach.
+pub data Survey { goal: Position, length: Int, dead_ends: Int, reachable: Int }
 
 // Positions in one row that are all the same number of steps from the start.
 data Wave { bits: u64, row: u32, steps: u32 }
@@ -54,8 +54,9 @@ pub fn Space.survey(edit self, start: Position) -> Survey? {
   first = Wave { bits: u64(1) << start.x, row: u32(@row(start)), steps: 0 }
   last = flood(edit @dry, edit @waves, @size, first)
   goal = @position(last.row, last.bits.trailing_zeros())
-  tips = count_flooded_tips(@possible, @dry, @size)
-  Survey { goal, length: last.steps, dead_ends: tips - Int(@is_tip(start)) - Int(@is_tip(goal)) }
+  (reachable, tip_count) = count_flooded(@possible, @dry, @size)
+  dead_ends = tip_count - Int(@is_tip(start)) - Int(@is_tip(goal))
+  Survey { goal, length: last.steps, dead_ends, reachable }
 }
 
 fn Space.row(self, position: Position) -> Int { position.z * @size + position.y }
@@ -104,15 +105,17 @@ inline fn wet(
   queued += Int(reached != 0)
 }
 
-simd fn count_flooded_tips(possible: [u64], dry: [u64], size: GridSize) -> Int {
+// Returns how many positions were flooded, and how many of those are tips.
+simd fn count_flooded(possible: [u64], dry: [u64], size: GridSize) -> (Int, Int) {
   require dry.size == possible.size
 
-  var count = 0
+  var count = 0, tip_count = 0
   for row in size..possible.size - size {
-    count += (tips(possible, row, size) & ~dry[row]).count_ones()
+    count += (possible[row] & ~dry[row]).count_ones()
+    tip_count += (tips(possible, row, size) & ~dry[row]).count_ones()
   }
 
-  count
+  (count, tip_count)
 }
 
 // Returns the possible positions of a row that have exactly one possible neighbor.

@@ -14,13 +14,14 @@ fn expect_plain_survey(edit space: Space, cube: Cube, start: Position) {
   distances = plain.distances(cube, start)
   expect distances.values().max() == survey.length
   expect distances.get(survey.goal) == survey.length
+  expect survey.reachable == distances.size
   expect survey.dead_ends == plain.dead_ends(cube, start, survey.goal)
 }
 
 test "a maze that was worked out by hand" {
   var space = loaded(small_cube())
   expect space.survey(corner)
-    == Survey { goal: Position { x: 3, y: 3, z: 3 }, length: 6, dead_ends: 1 }
+    == Survey { goal: Position { x: 3, y: 3, z: 3 }, length: 6, dead_ends: 1, reachable: 9 }
   expect space.survey(Position { x: 3, y: 1, z: 3 }) is none
 }
 
@@ -56,6 +57,10 @@ test "it agrees with the plain flood, even after other cubes" (
 
 test "the largest cube can be flooded to its far corner" {
   var space = loaded(scattered_cube(63, 100, 0))
-  expect space.survey(corner)
-    == Survey { goal: Position { x: 61, y: 61, z: 61 }, length: 180, dead_ends: 0 }
+  expect space.survey(corner) == Survey {
+    goal: Position { x: 61, y: 61, z: 61 },
+    length: 180,
+    dead_ends: 0,
+    reachable: 61 * 61 * 61,
+  }
 }

@@ -1,0 +1,52 @@
+import ./plain
+import ./samples { Percent, random_pins }
+
+type TinySize = GridSize where it <= 9
+
+fn survey_after(pins: Pins, tries: Size) -> Survey {
+  (best_maze(pins, tries, 1) else panic("there's room for a maze")).survey
+}
+
+test "more tries find a longer route and more dead ends" {
+  before = survey_after(Pins.blank(11), 0)
+  after = survey_after(Pins.blank(11), 8000)
+  expect after.length > before.length and after.dead_ends > before.dead_ends
+  expect after.length >= 80 and after.dead_ends >= 40
+}
+
+test "a seed always gives the same maze, and another seed gives another" {
+  pins = Pins.blank(9)
+  expect best_maze(pins, 100, 1) == best_maze(pins, 100, 1)
+  expect best_maze(pins, 100, 1) != best_maze(pins, 100, 2)
+}
+
+test "deep dead ends score more than stubs" {
+  stubs = Survey { goal: Position { x: 1, y: 1, z: 1 }, length: 20, dead_ends: 5, reachable: 31 }
+  expect score(Survey { ..stubs, reachable: 41 }) > score(stubs)
+}
+
+test "there's no maze if the rod can't fit, or can't move" {
+  expect best_maze(Pins.parse(5, "top\n###\n###\n###"), 100, 1) is none
+  expect best_maze(Pins.parse(5, "top\no##\n###\n###\nleft\no##\n###\n###"), 100, 1) is none
+}
+
+test "a route is found when only the decorations have one" {
+  pins = Pins.parse(5, "front\n###\nooo\n###\ntop\n###\nooo\n###\nleft\n###\n#o#\n###")
+  expect survey_after(pins, 1000).length == 2
+}
+
+test "the maze that it returns is sound, and measured truly" (
+  size: TinySize,
+  density: Percent,
+  seed: u32,
+) {
+  pins = random_pins(size, density, seed)
+  Candidate { cube, start, survey } = best_maze(pins, 40, seed) else return
+  for face in Face.all {
+    plain.expect_sound_plate(size, pins.on(face), cube.slots(face))
+  }
+
+  expect plain.is_possible(cube, start)
+  expect plain.distances(cube, start).get(survey.goal) == survey.length
+  expect plain.dead_ends(cube, start, survey.goal) == survey.dead_ends
+}

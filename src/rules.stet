@@ -1,5 +1,6 @@
 // The spec's rules, a square at a time. The claims are written in these terms. They share no code
 // with the program, so a slip in the program can't change them too.
+import ./cube { Cube, Position }
 import ./grid { Squares }
 import ./pins { Decoration }
 
@@ -55,4 +56,38 @@ pub spec fn keeps_decoration(decoration: Decoration, slots: Squares) -> Bool {
 
 pub spec fn is_sound_plate(size: Int, decoration: Decoration, slots: Squares) -> Bool {
   is_one_piece(size, slots) and keeps_frame(size, slots) and keeps_decoration(decoration, slots)
+}
+
+pub spec fn is_possible(cube: Cube, at: Position) -> Bool {
+  is_in(cube.plates[0], at.x, at.y)
+    and is_in(cube.plates[1], at.x, at.z)
+    and is_in(cube.plates[2], at.z, at.y)
+}
+
+pub spec fn is_one_step(from: Position, to: Position) -> Bool {
+  gap(from.x, to.x) + gap(from.y, to.y) + gap(from.z, to.z) == 1
+}
+
+spec fn gap(a: Int, b: Int) -> Int {
+  if a < b { b - a } else { a - b }
+}
+
+// A route lists every position that the rod is in, so it has one more item than it has steps.
+pub spec fn is_route(cube: Cube, start: Position, goal: Position, route: [Position]) -> Bool {
+  route.size > 0
+    and route[0] == start
+    and route[route.size - 1] == goal
+    and every i in 0..route.size { is_possible(cube, route[i]) }
+    and every i in 1..route.size { is_one_step(route[i - 1], route[i]) }
+}
+
+pub spec fn is_shortest_route(
+  cube: Cube,
+  start: Position,
+  goal: Position,
+  route: [Position],
+) -> Bool {
+  is_route(cube, start, goal, route) and every other: List<Position> {
+    if is_route(cube, start, goal, other) { route.size <= other.size }
+  }
 }

@@ -1,11 +1,13 @@
 // Inputs that several modules' tests share.
 import arrays
 import random
-import ./cube { Cube, Face }
+import ./cube { Cube, Face, Position }
 import ./grid { GridSize, Square, Squares }
 import ./islands
 import ./pins { Pins }
 import ./plain
+import ./search { Candidate }
+import ./space { Survey }
 
 pub type Percent = Int where 0 <= it <= 100
 pub type SmallSize = GridSize where it <= 13
@@ -62,4 +64,9 @@ pub fn random_pins(size: GridSize, density: Percent, seed: u32) -> Pins {
   }
 
   Pins.parse(size, text)
+}
+
+pub fn small_candidate() -> Candidate {
+  survey = Survey { goal: Position { x: 3, y: 3, z: 3 }, length: 6, dead_ends: 1, reachable: 9 }
+  Candidate { cube: small_cube(), start: Position { x: 1, y: 1, z: 1 }, survey }
 }

@@ -1,0 +1,28 @@
+import ./samples { drawn, small_candidate }
+
+test "a true candidate becomes a maze" {
+  expect Maze(Pins.blank(5), small_candidate()).length() == 6
+}
+
+test "a candidate that alters any plate's decoration doesn't" {
+  pins = Pins.parse(5, "{each(cube.Face.all).name} 1 1\n#")
+  expect Maze(pins, small_candidate()) fails :unsound_plate
+}
+
+test "nor does one with an island" {
+  var candidate = small_candidate()
+  candidate.cube.plates[0] = drawn("##### #ooo# #o#o# #ooo# #####")
+  expect Maze(Pins.blank(5), candidate) fails :unsound_plate
+}
+
+test "nor does one with the wrong length" {
+  var candidate = small_candidate()
+  candidate.survey.length = each(5, 7)
+  expect Maze(Pins.blank(5), candidate) fails :wrong_length
+}
+
+test "nor does one whose goal is out of reach" {
+  var candidate = small_candidate()
+  candidate.survey.goal = Position { x: 1, y: 1, z: 3 }
+  expect Maze(Pins.blank(5), candidate) fails :no_route
+}

@@ -55,7 +55,7 @@ fn Climber.new(size: GridSize, lattices: [Lattice], take rng: Rng) -> Climber? {
   cube = Cube { size, plates: arrays.filled_by(face => lattices[face].random_slots(edit rng)) }
   var space = Space(size)
   space.load(cube)
-  start = try rng.choice(space.positions())
+  start = try random_start(edit space, edit rng)
   survey = space.survey(start) else panic("the start is one of the possible positions")
   Climber { rng, space, current: Candidate { cube, start, survey } }
 }
@@ -80,8 +80,15 @@ fn Climber.try_change(edit self, lattices: [Lattice], temperature: F64) {
 // starting from the goal lets the route grow at its other end.
 fn Climber.next_start(edit self) -> Position? {
   match @rng.below(256) {
-    0 => @rng.choice(@space.positions())
+    0 => random_start(edit @space, edit @rng)
     1..=8 => @current.survey.goal
     else => @current.start
   }
+}
+
+// Returns a far end of some part of the maze. If a start could be just anywhere, the best one would
+// be a step inside a corridor, where the square behind it would score as a dead end.
+fn random_start(edit space: Space, edit rng: Rng) -> Position? {
+  somewhere = try rng.choice(space.positions())
+  space.survey(somewhere)?.goal
 }

@@ -35,6 +35,12 @@ test "a route is found when only the decorations have one" {
   expect survey_after(pins, 1000).length == 2
 }
 
+test "a plain corridor is used from end to end" {
+  pins = Pins.parse(5, "front\nooo\no#o\no#o\ntop\nooo\n##o\n##o\nleft\no##\no##\nooo")
+  survey = survey_after(pins, 800)
+  expect survey.length == 8 and survey.dead_ends == 0
+}
+
 test "the maze that it returns is sound, and measured truly" (
   size: TinySize,
   density: Percent,

@@ -1,0 +1,82 @@
+import server/scenarios {
+  CommandResult, check_all_or_nothing, check_concurrent, read_file, run_command,
+}
+
+// These pins fix every square, so the longest route is known: it has 8 steps, and no side turns.
+const whole_cube = "front\nooo\no#o\no#o\ntop\nooo\n##o\n##o\nleft\no##\no##\nooo\n"
+
+fn with_tool(scene: fn()) {
+  scenarios.run(
+    main,
+    autostart: false,
+    files: [
+      ("whole", whole_cube),
+      ("ring", "top\nooo\no#o\nooo"),
+      ("wall", "top\n###\n###\n###"),
+      ("typo", "\nfrnt\no"),
+    ],
+    scene,
+  )
+}
+
+fn saved(path: Str) -> Text { read_file(path) else panic("it wasn't saved") }
+
+fn expect_refusal(arguments: Str, exit_code: u8, message: Str) {
+  expect run_command("{arguments} --tries 20 -o cube")
+    == CommandResult { exit_code, stderr: "mazecut: {message}\n" }
+  expect read_file("cube/panels.svg") is none
+}
+
+test "it saves the outlines and the solution" with scenarios {
+  with_tool(() => {
+    summary = "The shortest route takes 8 steps, and the maze has 0 dead ends.\n"
+    sizes =
+      "The cube is 31.5 mm wide. Its rods have to be under 5.5 mm thick and over 42.5 mm long.\n"
+    expect run_command("5 -o cube --pins whole --tries 800 --pitch 5.5 --thickness 2")
+      == CommandResult { stdout: summary + sizes }
+    expect saved("cube/solution.txt").starts_with(summary)
+    expect saved("cube/panels.svg").count("<polygon") == 12
+  })
+}
+
+test "a refusal says why, and saves nothing" with scenarios {
+  with_tool(() => {
+    for size in [3, 6, 65] {
+      expect_refusal("{size}", 2, "SIZE: has to be an odd number from 5 to 63 (see --help)")
+    }
+
+    expect_refusal(
+      "5 --pitch 0",
+      2,
+      "--pitch: has to be more than 0 and at most 1000 mm (see --help)",
+    )
+    expect_refusal("5 --pins lost", 2, "--pins: \"lost\": no such file or folder")
+    expect_refusal("5 --pins typo", 2, "--pins: line 2: {pins.Mistake.bad_heading.message}")
+    expect_refusal(
+      "5 --pins ring",
+      2,
+      "--pins: column 2, row 2 of the top plate would fall out, so give it a bridge",
+    )
+    expect_refusal("5 --pins wall", 1, "found no way for the rod to move, so pin fewer squares")
+  })
+}
+
+test "an earlier design is never replaced" with scenarios {
+  with_tool(() => {
+    expect run_command("5 -o cube --tries 20").exit_code == 0
+    first = saved("cube/panels.svg")
+    expect run_command("7 -o cube --tries 20")
+      == CommandResult { exit_code: 3, stderr: "mazecut: cube already exists\n" }
+    expect saved("cube/panels.svg") == first
+  })
+}
+
+test "whatever fails, both files are saved or neither is" with scenarios {
+  with_tool(() => check_all_or_nothing("5 -o cube --tries 0"))
+}
+
+test "two runs into one folder don't mix their files" with scenarios {
+  with_tool(() => check_concurrent("5 -o cube --tries 0", "7 -o cube --tries 0", busy: [
+    "it's busy",
+  ]))
+}

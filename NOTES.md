@@ -16,3 +16,15 @@
 3. The stated length is the solution's, and there's no shorter way to the goal.
 4. My pinned decorations come out exactly as I drew them.
 5. The outlines that I cut are those of the maze that the solution solves.
+
+## Other rules that a user would notice
+- A step is one square, so the way from one junction to the next takes at least two.
+- A dead end is a position that the rod can reach and can leave in only one direction, other than
+  the start and the goal.
+- The goal is as far from the start as any position that the rod can reach.
+- Outside a decoration, slots run along odd columns and odd rows, and are one square wide.
+- A decoration's cut squares are slots like any others, so the rod may pass through them.
+- A drawing that can't be centered exactly goes half a square up or to the left. Drawings may overlap
+  where they agree, and the rows of one have to be equally wide.
+- An existing file or folder is never replaced. The new folder's parent has to exist.
+- The pitch and the thickness have at most two decimal places, and are at most 1,000 mm.

@@ -1,7 +1,6 @@
 // mazecut SIZE --out FOLDER
 //
 // Designs a three-plate cube maze, and saves its cutting outlines and its solution.
-import arrays
 import cli
 import file_trees
 import io
@@ -10,7 +9,7 @@ import ./grid { GridSize }
 import ./maze { Maze }
 import ./pins { Pins }
 import ./search
-import ./sheet { Dimensions, Length }
+import ./sheet { Dimensions, Length, Millimeters }
 import ./solution
 
 // Designs a cube maze of three slotted plates, each SIZE squares wide. SIZE is odd, from 5 to 63.
@@ -46,15 +45,12 @@ fn save(folder: Path, maze: Maze, dimensions: Dimensions) {
   })
 }
 
+fn in_millimeters(length: Millimeters) -> Text { "{length.text().without_trailing_zeros()} mm" }
+
 fn print_summary(maze: Maze, dimensions: Dimensions) {
-  [width, slot, rod] = arrays.map(
-    [
-      dimensions.cube_width(maze.cube.size),
-      dimensions.pitch,
-      dimensions.shortest_rod(maze.cube.size),
-    ],
-    length => "{length.text().without_trailing_zeros()} mm",
-  )
+  width = in_millimeters(dimensions.cube_width(maze.cube.size))
+  slot = in_millimeters(dimensions.pitch)
+  rod = in_millimeters(dimensions.shortest_rod(maze.cube.size))
   Console.print(solution.summary(maze))
   Console.print(
     "The cube is {width} wide. Its rods have to be under {slot} thick and over {rod} long."

@@ -1,4 +1,3 @@
-import arrays
 import ./cube { Position }
 import ./samples { Percent, SmallSize, scattered_cube, small_cube }
 
@@ -45,7 +44,7 @@ test "the six panels close the box, with no gap or overlap" (size: SmallSize) {
     for y in -1..=size {
       for z in -1..=size {
         at = Position { x, y, z }
-        [on_x, on_y, on_z] = arrays.map([x, y, z], depth => depth == -1 or depth == size)
+        (on_x, on_y, on_z) = (x == -1 or x == size, y == -1 or y == size, z == -1 or z == size)
         owners = Int(on_z and front.is_solid(at.on(:front)))
           + Int(on_y and top.is_solid(at.on(:top)))
           + Int(on_x and left.is_solid(at.on(:left)))

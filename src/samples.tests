@@ -1,5 +1,4 @@
 // Inputs that several modules' tests share.
-import arrays
 import random
 import ./cube { Cube, Face, Position }
 import ./grid { GridSize, Square, Squares }
@@ -25,10 +24,12 @@ pub fn scattered(size: GridSize, density: Percent, seed: i128) -> Squares {
 }
 
 pub fn scattered_cube(size: GridSize, density: Percent, seed: u32) -> Cube {
-  Cube {
-    size,
-    plates: arrays.map([0, 1, 2], face => scattered(size, density, 3 * Int(seed) + face)),
+  var cube = Cube { size, plates: [Squares {}; 3] }
+  for face in 0..3 {
+    cube.plates[face] = scattered(size, density, 3 * Int(seed) + face)
   }
+
+  cube
 }
 
 // From (1, 1, 1), the rod can go right, down and to the front, two steps each, to (3, 3, 3). Its

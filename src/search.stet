@@ -1,9 +1,8 @@
 // Searches for a hard maze by simulated annealing, with several climbers side by side.
-import arrays
 import parallel
 import random { Rng }
 import ./cube { Cube, Face, Position }
-import ./grid { GridSize }
+import ./grid { GridSize, Squares }
 import ./pins { Pins }
 import ./slots { Lattice }
 import ./space { Space, Survey }
@@ -52,7 +51,8 @@ type Climber { rng: Rng, space: Space, current: Candidate }
 
 // Starts from random slots. Returns none if the rod fits nowhere in them.
 fn Climber.new(size: GridSize, lattices: [Lattice], take rng: Rng) -> Climber? {
-  cube = Cube { size, plates: arrays.filled_by(face => lattices[face].random_slots(edit rng)) }
+  var cube = Cube { size, plates: [Squares {}; 3] }
+  for face, lattice in lattices { cube.plates[face] = lattice.random_slots(edit rng) }
   var space = Space(size)
   space.load(cube)
   start = try random_start(edit space, edit rng)

@@ -9,12 +9,14 @@ front
 ..##o##..
 ...###...
 
-// A letter S, whose drawing begins in column 2 and row 2 of the top plate.
-top 2 2
-#####
-#ooo#
-#o###
-#ooo#
-###o#
-#ooo#
-#####
+// A letter S in the top plate's back left corner. A wide border makes it stand out from the slots.
+top 1 1
+#######
+#######
+##ooo##
+##o####
+##ooo##
+####o##
+##ooo##
+#######
+#######

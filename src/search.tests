@@ -1,4 +1,5 @@
 import ./plain
+import ./plain_search
 import ./samples { Percent, random_pins }
 
 type TinySize = GridSize where it <= 9
@@ -55,4 +56,20 @@ test "the maze that it returns is sound, and measured truly" (
   expect plain.is_possible(cube, start)
   expect plain.distances(cube, start).get(survey.goal) == survey.length
   expect plain.dead_ends(cube, start, survey.goal) == survey.dead_ends
+}
+
+fn expect_plain_maze(pins: Pins, tries: Size, seed: Int) {
+  expect best_maze(pins, tries, seed) == plain_search.best_maze(pins, tries, seed)
+}
+
+test "it finds the plain search's maze on blank plates" (size: TinySize, seed: Int) {
+  expect_plain_maze(Pins.blank(size), 203, seed)
+}
+
+test "it finds the plain search's maze around any pins" (
+  size: TinySize,
+  density: Percent,
+  seed: u32,
+) {
+  expect_plain_maze(random_pins(size, density, seed), 203, seed)
 }

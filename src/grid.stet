@@ -33,6 +33,8 @@ pub fn Squares.add(edit self, square: Square) { @rows[square.row] |= u64(1) << s
 
 pub fn Squares.remove(edit self, square: Square) { @rows[square.row] &= ~(u64(1) << square.column) }
 
+pub fn Squares.flip(edit self, square: Square) { @rows[square.row] ^= u64(1) << square.column }
+
 pub fn Squares.is_empty(self) -> Bool { @rows.all(bits => bits == 0) }
 
 // Returns the squares in reading order.
@@ -51,4 +53,32 @@ pub inline fn each_bit(bits: u64, visit: fn(Int)) {
     visit(remaining.trailing_zeros())
     remaining &= remaining - 1
   }
+}
+
+// Entry `8 * byte + n` is the place of that byte's nth set bit.
+const nth_bit_of_byte: List<u8> = List.filled_by(256 * 8, index => {
+  var bits = u8(index / 8)
+  for _ in 0..index % 8 { bits &= bits -% 1 }
+  u8(bits.trailing_zeros())
+})
+
+// Returns the place of the set bit that has n others below it, which has to exist.
+pub inline fn nth_bit(bits: u64, n: Int) -> Int {
+  require 0 <= n < 64
+
+  // Each byte of `totals` counts the bits up to the end of that byte.
+  ones: u64 = 0x0101_0101_0101_0101
+  pairs = bits -% ((bits >> 1) & (0x55 * ones))
+  nibbles = (pairs & (0x33 * ones)) + ((pairs >> 2) & (0x33 * ones))
+  totals = ((nibbles + (nibbles >> 4)) & (0x0f * ones)) *% ones
+  skipped = 8 * ((((u64(n) | 0x80) * ones) -% totals) & (0x80 * ones)).count_ones()
+  below = Int(((totals <<% 8) >> skipped) & 0xff)
+  skipped + nth_bit_of_byte[8 * Int((bits >> skipped) & 0xff) + n - below]
+}
+
+test "it finds each bit of a word" (drawn: u64) {
+  bits = each(drawn, ~drawn)
+  var places = List<Int>()
+  each_bit(bits, place => places.push(place))
+  expect List.filled_by(places.size, n => nth_bit(bits, n)) == places
 }

@@ -4,7 +4,7 @@ import random { Rng }
 import ./cube { Cube, Face, Position }
 import ./grid { GridSize, Squares }
 import ./pins { Pins }
-import ./slots { Lattice }
+import ./slots { Lattice, Loops }
 import ./space { Space, Survey }
 
 // This doesn't depend on the number of cores, so neither does the maze that a seed gives.
@@ -40,31 +40,39 @@ fn temperature(size: GridSize, progress: F64) -> F64 { (4.0 - 3.5 * progress) / 
 fn climb(size: GridSize, lattices: [Lattice], tries: Int, take rng: Rng) -> Candidate? {
   var climber = try Climber(size, lattices, rng), best = climber.current
   for done in 0..tries {
-    climber.try_change(lattices, temperature(size, F64(done) / F64(tries)))
+    climber.try_change(temperature(size, F64(done) / F64(tries)))
     if score(climber.current.survey) > score(best.survey) { best = climber.current }
   }
 
   best
 }
 
-type Climber { rng: Rng, space: Space, current: Candidate }
+type Climber { rng: Rng, loops: List<Loops>, space: Space, current: Candidate }
 
 // Starts from random slots. Returns none if the rod fits nowhere in them.
 fn Climber.new(size: GridSize, lattices: [Lattice], take rng: Rng) -> Climber? {
   var cube = Cube { size, plates: [Squares {}; 3] }
-  for face, lattice in lattices { cube.plates[face] = lattice.random_slots(edit rng) }
+  var loops = List<Loops>()
+  for face, lattice in lattices {
+    (plate, its_loops) = lattice.random_slots(edit rng)
+    cube.plates[face] = plate
+    loops.push(its_loops)
+  }
+
   var space = Space(size)
   space.load(cube)
   start = try random_start(edit space, edit rng)
   survey = space.survey(start) else panic("the start is one of the possible positions")
-  Climber { rng, space, current: Candidate { cube, start, survey } }
+  Climber { rng, loops, space, current: Candidate { cube, start, survey } }
 }
 
-fn Climber.try_change(edit self, lattices: [Lattice], temperature: F64) {
+fn Climber.try_change(edit self, temperature: F64) {
   var cube = @current.cube
-  face = @rng.below(lattices.size)
-  if lattices[face].rerouted(cube.plates[face], edit @rng) is some(slots) {
-    cube.plates[face] = slots
+  face = @rng.below(3)
+  change = @loops[face].random_change(edit @rng)
+  if change is some(gates) {
+    cube.plates[face].flip(gates.opened)
+    cube.plates[face].flip(gates.closed)
   }
 
   @space.load(cube)
@@ -73,6 +81,7 @@ fn Climber.try_change(edit self, lattices: [Lattice], temperature: F64) {
   allowed_loss = -temperature * (1.0 - @rng.float()).ln()
   if score(survey) >= score(@current.survey) * (1.0 - allowed_loss) {
     @current = Candidate { cube, start, survey }
+    if change is some(gates) { @loops[face].make(gates) }
   }
 }
 

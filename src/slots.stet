@@ -9,80 +9,190 @@ import ./grid { GridSize, Square, Squares }
 import ./islands
 import ./pins { Decoration }
 
-// What stays the same about a plate, whichever gates are open.
-pub type Lattice { size: GridSize, always_cut: Squares, gates: Squares }
+// What stays the same about a plate, whichever gates are open. The gates are numbered in reading
+// order.
+pub type Lattice { size: GridSize, always_cut: Squares, gates: List<Square> }
 
 // The decoration has to leave the plate in one piece, as those of a Pins do.
 pub fn Lattice.new(size: GridSize, decoration: Decoration) -> Lattice {
-  var always_cut = decoration.cut, gates = Squares {}
+  var always_cut = decoration.cut, gates = List<Square>()
   for row in 1..size - 1 by 2 {
     for column in 1..size - 1 by 2 {
       cell = Square { column, row }
-      if not decoration.has(cell) { cut_if_safe(size, edit always_cut, cell) }
+      if decoration.has(cell) { continue }
+      always_cut.add(cell)
+      if touches(always_cut, cell) and not islands.find(size, always_cut).is_empty() {
+        always_cut.remove(cell)
+      }
     }
   }
 
   for row in 1..size - 1 {
     for column in 1 + row % 2..size - 1 by 2 {
       gate = Square { column, row }
-      [left, right, above, below] = gate.neighbors()
-      cells = if row % 2 == 1 { [left, right] } else { [above, below] }
-      if not decoration.has(gate) and cells.all(cell => always_cut.has(cell)) { gates.add(gate) }
+      if not decoration.has(gate) and cells(gate).all(cell => always_cut.has(cell)) {
+        gates.push(gate)
+      }
     }
   }
 
   Lattice { size, always_cut, gates }
 }
 
-// Opens gates in a random order, until one more would let a piece fall out.
-pub fn Lattice.random_slots(self, edit rng: Rng) -> Squares {
-  var slots = @always_cut, order = @gates.list()
+// A cut can only free a piece if it meets another, at an edge or a corner.
+fn touches(slots: Squares, square: Square) -> Bool {
+  Square { column, row } = square
+  around = slots.rows[row - 1] | slots.rows[row + 1] | (slots.rows[row] & ~(u64(1) << column))
+  (around >> (column - 1)) & 0b111 != 0
+}
+
+fn cells(gate: Square) -> [Square; 2] {
+  [left, right, above, below] = gate.neighbors()
+  if gate.row % 2 == 1 { [left, right] } else { [above, below] }
+}
+
+fn posts(gate: Square) -> [Square; 2] {
+  [left, right, above, below] = gate.neighbors()
+  if gate.row % 2 == 1 { [above, below] } else { [left, right] }
+}
+
+// Opens gates in a random order, until one more would let a piece fall out. That's the same as
+// opening them all, and then going backward to close each one that joins two pieces.
+pub fn Lattice.random_slots(self, edit rng: Rng) -> (Squares, Loops) {
+  var slots = @always_cut, order = List.filled_by(@gates.size, gate => gate)
   rng.shuffle(edit order)
-  for gate in order { cut_if_safe(@size, edit slots, gate) }
-  slots
-}
-
-// Opens a closed gate. That makes a loop of slots around an island, so it then closes another gate
-// of the loop as a bridge. Returns none if there's no gate to open, or none to close.
-pub fn Lattice.rerouted(self, slots: Squares, edit rng: Rng) -> Squares? {
-  opened = try pick(@size, edit rng, row => @gates.rows[row] & ~slots.rows[row])
-  var changed = slots
-  changed.add(opened)
-  island = islands.find(@size, changed).rows
-
-  // A bridge has a post of the island on just one of its sides.
-  bridge = try pick(@size, edit rng, row => {
-    across = island[row - 1] ^ island[row + 1]
-    along = (island[row] <<% 1) ^ (island[row] >> 1)
-    lacks_post_across = slots.rows[row - 1] | slots.rows[row + 1]
-    lacks_post_along = (slots.rows[row] <<% 1) | (slots.rows[row] >> 1)
-    @gates.rows[row]
-      & slots.rows[row]
-      & ((across & ~lacks_post_across) | (along & ~lacks_post_along))
-  })
-
-  changed.remove(bridge)
-  changed
-}
-
-fn cut_if_safe(size: GridSize, edit slots: Squares, square: Square) {
-  slots.add(square)
-  if not islands.find(size, slots).is_empty() { slots.remove(square) }
-}
-
-// Chooses evenly among the squares that `choices` gives for the rows inside the frame.
-inline fn pick(size: GridSize, edit rng: Rng, choices: fn(Int) -> u64) -> Square? {
-  var count = 0
-  for row in 1..size - 1 { count += choices(row).count_ones() }
-  if count == 0 { return none }
-
-  var skipped = rng.below(count), row = 1
-  while skipped >= choices(row).count_ones() {
-    skipped -= choices(row).count_ones()
-    row += 1
+  for gate in @gates { slots.add(gate) }
+  var loops = Loops.around_pieces(@size, slots, @gates)
+  var unclosed = List.filled_by(loops.count, index => index)
+  for gate in reverse order {
+    found = unclosed.find_where(index => loops.has(index, gate)) else continue
+    loops.close(unclosed.swap_remove(found), gate)
+    slots.remove(@gates[gate])
   }
 
-  var bits = choices(row)
-  for _ in 0..skipped { bits &= bits - 1 }
-  Square { column: bits.trailing_zeros(), row }
+  (slots, loops)
+}
+
+// Opening a closed gate makes a loop of slots around an island, so another gate of that loop has to
+// close, as a bridge. This keeps each closed gate's loop, as a bit for each of its open gates.
+//
+// `words` has the first word of every loop, then the second of every loop, and so on. A loop is
+// mostly zeros, so a change then rewrites only one or two runs of it. `closed` is in reading order.
+pub type Loops {
+  gates: List<Square>,
+  count: u16,
+  word_count: u8,
+  words: List<u64>,
+  closed: List<ClosedGate>,
+}
+
+data ClosedGate { gate: u16, loop_index: u16 }
+
+// `rank` is the opened gate's place among the closed ones, and `bridge` is the closed one's number.
+pub type Change { pub readonly opened: Square, pub readonly closed: Square, rank: u16, bridge: u16 }
+
+// Makes a loop around each piece that's loose while every gate is open.
+fn Loops.around_pieces(size: GridSize, slots: Squares, gates: [Square]) -> Loops {
+  (pieces, count) = number_pieces(size, slots)
+  word_count = gates.size.ceil_div(64)
+  words = List.filled(word_count * count, u64(0))
+  var loops = Loops { gates, count, word_count: u8(word_count), words, closed: [] }
+  for gate, square in gates {
+    // A gate with a post missing can't hold anything.
+    if posts(square).any(post => slots.has(post)) { continue }
+    for post in posts(square) {
+      piece = pieces[post.row * size + post.column]
+      if piece > 0 { loops.flip(piece - 1, gate) }
+    }
+  }
+
+  loops
+}
+
+// Returns the number of each solid square's piece, and the last number. The frame's is 0.
+fn number_pieces(size: GridSize, slots: Squares) -> (List<u16>, u16) {
+  var pieces = List.filled(size * size, u16(0)), seen = copy slots, count: u16 = 0
+  var waiting = List<Square>()
+  for row in 0..size {
+    for column in 0..size {
+      if seen.has(Square { column, row }) { continue }
+      waiting.push(Square { column, row })
+      while waiting.pop() is some(at) {
+        if not (0 <= at.column < size and 0 <= at.row < size) or seen.has(at) { continue }
+        seen.add(at)
+        pieces[at.row * size + at.column] = count
+        waiting.extend(at.neighbors())
+      }
+
+      count += 1
+    }
+  }
+
+  (pieces, count - 1)
+}
+
+// Chooses evenly among the closed gates, and then among the bridges for that one. Returns none if
+// there's no gate to open, or none to close.
+pub inline fn Loops.random_change(self, edit rng: Rng) -> Change? {
+  if @closed.is_empty() { return none }
+  rank = rng.below(@closed.size)
+  ClosedGate { gate, loop_index } = @closed[rank]
+  var total = 0
+  for word in 0..@word_count { total += @word(loop_index, word).count_ones() }
+  if total == 0 { return none }
+
+  // Leaving this loop at the right word would be a branch that can't be predicted.
+  chosen = rng.below(total)
+  var seen = 0, words_before = 0, bits_before = 0
+  for word in 0..@word_count - 1 {
+    bits = @word(loop_index, word).count_ones()
+    seen += bits
+    words_before += Int(seen <= chosen)
+    bits_before += bits & -Int(seen <= chosen)
+  }
+
+  bridge = 64 * words_before + grid.nth_bit(@word(loop_index, words_before), chosen - bits_before)
+  Change { opened: @gates[gate], closed: @gates[bridge], rank: u16(rank), bridge: u16(bridge) }
+}
+
+// The change has to have been chosen since the last one was made.
+pub fn Loops.make(edit self, change: Change) {
+  ClosedGate { gate, loop_index } = @closed.remove(change.rank)
+  @flip(loop_index, gate)
+  @close(loop_index, change.bridge)
+}
+
+// Closes one gate of a loop that's all open. Every other loop through that gate now has to go
+// around the rest of this one.
+simd fn Loops.close(edit self, loop_index: Size, gate: Size) {
+  (count, home, bit) = (Int(@count), gate / 64, gate % 64)
+  for word in 0..@word_count {
+    detour = @word(loop_index, word)
+    if detour == 0 or word == home { continue }
+    for index in 0..count {
+      @words[word * count + index] ^= detour & (0 -% ((@words[home * count + index] >> bit) & 1))
+    }
+
+    @word(loop_index, word) = detour
+  }
+
+  // The gate's own word is last, since it says which loops to change.
+  detour = @word(loop_index, home)
+  for edit bits in @words[home * count..][..count] { bits ^= detour & (0 -% ((bits >> bit) & 1)) }
+  @word(loop_index, home) = detour
+  @flip(loop_index, gate)
+  entry = ClosedGate { gate: u16(gate), loop_index: u16(loop_index) }
+  @closed.insert(@closed.count(other => other.gate < entry.gate), entry)
+}
+
+inline fn Loops.word(self, loop_index: Size, word: Int) -> edit u64 {
+  @words[word * @count + loop_index]
+}
+
+fn Loops.has(self, loop_index: Size, gate: Size) -> Bool {
+  (@word(loop_index, gate / 64) >> (gate % 64)) & 1 == 1
+}
+
+fn Loops.flip(edit self, loop_index: Size, gate: Size) {
+  @word(loop_index, gate / 64) ^= u64(1) << (gate % 64)
 }

@@ -1,20 +1,37 @@
 import ./plain
+import ./plain_slots
 import ./samples { Percent, SmallSize, drawn, random_pins }
+
+fn changed(take slots: Squares, change: Change) -> Squares {
+  slots.add(change.opened)
+  slots.remove(change.closed)
+  slots
+}
+
+fn reroute(edit slots: Squares, edit loops: Loops, edit rng: Rng) {
+  change = loops.random_change(edit rng) else return
+  slots = changed(slots, change)
+  loops.make(change)
+}
 
 test "a blank plate starts with all of its cells joined" (size: SmallSize, seed: u32) {
   var rng = random.new(seed)
   cells = (size / 2) * (size / 2)
-  expect Lattice(size, Decoration {}).random_slots(edit rng).list().size == cells + (cells - 1)
+  expect Lattice(size, Decoration {}).random_slots(edit rng).0.list().size == cells + (cells - 1)
 }
 
 test "a change moves the bridge to any other gate of the loop" {
   var rng = random.new(1), bridges = Set<Square>()
   lattice = Lattice(5, Decoration {})
+  var (slots, loops) = lattice.random_slots(edit rng)
+  while slots != drawn("##### #ooo# #o#o# #o#o# #####") {
+    reroute(edit slots, edit loops, edit rng)
+  }
+
   for _ in 0..50 {
-    changed = lattice.rerouted(drawn("##### #ooo# #o#o# #o#o# #####"), edit rng)
-      else panic("there's a loop")
-    expect changed.list().size == 7
-    bridges.extend(lattice.gates.list().filter(gate => not changed.has(gate)))
+    after = changed(slots, loops.random_change(edit rng) else panic("there's a loop"))
+    expect after.list().size == 7
+    bridges.extend(lattice.gates.filter(gate => not after.has(gate)))
   }
 
   expect bridges == Set.of(drawn("..... ..o.. .o.o. ..... .....").list())
@@ -27,9 +44,35 @@ test "no change frees a piece or alters a decoration" (
 ) {
   decoration = copy random_pins(size, density, seed).on(:front)
   lattice = Lattice(size, decoration)
-  var rng = random.new(seed), slots = lattice.random_slots(edit rng)
+  var rng = random.new(seed)
+  var (slots, loops) = lattice.random_slots(edit rng)
   for _ in 0..12 {
     plain.expect_sound_plate(size, decoration, slots)
-    if lattice.rerouted(slots, edit rng) is some(changed) { slots = changed }
+    reroute(edit slots, edit loops, edit rng)
   }
+}
+
+fn expect_plain_changes(size: GridSize, decoration: Decoration, seed: u32) {
+  model = plain_slots.Lattice(size, decoration)
+  var rng = random.new(seed), model_rng = random.new(seed)
+  var (slots, loops) = Lattice(size, decoration).random_slots(edit rng)
+  expect slots == model.random_slots(edit model_rng)
+  for _ in 0..60 {
+    expected = model.rerouted(slots, edit model_rng) else slots
+    reroute(edit slots, edit loops, edit rng)
+    expect slots == expected
+  }
+}
+
+test "it makes the changes that looking for islands does" (
+  size: SmallSize,
+  density: Percent,
+  seed: u32,
+) {
+  expect_plain_changes(size, random_pins(size, density, seed).on(:front), seed)
+}
+
+test "it does so where a loop takes many words" {
+  size = each(21, 63)
+  expect_plain_changes(size, random_pins(size, each(0, 10), 1).on(:front), 1)
 }

@@ -47,6 +47,31 @@ pub fn Squares.list(self) -> List<Square> {
   squares
 }
 
+// Some of a plate's squares, divided into the parts that are joined edge to edge.
+pub type Parts { size: GridSize, numbers: List<u16>, pub readonly count: u16 }
+
+pub fn Parts.new(size: GridSize, is_included: fn(Square) -> Bool) -> Parts {
+  var numbers = List.filled(size * size, u16(0)), count: u16 = 0, waiting = List<Square>()
+  for index in 0..numbers.size {
+    first = Square { column: index % size, row: index / size }
+    if numbers[index] != 0 or not is_included(first) { continue }
+    count += 1
+    numbers[index] = count
+    waiting.push(first)
+    while waiting.pop() is some(square) {
+      for next in square.neighbors() {
+        if not (0 <= next.column < size and 0 <= next.row < size and is_included(next)) { continue }
+        if replace(edit numbers[next.row * size + next.column], count) == 0 { waiting.push(next) }
+      }
+    }
+  }
+
+  Parts { size, numbers, count }
+}
+
+// Returns the number of the square's part, counting from 1 in reading order, or 0 if it's in none.
+pub fn Parts.at(self, square: Square) -> u16 { @numbers[square.row * @size + square.column] }
+
 pub inline fn each_bit(bits: u64, visit: fn(Int)) {
   var remaining = bits
   while remaining != 0 {

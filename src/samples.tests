@@ -32,6 +32,20 @@ pub fn scattered_cube(size: GridSize, density: Percent, seed: u32) -> Cube {
   cube
 }
 
+// Cuts every cell and some of the gates, with no care for what falls out. So the maze is regular,
+// and may have any number of loops.
+pub fn gated_cube(size: GridSize, density: Percent, seed: u32) -> Cube {
+  var cube = scattered_cube(size, density, seed)
+  for edit plate in cube.plates {
+    plate = plain.squares_where(size, square => {
+      odd_count = square.column % 2 + square.row % 2
+      odd_count == 2 or (odd_count == 1 and plate.has(square))
+    })
+  }
+
+  cube
+}
+
 // From (1, 1, 1), the rod can go right, down and to the front, two steps each, to (3, 3, 3). Its
 // only other choice is to go down at once, into a dead end.
 pub fn small_cube() -> Cube {

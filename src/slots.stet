@@ -5,13 +5,19 @@
 // cell, which is cut. One between two cells is a gate, which may be open or closed. The rest are
 // posts, which stay solid. So slots and walls are each one square wide.
 import random { Rng }
-import ./grid { GridSize, Square, Squares }
+import ./grid { GridSize, Parts, Square, Squares }
 import ./islands
 import ./pins { Decoration }
 
 // What stays the same about a plate, whichever gates are open. The gates are numbered in reading
-// order.
-pub type Lattice { size: GridSize, always_cut: Squares, gates: List<Square> }
+// order. A network is a set of slots that would be joined if every gate were open.
+pub type Lattice {
+  size: GridSize,
+  always_cut: Squares,
+  gates: List<Square>,
+  networks: Parts,
+  is_regular: List<Bool>,
+}
 
 // The decoration has to leave the plate in one piece, as those of a Pins do.
 pub fn Lattice.new(size: GridSize, decoration: Decoration) -> Lattice {
@@ -36,7 +42,25 @@ pub fn Lattice.new(size: GridSize, decoration: Decoration) -> Lattice {
     }
   }
 
-  Lattice { size, always_cut, gates }
+  var slots = copy always_cut
+  for gate in gates { slots.add(gate) }
+  networks = Parts(size, square => slots.has(square))
+  var is_regular = List.filled_by(networks.count + 1, network => network > 0)
+  for square in decoration.cut.list() {
+    odd_count = square.column % 2 + square.row % 2
+    if odd_count == 0 or (odd_count == 1 and not cells(square).all(cell => slots.has(cell))) {
+      is_regular[networks.at(square)] = false
+    }
+  }
+
+  Lattice { size, always_cut, gates, networks, is_regular }
+}
+
+// Returns the number of the square's network, if that's regular: it has only cells, and gates with
+// a cell at each end. A decoration can make one that isn't.
+pub fn Lattice.regular_network(self, square: Square) -> u16? {
+  network = @networks.at(square)
+  if @is_regular[network] { network } else { none }
 }
 
 // A cut can only free a piece if it meets another, at an edge or a corner.
@@ -93,7 +117,8 @@ pub type Change { pub readonly opened: Square, pub readonly closed: Square, rank
 
 // Makes a loop around each piece that's loose while every gate is open.
 fn Loops.around_pieces(size: GridSize, slots: Squares, gates: [Square]) -> Loops {
-  (pieces, count) = number_pieces(size, slots)
+  pieces = Parts(size, square => not slots.has(square))
+  count = pieces.count - 1  // The first piece is the frame's.
   word_count = gates.size.ceil_div(64)
   words = List.filled(word_count * count, u64(0))
   var loops = Loops { gates, count, word_count: u8(word_count), words, closed: [] }
@@ -101,34 +126,12 @@ fn Loops.around_pieces(size: GridSize, slots: Squares, gates: [Square]) -> Loops
     // A gate with a post missing can't hold anything.
     if posts(square).any(post => slots.has(post)) { continue }
     for post in posts(square) {
-      piece = pieces[post.row * size + post.column]
-      if piece > 0 { loops.flip(piece - 1, gate) }
+      piece = pieces.at(post)
+      if piece > 1 { loops.flip(piece - 2, gate) }
     }
   }
 
   loops
-}
-
-// Returns the number of each solid square's piece, and the last number. The frame's is 0.
-fn number_pieces(size: GridSize, slots: Squares) -> (List<u16>, u16) {
-  var pieces = List.filled(size * size, u16(0)), seen = copy slots, count: u16 = 0
-  var waiting = List<Square>()
-  for row in 0..size {
-    for column in 0..size {
-      if seen.has(Square { column, row }) { continue }
-      waiting.push(Square { column, row })
-      while waiting.pop() is some(at) {
-        if not (0 <= at.column < size and 0 <= at.row < size) or seen.has(at) { continue }
-        seen.add(at)
-        pieces[at.row * size + at.column] = count
-        waiting.extend(at.neighbors())
-      }
-
-      count += 1
-    }
-  }
-
-  (pieces, count - 1)
 }
 
 // Chooses evenly among the closed gates, and then among the bridges for that one. Returns none if

@@ -21,16 +21,7 @@ pub fn best_maze(pins: Pins, tries: Size, seed: Int) -> Candidate? {
   })
 
   playable = results.filter_map(found => found).filter(found => found.survey.length > 0)
-  playable.max_by(found => score(found.survey))
-}
-
-// A product favors a maze that has every quality. With only length and dead ends in it, the winner
-// is one corridor lined with stubs, where nobody can get lost. So it also counts the passages that
-// lead to dead ends: the positions that are neither on the route nor in a dead end's last two
-// steps.
-fn score(survey: Survey) -> F64 {
-  passages = max(survey.reachable - (survey.length + 1) - 2 * survey.dead_ends, 0)
-  F64(survey.length) * F64(survey.dead_ends + 1) * F64(passages + 1).sqrt()
+  playable.max_by(found => found.survey.score())
 }
 
 // Returns the share of its score that a change may lose, on average, and still be kept. Progress
@@ -41,7 +32,7 @@ fn climb(size: GridSize, lattices: [Lattice], tries: Int, take rng: Rng) -> Cand
   var climber = try Climber(size, lattices, rng), best = climber.current
   for done in 0..tries {
     climber.try_change(temperature(size, F64(done) / F64(tries)))
-    if score(climber.current.survey) > score(best.survey) { best = climber.current }
+    if climber.current.survey.score() > best.survey.score() { best = climber.current }
   }
 
   best
@@ -79,7 +70,7 @@ fn Climber.try_change(edit self, temperature: F64) {
   start = @next_start() else return
   survey = @space.survey(start) else return
   allowed_loss = -temperature * (1.0 - @rng.float()).ln()
-  if score(survey) >= score(@current.survey) * (1.0 - allowed_loss) {
+  if survey.score() >= @current.survey.score() * (1.0 - allowed_loss) {
     @current = Candidate { cube, start, survey }
     if change is some(gates) { @loops[face].make(gates) }
   }

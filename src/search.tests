@@ -21,11 +21,6 @@ test "a seed always gives the same maze, and another seed gives another" {
   expect best_maze(pins, 100, 1) != best_maze(pins, 100, 2)
 }
 
-test "deep dead ends score more than stubs" {
-  stubs = Survey { goal: Position { x: 1, y: 1, z: 1 }, length: 20, dead_ends: 5, reachable: 31 }
-  expect score(Survey { ..stubs, reachable: 41 }) > score(stubs)
-}
-
 test "there's no maze if the rod can't fit, or can't move" {
   expect best_maze(Pins.parse(5, "top\n###\n###\n###"), 100, 1) is none
   expect best_maze(Pins.parse(5, "top\no##\n###\n###\nleft\no##\n###\n###"), 100, 1) is none

@@ -2,11 +2,16 @@
 // The search spends most of its time here.
 import ./cube { Cube, Position }
 import ./grid { GridSize }
+import ./score { Counts }
 
 // What a flood found. The goal is a position that's as far as any from the start, and `length` is
 // that distance in steps. A dead end is any other position that the rod can reach, apart from the
 // start, and can leave in only one direction. `reachable` counts every position that it can reach.
 pub data Survey { goal: Position, length: Int, dead_ends: Int, reachable: Int }
+
+pub fn Survey.score(self) -> F64 {
+  Counts { length: @length, dead_ends: @dead_ends, reachable: @reachable }.score()
+}
 
 // Positions in one row that are all the same number of steps from the start.
 data Wave { bits: u64, row: u32, steps: u32 }

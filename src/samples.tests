@@ -3,9 +3,10 @@ import random
 import ./cube { Cube, Face, Position }
 import ./grid { GridSize, Square, Squares }
 import ./islands
-import ./pins { Pins }
+import ./pins { Decoration, Pins }
 import ./plain
 import ./search { Candidate }
+import ./slots { Lattice }
 import ./space { Survey }
 
 pub type Percent = Int where 0 <= it <= 100
@@ -43,6 +44,14 @@ pub fn gated_cube(size: GridSize, density: Percent, seed: u32) -> Cube {
     })
   }
 
+  cube
+}
+
+// Has the slots that a search of blank plates could begin with.
+pub fn slotted_cube(size: GridSize) -> Cube {
+  var cube = Cube { size, plates: [Squares {}; 3] }, rng = random.new(1)
+  lattice = Lattice(size, Decoration {})
+  for edit plate in cube.plates { plate = lattice.random_slots(edit rng).0 }
   cube
 }
 

@@ -1,0 +1,227 @@
+// Measures the maze in one region, which is where the search spends most of its time.
+//
+// A flood from the start takes a step for each one of the route, with only a few cells in its
+// front. So this first fills in all the dead ends at once, from their tips, until only the route is
+// left, and then floods outward from the whole route. Each takes about as many steps as the deepest
+// dead end, and most changes are seen to score too little on the way.
+import ./board { Board, Half, half, ones, total }
+import ./cube { Cube, Position }
+import ./grid { Square }
+import ./region { Flood }
+import ./score { Counts }
+import ./ways { Ways }
+
+// The axes of each plate's columns and rows.
+const axes = [[0, 1], [0, 2], [2, 1]]
+
+// - `slices` has the region's cells in each plane across x, then across y, and then across z.
+// - `extruded` has, for each plate and each of its axes, the cells that it lets go to the next one.
+pub type CellMaze<lanes, rows> {
+  extruded: [[Board<lanes, rows>; 2]; 3],
+  start: Board<lanes, rows>,
+  measured: Trail<lanes, rows>,
+  kept: Trail<lanes, rows>,
+  slices: List<Board<lanes, rows>>,
+  width: u8,
+  start_color: u8,
+}
+
+// What a measure leaves behind. `trunk` is the first part of the route, which wasn't filled in.
+// `next` is the odd cell and then the even one after it, through which lie all the `farthest`.
+data Trail<lanes, rows> {
+  trunk: Board<lanes, rows>,
+  next: Board<lanes, rows>,
+  farthest: Board<lanes, rows>,
+}
+
+// Counts are true only if `keep` then agrees. Otherwise the true score is no higher than theirs.
+pub type Measure = too_weak | has_loop | counted(Counts)
+
+pub fn CellMaze.new<lanes, rows>(
+  cube: Cube,
+  is_in_region: fn(Position) -> Bool,
+) -> CellMaze<lanes, rows> {
+  (width, empty) = (cube.size / 2, board.empty<lanes, rows>())
+  var slices = List.filled(3 * width, empty)
+  for index in 0..width * width * width {
+    place = [index % width, index / width % width, index / width / width]
+    cell = Position { x: 2 * place[0] + 1, y: 2 * place[1] + 1, z: 2 * place[2] + 1 }
+    if not is_in_region(cell) { continue }
+    for axis in 0..3 { board.add(edit slices[axis * width + place[axis]], cell) }
+  }
+
+  trail = Trail { trunk: empty, next: empty, farthest: empty }
+  var maze = CellMaze {
+    extruded: [[empty; 2]; 3],
+    start: empty,
+    measured: trail,
+    kept: trail,
+    slices,
+    width: u8(width),
+    start_color: 0,
+  }
+
+  for face, plate in cube.plates {
+    for square in plate.list() {
+      if (square.column + square.row) % 2 == 1 { maze.flip(face, square) }
+    }
+  }
+
+  maze
+}
+
+// Opens a gate that's closed, or closes one that's open.
+pub inline fn CellMaze.flip<lanes, rows>(edit self, face: Int, gate: Square) {
+  column = @slices[axes[face][0] * @width + ((gate.column - 1) >> 1)]
+  row = @slices[axes[face][1] * @width + ((gate.row - 1) >> 1)]
+  edit open = @extruded[face][gate.column & 1]
+  open = board.of<lanes, rows>((c, r, k) => open[c][r][k] ^ (column[c][r][k] & row[c][r][k]))
+}
+
+// The start has to be one of the region's cells.
+pub fn CellMaze.start_at<lanes, rows>(edit self, start: Position) {
+  @start = board.empty<lanes, rows>()
+  board.add(edit @start, start)
+  @start_color = u8(board.color_of(start))
+}
+
+// The rod can go along an axis where both of the plates that have that axis let it.
+inline fn CellMaze.ways<lanes, rows>(self) -> Ways<lanes, rows> {
+  Ways(ways.passages<lanes, rows>((axis, color) => half<lanes, rows>((r, k) => {
+    if axis == 0 {
+      @extruded[0][0][color][r][k] & @extruded[1][0][color][r][k]
+    } else if axis == 1 {
+      @extruded[0][1][color][r][k] & @extruded[2][1][color][r][k]
+    } else {
+      @extruded[1][1][color][r][k] & @extruded[2][0][color][r][k]
+    }
+  })))
+}
+
+// Gives up as soon as the maze is sure to score less than the target.
+pub inline fn CellMaze.measure<lanes, rows>(edit self, target: F64) -> Measure {
+  open = @ways()
+  (joined, several) = open.any_and_several()
+  tips = board.of<lanes, rows>((c, r, k) => joined[c][r][k] & ~several[c][r][k] & ~@start[c][r][k])
+  var limits = limits_of(open, joined, tips)
+
+  // Once a step fills only one cell, so does every later one, and what's left has no branches.
+  var even = half<lanes, rows>((r, k) => several[0][r][k] | @start[0][r][k])
+  var odd = @unfilled(open, even, 1), even_count = count(even), steps = 1
+  loop {
+    (even_before, odd_before, count_before) = (even, odd, even_count)
+    even = @unfilled(open, odd, 0)
+    odd = @unfilled(open, even, 1)
+    even_count = count(even)
+    steps += 2
+    limits.length = 2 * (2 * even_count + steps)
+    if not score.could_reach(limits, target) { return :too_weak }
+    if count_before - even_count <= 1 {
+      @measured.next[0] = half<lanes, rows>((r, k) => even_before[r][k] ^ even[r][k])
+      @measured.next[1] = half<lanes, rows>((r, k) => odd_before[r][k] ^ odd[r][k])
+      break
+    }
+  }
+
+  @measured.trunk = [even, odd]
+  @flood_from_trunk(open, [even, odd], tips)
+}
+
+// Returns the cells of this color that aren't dead ends, if only `others` are left of the other.
+inline fn CellMaze.unfilled<lanes, rows>(
+  self,
+  open: Ways<lanes, rows>,
+  others: Half<lanes, rows>,
+  color: Int,
+) -> Half<lanes, rows> {
+  through = open.between(others, color)
+  half<lanes, rows>((r, k) => through[r][k] | @start[color][r][k])
+}
+
+// Counts all but the pockets of one or two cells, which are most of what the rod can't reach.
+inline fn limits_of<lanes, rows>(
+  open: Ways<lanes, rows>,
+  joined: Board<lanes, rows>,
+  tips: Board<lanes, rows>,
+) -> Counts {
+  beside_tip = open.beside(tips[1], 0)
+  pairs = total<lanes, rows>((r, k) => ones(tips[0][r][k] & beside_tip[r][k]))
+  reachable = count_both(joined) + open.count_at(joined[0]) - 3 * pairs
+  Counts { length: reachable, dead_ends: count_both(tips) - 2 * pairs, reachable }
+}
+
+// Floods the cells in the reverse of the order that they were filled in. The branch at the trunk's
+// end took two steps longer to fill than any other, so it's the last to be flooded.
+inline fn CellMaze.flood_from_trunk<lanes, rows>(
+  edit self,
+  open: Ways<lanes, rows>,
+  trunk: Board<lanes, rows>,
+  tips: Board<lanes, rows>,
+) -> Measure {
+  var even = trunk[0], odd = trunk[1], steps = 0
+  var last = board.empty<lanes, rows>()
+  loop {
+    beside_even = open.beside(even, 1)
+    more_odd = half<lanes, rows>((r, k) => odd[r][k] | beside_even[r][k])
+    beside_odd = open.beside(more_odd, 0)
+    more_even = half<lanes, rows>((r, k) => even[r][k] | beside_odd[r][k])
+    last[1] = half<lanes, rows>((r, k) => odd[r][k] ^ more_odd[r][k])
+    odd = more_odd
+    if board.is_blank<lanes, rows>((r, k) => even[r][k] ^ more_even[r][k]) { break }
+    last[0] = half<lanes, rows>((r, k) => even[r][k] ^ more_even[r][k])
+    even = more_even
+    steps += 2
+  }
+
+  steps += Int(not board.is_blank<lanes, rows>((r, k) => last[1][r][k]))
+  @measured.farthest = last
+  (cells, passages) = (count_both([even, odd]), open.count_at(even))
+  if passages >= cells { return :has_loop }
+
+  // An odd start with no trunk beyond it has nothing to flood in the first step.
+  trunk_steps = count_both(trunk) - 1
+  length = trunk_steps + steps - Int((trunk_steps == 0) & (steps > 0) & (@start_color == 1))
+  tip_count = total<lanes, rows>(
+    (r, k) => ones(tips[0][r][k] & even[r][k]) +% ones(tips[1][r][k] & odd[r][k])
+  )
+  :counted(Counts {
+    length: 2 * length,
+    dead_ends: tip_count - Int(tip_count > 0),
+    reachable: cells + passages,
+  })
+}
+
+// Keeps the maze that was last counted, for `goal`. Returns false if the counts are wrong, because
+// some of the trunk is a loop that the rod can't reach. A loop has no tip, so it's never filled.
+pub inline fn CellMaze.keep<lanes, rows>(edit self) -> Bool {
+  if not @ways().floods(@start, @measured.trunk) { return false }
+  @kept = @measured
+  true
+}
+
+// Returns the goal that a Space would choose in the maze that was last kept, given its cube and
+// start.
+pub simd fn CellMaze.goal<lanes, rows>(
+  self,
+  cube: Cube,
+  start: Position,
+  edit flood: Flood,
+) -> Position {
+  color = Int(count(@kept.farthest[1]) > 0)
+  if count(@kept.farthest[color]) == 1 { return board.any_cell(@kept.farthest[color], color) }
+  farthest = if count_both(@kept.trunk) == 1 {
+    flood.farthest(cube, start)
+  } else {
+    flood.farthest(cube, board.any_cell(@kept.next[0], 0), board.any_cell(@kept.next[1], 1))
+  }
+
+  farthest else panic("the flood began in a cell")
+}
+
+inline fn count<lanes, rows>(cells: Half<lanes, rows>) -> Int {
+  total<lanes, rows>((r, k) => ones(cells[r][k]))
+}
+
+inline fn count_both<lanes, rows>(cells: Board<lanes, rows>) -> Int {
+  total<lanes, rows>((r, k) => ones(cells[0][r][k]) +% ones(cells[1][r][k]))
+}

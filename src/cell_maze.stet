@@ -37,37 +37,40 @@ data Trail<lanes, rows> {
 // Counts are true only if `keep` then agrees. Otherwise the true score is no higher than theirs.
 pub type Measure = too_weak | has_loop | counted(Counts)
 
-pub fn CellMaze.new<lanes, rows>(
-  cube: Cube,
-  is_in_region: fn(Position) -> Bool,
-) -> CellMaze<lanes, rows> {
-  (width, empty) = (cube.size / 2, board.empty<lanes, rows>())
-  var slices = List.filled(3 * width, empty)
-  for index in 0..width * width * width {
-    place = [index % width, index / width % width, index / width / width]
-    cell = Position { x: 2 * place[0] + 1, y: 2 * place[1] + 1, z: 2 * place[2] + 1 }
-    if not is_in_region(cell) { continue }
-    for axis in 0..3 { board.add(edit slices[axis * width + place[axis]], cell) }
-  }
-
+// It has no cells until it's loaded.
+pub fn CellMaze.new<lanes, rows>() -> CellMaze<lanes, rows> {
+  empty = board.empty<lanes, rows>()
   trail = Trail { trunk: empty, next: empty, farthest: empty }
-  var maze = CellMaze {
+  CellMaze {
     extruded: [[empty; 2]; 3],
     start: empty,
     measured: trail,
     kept: trail,
-    slices,
-    width: u8(width),
+    slices: [],
+    width: 0,
     start_color: 0,
+  }
+}
+
+// Takes on the part of the cube whose cells `region` allows.
+pub simd fn CellMaze.load<lanes, rows>(edit self, cube: Cube, region: Cube) {
+  (width, empty) = (cube.size / 2, board.empty<lanes, rows>())
+  (@width, @slices, @extruded) = (u8(width), List.filled(3 * width, empty), [[empty; 2]; 3])
+  for z in 0..width {
+    for y in 0..width {
+      for x in 0..width {
+        cell = Position { x: 2 * x + 1, y: 2 * y + 1, z: 2 * z + 1 }
+        if not region.allows(cell) { continue }
+        for slice in [x, width + y, 2 * width + z] { board.add(edit @slices[slice], cell) }
+      }
+    }
   }
 
   for face, plate in cube.plates {
     for square in plate.list() {
-      if (square.column + square.row) % 2 == 1 { maze.flip(face, square) }
+      if (square.column + square.row) % 2 == 1 { @flip(face, square) }
     }
   }
-
-  maze
 }
 
 // Opens a gate that's closed, or closes one that's open.

@@ -13,7 +13,8 @@ fn expect_plain_measure<lanes, rows>(cube: Cube, start: Position) -> Bool {
   var space = Space(cube.size), flood = Flood(cube.size)
   space.load(cube)
   survey = space.survey(start) else panic("the rod fits in every cell")
-  var maze = CellMaze.new<lanes, rows>(cube, _ => true)
+  var maze = CellMaze.new<lanes, rows>()
+  maze.load(cube, cube)
   maze.start_at(start)
   measure = maze.measure(survey.score())
   expect measure is not :too_weak

@@ -26,6 +26,9 @@ pub fn Position.step(self, direction: Direction) -> Position {
   Position { x: @x + direction.dx, y: @y + direction.dy, z: @z + direction.dz }
 }
 
+// A cell is where the slots' lattices meet, so its coordinates are all odd.
+pub fn Position.is_cell(self) -> Bool { @x & @y & @z & 1 == 1 }
+
 // Returns the square where a rod passes through this face.
 pub fn Position.on(self, face: Face) -> Square {
   match face {

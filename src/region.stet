@@ -1,7 +1,7 @@
 // The parts of a cube where the maze is regular, so that it can be measured from its cells alone.
 import ./board
 import ./cube { Cube, Face, Position }
-import ./grid { GridSize }
+import ./grid { GridSize, Square, Squares }
 import ./slots { Lattice }
 
 // The positions whose rods are in the same regular network of each plate. Whichever gates are open,
@@ -16,6 +16,21 @@ pub fn Region.around(lattices: [Lattice], position: Position) -> Region? {
   }
 
   Region { networks }
+}
+
+// Returns a cube that allows just this region's cells.
+pub fn Region.cube(self, size: GridSize, lattices: [Lattice]) -> Cube {
+  var plates = [Squares {}; 3]
+  for face, network in @networks {
+    for row in 1..size by 2 {
+      for column in 1..size by 2 {
+        cell = Square { column, row }
+        if lattices[face].regular_network(cell) == network { plates[face].add(cell) }
+      }
+    }
+  }
+
+  Cube { size, plates }
 }
 
 // Cells in one row that are all the same number of steps from the start.
@@ -66,7 +81,7 @@ pub simd fn Flood.farthest(
   }
 
   last = @waves[done - 1]
-  if (start.x & start.y & start.z) % 2 == 0 and @sides_tie(last.depth) { return none }
+  if not start.is_cell() and @sides_tie(last.depth) { return none }
   Position { x: last.bits.trailing_zeros(), y: last.y, z: last.z }
 }
 

@@ -15,6 +15,29 @@ pub inline fn Counts.score(self) -> F64 {
 // This is far more than rounding can add up to.
 const margin = 1.0e-9
 
+// The score that a change has to reach to be kept. It's a random share below the current one, and
+// that takes a logarithm, so most scores are only compared with an estimate that's a little lower.
+pub type Bar { current: F64, temperature: F64, luck: F64, pub readonly estimate: F64 }
+
+// The luck is at least 0 and less than 1.
+pub inline fn Bar.new(current: F64, temperature: F64, luck: F64) -> Bar {
+  most_loss = temperature * luck / (1.0 - luck).sqrt()
+  Bar { current, temperature, luck, estimate: current * (1.0 - margin - most_loss) }
+}
+
+// Any maze meets this one.
+pub fn Bar.lowest() -> Bar { Bar(0.0, 0.0, 0.0) }
+
+pub inline fn Bar.is_met_by(self, score: F64) -> Bool {
+  score >= @estimate
+    and (score >= @current * (1.0 + margin - @temperature * @luck) or score >= @exact())
+}
+
+fn Bar.exact(self) -> F64 {
+  allowed_loss = -@temperature * (1.0 - @luck).ln()
+  @current * (1.0 - allowed_loss)
+}
+
 // Returns false only if every regular maze within these limits scores less than the target.
 //
 // The length, twice one more than the dead ends, and one more than the passages add up to

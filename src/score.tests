@@ -25,3 +25,17 @@ test "a score that's just out of reach is ruled out" {
   short = Counts { ..best, length: 300 }
   expect not could_reach(short, short.score() * 1.0001)
 }
+
+test "a bar's estimates decide as its logarithm would" (
+  current: u32,
+  size: u8,
+  draw: u32,
+  tiny: Bool,
+) {
+  luck = F64(draw) / (if tiny { 9007199254740992.0 } else { 4294967296.0 })
+  bar = Bar(F64(current), 4.0 / (25.0 + F64(size) * F64(size)), luck)
+  for share in [-1.0e-3, -1.0e-8, -1.0e-15, 0.0, 1.0e-15, 1.0e-8, 1.0e-3] {
+    score = bar.exact() * (1.0 + share)
+    expect bar.is_met_by(score) == (score >= bar.exact())
+  }
+}

@@ -68,3 +68,14 @@ test "it finds the plain search's maze around any pins" (
 ) {
   expect_plain_maze(random_pins(size, density, seed), 203, seed)
 }
+
+test "it finds the plain search's maze at each end of each board's sizes" {
+  set_time_limit(120s)
+  expect_plain_maze(Pins.blank(each(17, 19, 21, 23, 33, 35, 63)), 400, 1)
+}
+
+test "it finds the plain search's maze while the start jumps between regions" {
+  set_time_limit(120s)
+  pins = Pins.parse(9, "top 1 4\n#######\nfront 1 1\nooo#\nooo#\noo.#\n####")
+  expect_plain_maze(pins, 6000, each(1..4))
+}

@@ -1,5 +1,6 @@
 // The inside of a cube as a three-dimensional bitboard, and the flood that measures its maze.
 // The search spends most of its time here.
+import random { Rng }
 import ./cube { Cube, Position }
 import ./grid { GridSize }
 import ./score { Counts }
@@ -44,11 +45,18 @@ pub simd fn Space.load(edit self, cube: Cube) {
   }
 }
 
-// Returns every possible position, whether or not the rod can get there.
-pub fn Space.positions(self) -> List<Position> {
-  var positions = List<Position>()
-  for row, bits in @possible { grid.each_bit(bits, x => positions.push(@position(row, x))) }
-  positions
+// Loads the cube, and chooses evenly among its possible positions.
+pub simd fn Space.random_position(edit self, cube: Cube, edit rng: Rng) -> Position? {
+  @load(cube)
+  count = @possible.sum(bits => bits.count_ones())
+  if count == 0 { return none }
+  var skipped = rng.below(count), row = 0
+  while skipped >= @possible[row].count_ones() {
+    skipped -= @possible[row].count_ones()
+    row += 1
+  }
+
+  @position(row, grid.nth_bit(@possible[row], skipped))
 }
 
 // Floods the loaded cube. Returns none if the start isn't a possible position.

@@ -3,6 +3,13 @@ import ./samples { Percent, SmallSize, scattered_cube, small_cube }
 
 const corner = Position { x: 1, y: 1, z: 1 }
 
+// Returns every possible position, whether or not the rod can get there.
+fn Space.positions(self) -> List<Position> {
+  var positions = List<Position>()
+  for row, bits in @possible { grid.each_bit(bits, x => positions.push(@position(row, x))) }
+  positions
+}
+
 fn loaded(cube: Cube) -> Space {
   var space = Space(cube.size)
   space.load(cube)

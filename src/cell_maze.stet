@@ -9,18 +9,20 @@ import ./cube { Cube, Position }
 import ./grid { Square }
 import ./region { Flood }
 import ./score { Counts }
-import ./ways { Ways }
+import ./ways { Passages, Ways }
 
 // The axes of each plate's columns and rows.
 const axes = [[0, 1], [0, 2], [2, 1]]
 
 // - `slices` has the region's cells in each plane across x, then across y, and then across z.
 // - `extruded` has, for each plate and each of its axes, the cells that it lets go to the next one.
+// - `trunk_passages` are those of the trunk that was last kept.
 pub type CellMaze<lanes, rows> {
   extruded: [[Board<lanes, rows>; 2]; 3],
   start: Board<lanes, rows>,
   measured: Trail<lanes, rows>,
   kept: Trail<lanes, rows>,
+  trunk_passages: Passages<lanes, rows>,
   slices: List<Board<lanes, rows>>,
   width: u8,
   start_color: u8,
@@ -46,6 +48,7 @@ pub fn CellMaze.new<lanes, rows>() -> CellMaze<lanes, rows> {
     start: empty,
     measured: trail,
     kept: trail,
+    trunk_passages: [empty; 3],
     slices: [],
     width: 0,
     start_color: 0,
@@ -89,8 +92,8 @@ pub fn CellMaze.start_at<lanes, rows>(edit self, start: Position) {
 }
 
 // The rod can go along an axis where both of the plates that have that axis let it.
-inline fn CellMaze.ways<lanes, rows>(self) -> Ways<lanes, rows> {
-  Ways(ways.passages<lanes, rows>((axis, color) => half<lanes, rows>((r, k) => {
+inline fn CellMaze.passages<lanes, rows>(self) -> Passages<lanes, rows> {
+  ways.passages<lanes, rows>((axis, color) => half<lanes, rows>((r, k) => {
     if axis == 0 {
       @extruded[0][0][color][r][k] & @extruded[1][0][color][r][k]
     } else if axis == 1 {
@@ -98,12 +101,12 @@ inline fn CellMaze.ways<lanes, rows>(self) -> Ways<lanes, rows> {
     } else {
       @extruded[1][1][color][r][k] & @extruded[2][0][color][r][k]
     }
-  })))
+  }))
 }
 
 // Gives up as soon as the maze is sure to score less than the target.
 pub inline fn CellMaze.measure<lanes, rows>(edit self, target: F64) -> Measure {
-  open = @ways()
+  open = Ways(@passages())
   (joined, several) = open.any_and_several()
   tips = board.of<lanes, rows>((c, r, k) => joined[c][r][k] & ~several[c][r][k] & ~@start[c][r][k])
   var limits = limits_of(open, joined, tips)
@@ -197,8 +200,26 @@ inline fn CellMaze.flood_from_trunk<lanes, rows>(
 // Keeps the maze that was last counted, for `goal`. Returns false if the counts are wrong, because
 // some of the trunk is a loop that the rod can't reach. A loop has no tip, so it's never filled.
 pub inline fn CellMaze.keep<lanes, rows>(edit self) -> Bool {
-  if not @ways().floods(@start, @measured.trunk) { return false }
-  @kept = @measured
+  // The last trunk was all one piece. So it still is if there's a way around each passage that it
+  // has lost, and if it meets the new one, a flood can then begin all along it.
+  var joined = @passages(), sources = @kept.trunk, rounds = 0
+  if board.is_blank<lanes, rows>((r, k) => sources[0][r][k] & @measured.trunk[0][r][k]) {
+    sources = @start
+  }
+
+  trunk_passages = ways.among(joined, @measured.trunk)
+  while not ways.has_all(joined, @trunk_passages) {
+    if rounds == @width {
+      sources = @start
+      break
+    }
+
+    ways.add_shortcuts(edit joined)
+    rounds += 1
+  }
+
+  if not Ways(joined).floods(sources, @measured.trunk) { return false }
+  (@kept, @trunk_passages) = (@measured, trunk_passages)
   true
 }
 

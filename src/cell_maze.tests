@@ -10,11 +10,19 @@ fn has_loop(cube: Cube, start: Position) -> Bool {
 
 // Returns whether the maze was counted and kept.
 fn expect_plain_measure<lanes, rows>(cube: Cube, start: Position) -> Bool {
+  var maze = CellMaze.new<lanes, rows>()
+  maze.load(cube, cube)
+  expect_measure(edit maze, cube, start)
+}
+
+fn expect_measure<lanes, rows>(
+  edit maze: CellMaze<lanes, rows>,
+  cube: Cube,
+  start: Position,
+) -> Bool {
   var space = Space(cube.size), flood = Flood(cube.size)
   space.load(cube)
   survey = space.survey(start) else panic("the rod fits in every cell")
-  var maze = CellMaze.new<lanes, rows>()
-  maze.load(cube, cube)
   maze.start_at(start)
   measure = maze.measure(survey.score())
   expect measure is not :too_weak
@@ -59,4 +67,20 @@ test "it does so in the widest cube of each layout" {
   expect expect_plain_measure<8, 2>(samples.slotted_cube(21), random_cell(21, 1))
   expect expect_plain_measure<8, 4>(samples.slotted_cube(33), random_cell(33, 1))
   expect expect_plain_measure<16, 16>(samples.slotted_cube(63), random_cell(63, 1))
+}
+
+test "what it kept of one maze never misleads it about the next" {
+  set_time_limit(120s)
+  var cube = gated_cube(7, 45, 1), rng = random.new(1), maze = CellMaze.new<4, 1>(), kept = 0
+  maze.load(cube, cube)
+  gates =
+    plain.squares_where(7, at => at.is_inside_frame(7) and (at.column + at.row) % 2 == 1).list()
+  for turn in 0..3000 {
+    (face, gate) = (rng.below(3), gates[rng.below(gates.size)])
+    cube.plates[face].flip(gate)
+    maze.flip(face, gate)
+    kept += Int(expect_measure(edit maze, cube, random_cell(7, u32(turn / 20))))
+  }
+
+  expect 500 < kept < 2900
 }

@@ -116,3 +116,58 @@ pub inline fn Ways.floods<lanes, rows>(
 
   true
 }
+
+// Returns the passages that have both ends among these cells.
+pub inline fn among<lanes, rows>(
+  open: Passages<lanes, rows>,
+  cells: Board<lanes, rows>,
+) -> Passages<lanes, rows> {
+  passages<lanes, rows>((axis, color) => {
+    next = ahead(cells[1 - color], color, axis)
+    half<lanes, rows>((r, k) => open[axis][color][r][k] & cells[color][r][k] & next[r][k])
+  })
+}
+
+pub inline fn has_all<lanes, rows>(
+  open: Passages<lanes, rows>,
+  wanted: Passages<lanes, rows>,
+) -> Bool {
+  is_blank<lanes, rows>((r, k) => {
+    var missing: u64 = 0
+    for axis in 0..3 {
+      for color in 0..2 {
+        missing |= wanted[axis][color][r][k] & ~open[axis][color][r][k]
+      }
+    }
+
+    missing
+  })
+}
+
+// Adds passages between cells that were joined already, by a longer way. Each call gets around
+// longer detours than the last.
+pub inline fn add_shortcuts<lanes, rows>(edit open: Passages<lanes, rows>) {
+  complete_squares(edit open, 0, 1)
+  complete_squares(edit open, 1, 2)
+  complete_squares(edit open, 2, 0)
+}
+
+// Where four cells in a square are joined along three of its sides, this adds the fourth.
+inline fn complete_squares<lanes, rows>(edit open: Passages<lanes, rows>, first: Int, second: Int) {
+  var squares = board.empty<lanes, rows>()
+  for color in 0..2 {
+    (a, b) = (open[first][color], ahead(open[first][1 - color], color, second))
+    (c, d) = (open[second][color], ahead(open[second][1 - color], color, first))
+    squares[color] = half<lanes, rows>((r, k) => {
+      (a[r][k] & b[r][k] & c[r][k]) | (majority(a[r][k], b[r][k], c[r][k]) & d[r][k])
+    })
+  }
+
+  for color in 0..2 {
+    (b, d) = (behind(squares[1 - color], color, second), behind(squares[1 - color], color, first))
+    open[first][color] =
+      half<lanes, rows>((r, k) => open[first][color][r][k] | squares[color][r][k] | b[r][k])
+    open[second][color] =
+      half<lanes, rows>((r, k) => open[second][color][r][k] | squares[color][r][k] | d[r][k])
+  }
+}

@@ -19,13 +19,23 @@ pub inline fn width(rows: Int) -> Int {
   if rows == 1 { 8 } else if rows == 2 { 10 } else if rows == 4 { 16 } else { 32 }
 }
 
+// Builds a half from a function of the row and the lane.
 pub inline fn half<lanes, rows>(word: fn(Int, Int) -> u64) -> Half<lanes, rows> {
   var words = [[u64(0); lanes]; rows]
-  for row in 0..rows {
-    for lane in 0..lanes { words[row][lane] = word(row, lane) }
-  }
-
+  update(edit words, (r, k, _) => word(r, k))
   words
+}
+
+// Changes each word in place. Assigning a whole half to memory copies it in small pieces, which
+// stalls the next vector that loads it.
+pub inline fn update<lanes, rows>(edit words: Half<lanes, rows>, change: fn(Int, Int, u64) -> u64) {
+  for row in 0..rows {
+    for lane in 0..lanes { words[row][lane] = change(row, lane, words[row][lane]) }
+  }
+}
+
+pub inline fn store<lanes, rows>(edit to: Board<lanes, rows>, from: Board<lanes, rows>) {
+  for color in 0..2 { update(edit to[color], (r, k, _) => from[color][r][k]) }
 }
 
 // Builds a board from a function of the color, the row and the lane.
@@ -64,6 +74,16 @@ pub inline fn total<lanes, rows>(number: fn(Int, Int) -> u64) -> Int {
 
   for lane in 0..lanes { sum = sum +% sums[lane] }
   Int(sum)
+}
+
+// Adds up three numbers at once, in separate bits of one sum. Each total has to be under 2^20.
+pub inline fn totals<lanes, rows>(numbers: fn(Int, Int) -> (u64, u64, u64)) -> (Int, Int, Int) {
+  sum = total<lanes, rows>((r, k) => {
+    (first, second, third) = numbers(r, k)
+    first +% (second <<% 20) +% (third <<% 40)
+  })
+
+  (sum & 0xf_ffff, (sum >> 20) & 0xf_ffff, sum >> 40)
 }
 
 pub inline fn ones(word: u64) -> u64 { u64(word.count_ones()) }

@@ -4,12 +4,13 @@
 // front. So this first fills in all the dead ends at once, from their tips, until only the route is
 // left, and then floods outward from the whole route. Each takes about as many steps as the deepest
 // dead end, and most changes are seen to score too little on the way.
+import cpu/simd512
 import ./board { Board, Half, half, ones, total }
 import ./cube { Cube, Position }
 import ./grid { Square }
 import ./region { Flood }
 import ./score { Counts }
-import ./ways { Passages, Ways }
+import ./ways { Passages, Ways, one_or_more, two_or_more }
 
 // The axes of each plate's columns and rows.
 const axes = [[0, 1], [0, 2], [2, 1]]
@@ -81,7 +82,9 @@ pub inline fn CellMaze.flip<lanes, rows>(edit self, face: Int, gate: Square) {
   column = @slices[axes[face][0] * @width + ((gate.column - 1) >> 1)]
   row = @slices[axes[face][1] * @width + ((gate.row - 1) >> 1)]
   edit open = @extruded[face][gate.column & 1]
-  open = board.of<lanes, rows>((c, r, k) => open[c][r][k] ^ (column[c][r][k] & row[c][r][k]))
+  for c in 0..2 {
+    board.update(edit open[c], (r, k, word) => word ^ (column[c][r][k] & row[c][r][k]))
+  }
 }
 
 // The start has to be one of the region's cells.
@@ -105,31 +108,43 @@ inline fn CellMaze.passages<lanes, rows>(self) -> Passages<lanes, rows> {
 }
 
 // Gives up as soon as the maze is sure to score less than the target.
-pub inline fn CellMaze.measure<lanes, rows>(edit self, target: F64) -> Measure {
+pub simd fn CellMaze.measure<lanes, rows>(edit self, target: F64) -> Measure {
+  simd512.enable()
   open = Ways(@passages())
-  (joined, several) = open.any_and_several()
-  tips = board.of<lanes, rows>((c, r, k) => joined[c][r][k] & ~several[c][r][k] & ~@start[c][r][k])
-  var limits = limits_of(open, joined, tips)
+  joined = board.of<lanes, rows>((c, r, k) => one_or_more(open.at(c, r, k), 0))
+  inner = board.of<lanes, rows>((c, r, k) => two_or_more(open.at(c, r, k), @start[c][r][k]))
+  tips = board.of<lanes, rows>((c, r, k) => joined[c][r][k] & ~inner[c][r][k])
+
+  // The limits leave out pockets of one or two cells, which are most of what the rod can't reach.
+  pairs = open.toward(tips[1], 0, (r, k, six) => one_or_more(six, 0) & tips[0][r][k])
+  (reachable, dead_ends, inner_count) = board.totals<lanes, rows>((r, k) => {
+    passages = ways.count(open.at(0, r, k), u64.max_value())
+    paired = ones(pairs[r][k])
+    (
+      ones_in(joined, r, k) +% passages -% (paired +% paired +% paired),
+      ones_in(tips, r, k) -% (paired +% paired),
+      ones(inner[0][r][k]),
+    )
+  })
 
   // Once a step fills only one cell, so does every later one, and what's left has no branches.
-  var even = half<lanes, rows>((r, k) => several[0][r][k] | @start[0][r][k])
-  var odd = @unfilled(open, even, 1), even_count = count(even), steps = 1
+  var even = inner[0], odd = @unfilled(open, even, 1), even_count = inner_count, steps: u16 = 1
   loop {
     (even_before, odd_before, count_before) = (even, odd, even_count)
     even = @unfilled(open, odd, 0)
-    odd = @unfilled(open, even, 1)
     even_count = count(even)
     steps += 2
-    limits.length = 2 * (2 * even_count + steps)
-    if not score.could_reach(limits, target) { return :too_weak }
+    length = 2 * (2 * even_count + steps)
+    if not score.could_reach(Counts { length, dead_ends, reachable }, target) { return :too_weak }
+    odd = @unfilled(open, even, 1)
     if count_before - even_count <= 1 {
-      @measured.next[0] = half<lanes, rows>((r, k) => even_before[r][k] ^ even[r][k])
-      @measured.next[1] = half<lanes, rows>((r, k) => odd_before[r][k] ^ odd[r][k])
+      board.update(edit @measured.next[0], (r, k, _) => even_before[r][k] ^ even[r][k])
+      board.update(edit @measured.next[1], (r, k, _) => odd_before[r][k] ^ odd[r][k])
       break
     }
   }
 
-  @measured.trunk = [even, odd]
+  board.store(edit @measured.trunk, [even, odd])
   @flood_from_trunk(open, [even, odd], tips)
 }
 
@@ -140,20 +155,7 @@ inline fn CellMaze.unfilled<lanes, rows>(
   others: Half<lanes, rows>,
   color: Int,
 ) -> Half<lanes, rows> {
-  through = open.between(others, color)
-  half<lanes, rows>((r, k) => through[r][k] | @start[color][r][k])
-}
-
-// Counts all but the pockets of one or two cells, which are most of what the rod can't reach.
-inline fn limits_of<lanes, rows>(
-  open: Ways<lanes, rows>,
-  joined: Board<lanes, rows>,
-  tips: Board<lanes, rows>,
-) -> Counts {
-  beside_tip = open.beside(tips[1], 0)
-  pairs = total<lanes, rows>((r, k) => ones(tips[0][r][k] & beside_tip[r][k]))
-  reachable = count_both(joined) + open.count_at(joined[0]) - 3 * pairs
-  Counts { length: reachable, dead_ends: count_both(tips) - 2 * pairs, reachable }
+  open.toward(others, color, (r, k, six) => two_or_more(six, @start[color][r][k]))
 }
 
 // Floods the cells in the reverse of the order that they were filled in. The branch at the trunk's
@@ -164,32 +166,36 @@ inline fn CellMaze.flood_from_trunk<lanes, rows>(
   trunk: Board<lanes, rows>,
   tips: Board<lanes, rows>,
 ) -> Measure {
-  var even = trunk[0], odd = trunk[1], steps = 0
-  var last = board.empty<lanes, rows>()
+  trunk_steps = count_both(trunk) - 1
+  var even = trunk[0], odd = trunk[1], steps: u16 = 0
   loop {
-    beside_even = open.beside(even, 1)
-    more_odd = half<lanes, rows>((r, k) => odd[r][k] | beside_even[r][k])
-    beside_odd = open.beside(more_odd, 0)
-    more_even = half<lanes, rows>((r, k) => even[r][k] | beside_odd[r][k])
-    last[1] = half<lanes, rows>((r, k) => odd[r][k] ^ more_odd[r][k])
+    more_odd = open.toward(even, 1, (r, k, six) => one_or_more(six, odd[r][k]))
+    more_even = open.toward(more_odd, 0, (r, k, six) => one_or_more(six, even[r][k]))
+    board.update(edit @measured.farthest[1], (r, k, _) => odd[r][k] ^ more_odd[r][k])
     odd = more_odd
     if board.is_blank<lanes, rows>((r, k) => even[r][k] ^ more_even[r][k]) { break }
-    last[0] = half<lanes, rows>((r, k) => even[r][k] ^ more_even[r][k])
+    board.update(edit @measured.farthest[0], (r, k, _) => even[r][k] ^ more_even[r][k])
     even = more_even
     steps += 2
   }
 
-  steps += Int(not board.is_blank<lanes, rows>((r, k) => last[1][r][k]))
-  @measured.farthest = last
-  (cells, passages) = (count_both([even, odd]), open.count_at(even))
-  if passages >= cells { return :has_loop }
-
-  // An odd start with no trunk beyond it has nothing to flood in the first step.
-  trunk_steps = count_both(trunk) - 1
-  length = trunk_steps + steps - Int((trunk_steps == 0) & (steps > 0) & (@start_color == 1))
-  tip_count = total<lanes, rows>(
-    (r, k) => ones(tips[0][r][k] & even[r][k]) +% ones(tips[1][r][k] & odd[r][k])
+  (cells, passages, tip_count) = board.totals<lanes, rows>(
+    (r, k) => (
+      ones(even[r][k]) +% ones(odd[r][k]),
+      ways.count(open.at(0, r, k), even[r][k]),
+      ones(tips[0][r][k] & even[r][k]) +% ones(tips[1][r][k] & odd[r][k]),
+    )
   )
+  if passages >= cells { return :has_loop }
+  var length = trunk_steps
+    + steps
+    + Int(not board.is_blank<lanes, rows>((r, k) => @measured.farthest[1][r][k]))
+  if trunk_steps == 0 {
+    // An odd start has nothing to flood in the first step, and a start with no way out is its own
+    // goal.
+    if cells == 1 { @measured.farthest = @start } else { length -= @start_color }
+  }
+
   :counted(Counts {
     length: 2 * length,
     dead_ends: tip_count - Int(tip_count > 0),
@@ -199,7 +205,9 @@ inline fn CellMaze.flood_from_trunk<lanes, rows>(
 
 // Keeps the maze that was last counted, for `goal`. Returns false if the counts are wrong, because
 // some of the trunk is a loop that the rod can't reach. A loop has no tip, so it's never filled.
-pub inline fn CellMaze.keep<lanes, rows>(edit self) -> Bool {
+pub simd fn CellMaze.keep<lanes, rows>(edit self) -> Bool {
+  simd512.enable()
+
   // The last trunk was all one piece. So it still is if there's a way around each passage that it
   // has lost, and if it meets the new one, a flood can then begin all along it.
   var joined = @passages(), sources = @kept.trunk, rounds = 0
@@ -207,7 +215,6 @@ pub inline fn CellMaze.keep<lanes, rows>(edit self) -> Bool {
     sources = @start
   }
 
-  trunk_passages = ways.among(joined, @measured.trunk)
   while not ways.has_all(joined, @trunk_passages) {
     if rounds == @width {
       sources = @start
@@ -219,7 +226,12 @@ pub inline fn CellMaze.keep<lanes, rows>(edit self) -> Bool {
   }
 
   if not Ways(joined).floods(sources, @measured.trunk) { return false }
-  (@kept, @trunk_passages) = (@measured, trunk_passages)
+  trunk_passages = ways.among(@passages(), @measured.trunk)
+  for axis in 0..3 {
+    board.store(edit @trunk_passages[axis], trunk_passages[axis])
+  }
+
+  @kept = @measured
   true
 }
 
@@ -247,5 +259,9 @@ inline fn count<lanes, rows>(cells: Half<lanes, rows>) -> Int {
 }
 
 inline fn count_both<lanes, rows>(cells: Board<lanes, rows>) -> Int {
-  total<lanes, rows>((r, k) => ones(cells[0][r][k]) +% ones(cells[1][r][k]))
+  total<lanes, rows>((r, k) => ones_in(cells, r, k))
+}
+
+inline fn ones_in<lanes, rows>(cells: Board<lanes, rows>, r: Int, k: Int) -> u64 {
+  ones(cells[0][r][k]) +% ones(cells[1][r][k])
 }

@@ -1,6 +1,6 @@
 // The passages between a regular maze's cells, and the steps of a flood through all of them at
 // once.
-import ./board { Board, Half, ahead, behind, half, is_blank }
+import ./board { Board, Half, ahead, behind, half, is_blank, ones }
 
 // For each axis, the cells that have a passage to the next cell.
 pub type Passages<lanes, rows> = [Board<lanes, rows>; 3]
@@ -20,76 +20,58 @@ pub inline fn Ways.new<lanes, rows>(forward: Passages<lanes, rows>) -> Ways<lane
   Ways { forward, backward }
 }
 
-// Returns the cells of this color that have a way to any of the others.
-pub inline fn Ways.beside<lanes, rows>(
-  self,
-  others: Half<lanes, rows>,
-  color: Int,
-) -> Half<lanes, rows> {
-  // The side that needs no rotation is ready sooner, so the two sides are kept apart until the end.
-  var onward = half<lanes, rows>((_, _) => 0), back = onward
-  for axis in reverse 0..3 {
-    (next, last) = (ahead(others, color, axis), behind(others, color, axis))
-    onward = half<lanes, rows>((r, k) => onward[r][k] | (next[r][k] & @forward[axis][color][r][k]))
-    back = half<lanes, rows>((r, k) => back[r][k] | (last[r][k] & @backward[axis][color][r][k]))
-  }
-
-  half<lanes, rows>((r, k) => onward[r][k] | back[r][k])
+// Returns a word's ways along x, y and z, forward and then backward.
+pub inline fn Ways.at<lanes, rows>(self, color: Int, r: Int, k: Int) -> Six {
+  (
+    @forward[0][color][r][k],
+    @forward[1][color][r][k],
+    @forward[2][color][r][k],
+    @backward[0][color][r][k],
+    @backward[1][color][r][k],
+    @backward[2][color][r][k],
+  )
 }
 
-// Returns the cells of this color that have ways to at least two of the others.
-pub inline fn Ways.between<lanes, rows>(
+// Works out each word of this color from its ways to the others, which have the other color.
+pub inline fn Ways.toward<lanes, rows>(
   self,
   others: Half<lanes, rows>,
   color: Int,
+  word: fn(Int, Int, Six) -> u64,
 ) -> Half<lanes, rows> {
-  // A count has reached 2 once it has gone from odd to even.
-  var odd = half<lanes, rows>((_, _) => 0), several = odd
-  for axis in reverse 0..3 {
-    (next, last) = (ahead(others, color, axis), behind(others, color, axis))
-    one = half<lanes, rows>((r, k) => odd[r][k] ^ (next[r][k] & @forward[axis][color][r][k]))
-    two = half<lanes, rows>((r, k) => one[r][k] ^ (last[r][k] & @backward[axis][color][r][k]))
-    several = half<lanes, rows>(
-      (r, k) => several[r][k] | ((odd[r][k] & ~one[r][k]) | (one[r][k] & ~two[r][k]))
+  (x, y, z) = (ahead(others, color, 0), ahead(others, color, 1), ahead(others, color, 2))
+  (back_x, back_y, back_z) =
+    (behind(others, color, 0), behind(others, color, 1), behind(others, color, 2))
+  half<lanes, rows>((r, k) => {
+    (a, b, c, d, e, f) = @at(color, r, k)
+    word(
+      r,
+      k,
+      (a & x[r][k], b & y[r][k], c & z[r][k], d & back_x[r][k], e & back_y[r][k], f & back_z[r][k]),
     )
-    odd = two
-  }
-
-  several
-}
-
-// Returns the cells that have any way out, and those that have more than one.
-pub inline fn Ways.any_and_several<lanes, rows>(self) -> (Board<lanes, rows>, Board<lanes, rows>) {
-  var joined = board.empty<lanes, rows>(), several = joined
-  for axis in 0..3 {
-    several = board.of<lanes, rows>((c, r, k) => {
-      several[c][r][k]
-        | majority(joined[c][r][k], @forward[axis][c][r][k], @backward[axis][c][r][k])
-    })
-
-    joined = board.of<lanes, rows>((c, r, k) => {
-      joined[c][r][k] | @forward[axis][c][r][k] | @backward[axis][c][r][k]
-    })
-  }
-
-  (joined, several)
-}
-
-inline fn majority(a: u64, b: u64, c: u64) -> u64 { (a & b) | (c & (a | b)) }
-
-// Counts the passages that meet these even cells. Each passage has just one even end.
-pub inline fn Ways.count_at<lanes, rows>(self, even: Half<lanes, rows>) -> Int {
-  board.total<lanes, rows>((r, k) => {
-    var sum: u64 = 0
-    for axis in 0..3 {
-      sum = sum
-        +% board.ones(@forward[axis][0][r][k] & even[r][k])
-        +% board.ones(@backward[axis][0][r][k] & even[r][k])
-    }
-
-    sum
   })
 }
+
+// A word for each direction. The functions below are grouped so that they take few instructions.
+pub type Six = (u64, u64, u64, u64, u64, u64)
+
+pub inline fn one_or_more(six: Six, also: u64) -> u64 {
+  (a, b, c, d, e, f) = six
+  (((also | c) | b) | a) | ((f | e) | d)
+}
+
+pub inline fn two_or_more(six: Six, also: u64) -> u64 {
+  (a, b, c, d, e, f) = six
+  (majority(a, b, c) | majority(d, e, f) | also) | (((c | b) | a) & ((f | e) | d))
+}
+
+pub inline fn count(six: Six, among: u64) -> u64 {
+  (a, b, c, d, e, f) = six
+  (ones(a & among) +% ones(b & among) +% ones(c & among))
+    +% (ones(d & among) +% ones(e & among) +% ones(f & among))
+}
+
+inline fn majority(a: u64, b: u64, c: u64) -> u64 { (a & b) | (c & (a ^ b)) }
 
 // Tests whether a flood from the sources reaches all of the targets.
 pub inline fn Ways.floods<lanes, rows>(
@@ -103,8 +85,7 @@ pub inline fn Ways.floods<lanes, rows>(
   ) {
     before = wet
     for color in 0..2 {
-      more = @beside(wet[1 - color], color)
-      wet[color] = half<lanes, rows>((r, k) => wet[color][r][k] | more[r][k])
+      wet[color] = @toward(wet[1 - color], color, (r, k, six) => one_or_more(six, wet[color][r][k]))
     }
 
     if is_blank<lanes, rows>(

@@ -7,6 +7,7 @@
 import cpu/simd512
 import ./board { Board, Half, half, ones, total }
 import ./cube { Cube, Position }
+import ./gauge { Gauge, Measure }
 import ./grid { Square }
 import ./region { Flood }
 import ./score { Counts }
@@ -37,9 +38,6 @@ data Trail<lanes, rows> {
   farthest: Board<lanes, rows>,
 }
 
-// Counts are true only if `keep` then agrees. Otherwise the true score is no higher than theirs.
-pub type Measure = too_weak | has_loop | counted(Counts)
-
 // It has no cells until it's loaded.
 pub fn CellMaze.new<lanes, rows>() -> CellMaze<lanes, rows> {
   empty = board.empty<lanes, rows>()
@@ -56,8 +54,43 @@ pub fn CellMaze.new<lanes, rows>() -> CellMaze<lanes, rows> {
   }
 }
 
-// Takes on the part of the cube whose cells `region` allows.
-pub simd fn CellMaze.load<lanes, rows>(edit self, cube: Cube, region: Cube) {
+pub CellMaze<lanes, rows> is Gauge {
+  fn start_at(edit self, start: Position) {
+    @start = board.empty<lanes, rows>()
+    board.add(edit @start, start)
+    @start_color = u8(board.color_of(start))
+  }
+
+  fn load(edit self, cube: Cube, region: Cube) -> Bool {
+    @extrude(cube, region)
+    true
+  }
+
+  inline fn change(edit self, face: Int, opened: Square, closed: Square) {
+    @flip(face, opened)
+    @flip(face, closed)
+  }
+
+  inline fn undo(edit self, face: Int, opened: Square, closed: Square) {
+    @change(face, closed, opened)
+  }
+
+  fn measure(edit self, target: F64) -> Measure { @fill_dead_ends(target) }
+
+  simd fn any_goal(self) -> Position? {
+    if not @is_trunk_whole() { return none }
+    color = @measured.farthest_color()
+    board.any_cell(@measured.farthest[color], color)
+  }
+
+  fn keep(edit self) -> Bool { @keep_trail() }
+
+  fn goal(self, cube: Cube, start: Position, edit flood: Flood) -> Position {
+    @kept.goal(cube, start, edit flood)
+  }
+}
+
+simd fn CellMaze.extrude<lanes, rows>(edit self, cube: Cube, region: Cube) {
   (width, empty) = (cube.size / 2, board.empty<lanes, rows>())
   (@width, @slices, @extruded) = (u8(width), List.filled(3 * width, empty), [[empty; 2]; 3])
   for z in 0..width {
@@ -78,20 +111,13 @@ pub simd fn CellMaze.load<lanes, rows>(edit self, cube: Cube, region: Cube) {
 }
 
 // Opens a gate that's closed, or closes one that's open.
-pub inline fn CellMaze.flip<lanes, rows>(edit self, face: Int, gate: Square) {
+inline fn CellMaze.flip<lanes, rows>(edit self, face: Int, gate: Square) {
   column = @slices[axes[face][0] * @width + ((gate.column - 1) >> 1)]
   row = @slices[axes[face][1] * @width + ((gate.row - 1) >> 1)]
   edit open = @extruded[face][gate.column & 1]
   for c in 0..2 {
     board.update(edit open[c], (r, k, word) => word ^ (column[c][r][k] & row[c][r][k]))
   }
-}
-
-// The start has to be one of the region's cells.
-pub fn CellMaze.start_at<lanes, rows>(edit self, start: Position) {
-  @start = board.empty<lanes, rows>()
-  board.add(edit @start, start)
-  @start_color = u8(board.color_of(start))
 }
 
 // The rod can go along an axis where both of the plates that have that axis let it.
@@ -107,8 +133,7 @@ inline fn CellMaze.passages<lanes, rows>(self) -> Passages<lanes, rows> {
   }))
 }
 
-// Gives up as soon as the maze is sure to score less than the target.
-pub simd fn CellMaze.measure<lanes, rows>(edit self, target: F64) -> Measure {
+simd fn CellMaze.fill_dead_ends<lanes, rows>(edit self, target: F64) -> Measure {
   simd512.enable()
   open = Ways(@passages())
   joined = board.of<lanes, rows>((c, r, k) => one_or_more(open.at(c, r, k), 0))
@@ -187,9 +212,7 @@ inline fn CellMaze.flood_from_trunk<lanes, rows>(
     )
   )
   if passages >= cells { return :has_loop }
-  var length = trunk_steps
-    + steps
-    + Int(not board.is_blank<lanes, rows>((r, k) => @measured.farthest[1][r][k]))
+  var length = trunk_steps + steps + @measured.farthest_color()
   if trunk_steps == 0 {
     // An odd start has nothing to flood in the first step, and a start with no way out is its own
     // goal.
@@ -203,11 +226,9 @@ inline fn CellMaze.flood_from_trunk<lanes, rows>(
   })
 }
 
-// Keeps the maze that was last counted, for `goal`. Returns false if the counts are wrong, because
-// some of the trunk is a loop that the rod can't reach. A loop has no tip, so it's never filled.
-pub simd fn CellMaze.keep<lanes, rows>(edit self) -> Bool {
-  simd512.enable()
-
+// A loop has no tip, so it's never filled, and it passes for part of the trunk even if the rod
+// can't reach it.
+inline fn CellMaze.is_trunk_whole<lanes, rows>(self) -> Bool {
   // The last trunk was all one piece. So it still is if there's a way around each passage that it
   // has lost, and if it meets the new one, a flood can then begin all along it.
   var joined = @passages(), sources = @kept.trunk, rounds = 0
@@ -225,7 +246,12 @@ pub simd fn CellMaze.keep<lanes, rows>(edit self) -> Bool {
     rounds += 1
   }
 
-  if not Ways(joined).floods(sources, @measured.trunk) { return false }
+  Ways(joined).floods(sources, @measured.trunk)
+}
+
+simd fn CellMaze.keep_trail<lanes, rows>(edit self) -> Bool {
+  simd512.enable()
+  if not @is_trunk_whole() { return false }
   trunk_passages = ways.among(@passages(), @measured.trunk)
   for axis in 0..3 {
     board.store(edit @trunk_passages[axis], trunk_passages[axis])
@@ -235,23 +261,21 @@ pub simd fn CellMaze.keep<lanes, rows>(edit self) -> Bool {
   true
 }
 
-// Returns the goal that a Space would choose in the maze that was last kept, given its cube and
-// start.
-pub simd fn CellMaze.goal<lanes, rows>(
-  self,
-  cube: Cube,
-  start: Position,
-  edit flood: Flood,
-) -> Position {
-  color = Int(count(@kept.farthest[1]) > 0)
-  if count(@kept.farthest[color]) == 1 { return board.any_cell(@kept.farthest[color], color) }
-  farthest = if count_both(@kept.trunk) == 1 {
+simd fn Trail.goal<lanes, rows>(self, cube: Cube, start: Position, edit flood: Flood) -> Position {
+  color = @farthest_color()
+  if count(@farthest[color]) == 1 { return board.any_cell(@farthest[color], color) }
+  farthest = if count_both(@trunk) == 1 {
     flood.farthest(cube, start)
   } else {
-    flood.farthest(cube, board.any_cell(@kept.next[0], 0), board.any_cell(@kept.next[1], 1))
+    flood.farthest(cube, board.any_cell(@next[0], 0), board.any_cell(@next[1], 1))
   }
 
   farthest else panic("the flood began in a cell")
+}
+
+// The even half is left over from an earlier step, unless the odd half is empty.
+inline fn Trail.farthest_color<lanes, rows>(self) -> Int {
+  Int(not board.is_blank<lanes, rows>((r, k) => @farthest[1][r][k]))
 }
 
 inline fn count<lanes, rows>(cells: Half<lanes, rows>) -> Int {

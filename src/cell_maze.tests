@@ -11,7 +11,7 @@ fn has_loop(cube: Cube, start: Position) -> Bool {
 // Returns whether the maze was counted and kept.
 fn expect_plain_measure<lanes, rows>(cube: Cube, start: Position) -> Bool {
   var maze = CellMaze.new<lanes, rows>()
-  maze.load(cube, cube)
+  expect maze.load(cube, cube)
   expect_measure(edit maze, cube, start)
 }
 
@@ -32,6 +32,10 @@ fn expect_measure<lanes, rows>(
   }
 
   expect counts.score() >= survey.score()
+  if maze.any_goal() is some(goal) {
+    expect plain.distances(cube, start).get(goal) == survey.length
+  }
+
   if not maze.keep() {
     expect space.positions().any(at => has_loop(cube, at))
     return false
@@ -72,7 +76,7 @@ test "it does so in the widest cube of each layout" {
 test "what it kept of one maze never misleads it about the next" {
   set_time_limit(120s)
   var cube = gated_cube(7, 45, 1), rng = random.new(1), maze = CellMaze.new<4, 1>(), kept = 0
-  maze.load(cube, cube)
+  expect maze.load(cube, cube)
   gates =
     plain.squares_where(7, at => at.is_inside_frame(7) and (at.column + at.row) % 2 == 1).list()
   for turn in 0..3000 {

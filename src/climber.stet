@@ -1,21 +1,22 @@
 // One climber of the search. It changes its cube in place, and undoes a change that scores too
 // little.
 //
-// A CellMaze measures nearly every try. A Space floods the rest: a start that's outside the
-// CellMaze's region, or a maze with a loop. Both give the same score and the same goal.
+// A Gauge measures nearly every try. A Space floods the rest: a start that's outside the
+// Gauge's region, or a maze with a loop. Both give the same score and the same goal.
 import random { Rng }
-import ./cell_maze { CellMaze }
 import ./cube { Cube, Position }
+import ./gauge { Gauge }
 import ./grid { GridSize, Squares }
 import ./region { Flood, Region }
 import ./score { Bar }
 import ./slots { Change, Lattice, Loops }
 import ./space { Space }
 
-// `region` is the start's, if it's a cell in one, and `cells` is up to date only then. The goal is
-// seldom needed, so it's none until then if `cells` measured the maze.
-pub type Climber<lanes, rows> {
-  cells: CellMaze<lanes, rows>,
+// `region` is the one that's loaded in the gauge, if that's up to date, and the start is then one
+// of its cells. The goal is seldom needed, so it's none until it is, if the gauge measured the
+// maze.
+pub type Climber<G> {
+  gauge: G,
   pub readonly cube: Cube,
   pub readonly start: Position,
   pub readonly score: F64,
@@ -28,11 +29,12 @@ pub type Climber<lanes, rows> {
 }
 
 // Starts from random slots. Returns none if the rod fits nowhere in them.
-pub fn Climber.new<lanes, rows>(
+pub fn Climber.new<G: Gauge>(
   size: GridSize,
   lattices: [Lattice],
+  take gauge: G,
   take rng: Rng,
-) -> Climber<lanes, rows>? {
+) -> Climber<G>? {
   var cube = Cube { size, plates: [Squares {}; 3] }, loops = List<Loops>()
   for face, lattice in lattices {
     (plate, its_loops) = lattice.random_slots(edit rng)
@@ -43,7 +45,7 @@ pub fn Climber.new<lanes, rows>(
   var space = Space(size)
   start = try space.random_position(cube, edit rng)
   var climber = Climber {
-    cells: CellMaze.new<lanes, rows>(),
+    gauge,
     cube,
     start,
     score: 0.0,
@@ -61,33 +63,35 @@ pub fn Climber.new<lanes, rows>(
 
 // The start mostly stays put. A jump gets it out of a pocket that a decoration has walled in, and
 // starting from the goal lets the route grow at its other end.
-pub inline fn Climber.try_change<lanes, rows>(edit self, lattices: [Lattice], temperature: F64) {
+pub inline fn Climber.try_change<G: Gauge>(edit self, lattices: [Lattice], temperature: F64) {
   face = @rng.below(3)
   change = @loops[face].random_change(edit @rng)
   roll = @rng.below(256)
-  if roll is 1..=8 and @goal is none { @goal = @cells.goal(@cube, @start, edit @flood) }
-  @flip(face, change)
+  if roll is 1..=8 and @goal is none { @goal = @gauge.goal(@cube, @start, edit @flood) }
+  if change is some(gates) {
+    @flip(face, gates)
+    if @region is not none { @gauge.change(face, gates.opened, gates.closed) }
+  }
+
   is_kept = if roll > 8 and @region is not none {
     @try_cell(lattices, @start, Bar(@score, temperature, @rng.float()))
   } else {
     @try_unusual_start(lattices, roll, temperature)
   }
 
-  if not is_kept { @flip(face, change) } else if change is some(gates) { @loops[face].make(gates) }
+  gates = change else return
+  if is_kept { return @loops[face].make(gates) }
+  @flip(face, gates)
+  if @region is not none { @gauge.undo(face, gates.opened, gates.closed) }
 }
 
-inline fn Climber.flip<lanes, rows>(edit self, face: Int, change: Change?) {
-  gates = change else return
+inline fn Climber.flip<G>(edit self, face: Int, gates: Change) {
   @cube.plates[face].flip(gates.opened)
   @cube.plates[face].flip(gates.closed)
-  if @region is not none {
-    @cells.flip(face, gates.opened)
-    @cells.flip(face, gates.closed)
-  }
 }
 
 // This and the other tries return whether they kept the maze.
-fn Climber.try_unusual_start<lanes, rows>(
+fn Climber.try_unusual_start<G: Gauge>(
   edit self,
   lattices: [Lattice],
   roll: Int,
@@ -104,15 +108,15 @@ fn Climber.try_unusual_start<lanes, rows>(
 
 // Tries a far end of some part of the maze. If a start could be just anywhere, the best one would
 // be a step inside a corridor, where the square behind it would score as a dead end.
-fn Climber.try_far_end<lanes, rows>(
+fn Climber.try_far_end<G: Gauge>(
   edit self,
   lattices: [Lattice],
   somewhere: Position,
   bar: Bar,
 ) -> Bool {
-  if Region.around(lattices, somewhere) is not none
-      and @flood.farthest(@cube, somewhere) is some(end) {
-    return @try_start(lattices, end, bar)
+  if Region.around(lattices, somewhere) is some(region) {
+    if @region == region and @far_ends_fall_short(somewhere, bar) { return false }
+    if @flood.farthest(@cube, somewhere) is some(end) { return @try_start(lattices, end, bar) }
   }
 
   @space.load(@cube)
@@ -120,58 +124,67 @@ fn Climber.try_far_end<lanes, rows>(
   @try_start(lattices, survey.goal, bar)
 }
 
-fn Climber.try_start<lanes, rows>(
-  edit self,
-  lattices: [Lattice],
-  start: Position,
-  bar: Bar,
-) -> Bool {
+// With no loop, every far end of a part begins one of its longest routes, so they all score the
+// same. That's quicker to find out than which of them a flood would choose.
+fn Climber.far_ends_fall_short<G: Gauge>(edit self, somewhere: Position, bar: Bar) -> Bool {
+  var falls_short = false
+  @gauge.start_at(Position { x: somewhere.x | 1, y: somewhere.y | 1, z: somewhere.z | 1 })
+  if @gauge.measure(0.0) is :counted(_) and @gauge.any_goal() is some(end) {
+    @gauge.start_at(end)
+    falls_short = match @gauge.measure(bar.estimate) {
+      :too_weak => true
+      :has_loop => false
+      :counted(counts) => not bar.is_met_by(counts.score())
+    }
+  }
+
+  @gauge.start_at(@start)
+  falls_short
+}
+
+fn Climber.try_start<G: Gauge>(edit self, lattices: [Lattice], start: Position, bar: Bar) -> Bool {
   if @region is none or region_of_cell(lattices, start) != @region {
     return @try_flood(lattices, start, bar)
   }
 
-  @cells.start_at(start)
+  @gauge.start_at(start)
   is_kept = @try_cell(lattices, start, bar)
-  if not is_kept { @cells.start_at(@start) }
+  if not is_kept { @gauge.start_at(@start) }
   is_kept
 }
 
-// The start has to be the one that `cells` has.
-inline fn Climber.try_cell<lanes, rows>(
+// The start has to be the one that the gauge has.
+inline fn Climber.try_cell<G: Gauge>(
   edit self,
   lattices: [Lattice],
   start: Position,
   bar: Bar,
 ) -> Bool {
-  match @cells.measure(bar.estimate) {
+  match @gauge.measure(bar.estimate) {
     :too_weak => false
     :has_loop => @try_flood(lattices, start, bar)
     :counted(counts) => {
       if not bar.is_met_by(counts.score()) { return false }
-      if not @cells.keep() { return @try_flood(lattices, start, bar) }
+      if not @gauge.keep() { return @try_flood(lattices, start, bar) }
       (@start, @score, @goal) = (start, counts.score(), none)
       true
     }
   }
 }
 
-fn Climber.try_flood<lanes, rows>(
-  edit self,
-  lattices: [Lattice],
-  start: Position,
-  bar: Bar,
-) -> Bool {
+fn Climber.try_flood<G: Gauge>(edit self, lattices: [Lattice], start: Position, bar: Bar) -> Bool {
   @space.load(@cube)
   survey = @space.survey(start) else panic("the rod fits at the start")
   if not bar.is_met_by(survey.score()) { return false }
-  (@start, @score, @goal) = (start, survey.score(), survey.goal)
-  entered = region_of_cell(lattices, start)
-  if entered is some(region) {
-    if entered != @region { @cells.load(@cube, region.cube(@cube.size, lattices)) }
-    @cells.start_at(start)
+
+  // Loading is slow and a loop may last, so the gauge is only tried again when the start moves.
+  @region = none
+  if start != @start and region_of_cell(lattices, start) is some(region) {
+    @gauge.start_at(start)
+    if @gauge.load(@cube, region.cube(@cube.size, lattices)) { @region = region }
   }
 
-  @region = entered
+  (@start, @score, @goal) = (start, survey.score(), survey.goal)
   true
 }
 

@@ -3,8 +3,10 @@ import parallel
 import random { Rng }
 import cpu/simd512
 import ./board
+import ./cell_maze { CellMaze }
 import ./climber { Climber }
 import ./cube { Cube, Face, Position }
+import ./gauge { Gauge }
 import ./grid { GridSize }
 import ./pins { Pins }
 import ./slots { Lattice }
@@ -22,7 +24,7 @@ pub fn best_maze(pins: Pins, tries: Size, seed: Int) -> Candidate? {
   lattices = Face.all.map(face => Lattice(pins.size, pins.on(face)))
   peaks = parallel.filled_by(climber_count, index => {
     share = tries / climber_count + Int(index < tries % climber_count)
-    climb_on_smallest_board(pins.size, lattices, share, random.stream(seed, index))
+    climb_with_fastest_gauge(pins.size, lattices, share, random.stream(seed, index))
   })
 
   playable = peaks.filter_map(peak => peak).filter(peak => peak.score > 0.0)
@@ -36,26 +38,32 @@ pub fn best_maze(pins: Pins, tries: Size, seed: Int) -> Candidate? {
 // runs from 0 to 1. One gate matters less on a larger plate. The numbers were found by trial.
 fn temperature(size: GridSize, progress: F64) -> F64 { (4.0 - 3.5 * progress) / F64(size * size) }
 
-fn climb_on_smallest_board(
+fn climb_with_fastest_gauge(
   size: GridSize,
   lattices: [Lattice],
   tries: Int,
   take rng: Rng,
 ) -> Peak? {
-  if size / 2 <= board.width(1) { return climb<4, 1>(size, lattices, tries, rng) }
-  if size / 2 <= board.width(2) { return climb<8, 2>(size, lattices, tries, rng) }
-  if size / 2 <= board.width(4) { return climb<8, 4>(size, lattices, tries, rng) }
-  climb<16, 16>(size, lattices, tries, rng)
+  if size / 2 <= board.width(1) {
+    climb(size, lattices, CellMaze.new<4, 1>(), tries, rng)
+  } else if size / 2 <= board.width(2) {
+    climb(size, lattices, CellMaze.new<8, 2>(), tries, rng)
+  } else if size / 2 <= board.width(4) {
+    climb(size, lattices, CellMaze.new<8, 4>(), tries, rng)
+  } else {
+    climb(size, lattices, CellMaze.new<16, 16>(), tries, rng)
+  }
 }
 
-simd fn climb<lanes, rows>(
+simd fn climb<G: Gauge>(
   size: GridSize,
   lattices: [Lattice],
+  take gauge: G,
   tries: Int,
   take rng: Rng,
 ) -> Peak? {
   simd512.enable()
-  var climber = try Climber.new<lanes, rows>(size, lattices, rng)
+  var climber = try Climber(size, lattices, gauge, rng)
   var best = Peak { cube: climber.cube, start: climber.start, score: climber.score }
   for done in 0..tries {
     climber.try_change(lattices, temperature(size, F64(done) / F64(tries)))

@@ -13,10 +13,10 @@ pub type Half<lanes, rows> = [[u64; lanes]; rows]
 // The even cells, and then the odd ones.
 pub type Board<lanes, rows> = [Half<lanes, rows>; 2]
 
-// Returns how many cells wide a cube may be in this many rows, which is also the width of a field.
+// Returns how many cells wide a cube may be in 1, 2 or 4 rows, which is also the width of a field.
 // It takes at least half as many lanes.
 pub inline fn width(rows: Int) -> Int {
-  if rows == 1 { 8 } else if rows == 2 { 10 } else if rows == 4 { 16 } else { 32 }
+  if rows == 1 { 8 } else if rows == 2 { 10 } else { 16 }
 }
 
 // Builds a half from a function of the row and the lane.

@@ -25,7 +25,6 @@ fn expect_true_steps_in_each_layout(place: [u8; 3]) {
   expect_true_steps<4, 1>(place)
   expect_true_steps<8, 2>(place)
   expect_true_steps<8, 4>(place)
-  expect_true_steps<16, 16>(place)
 }
 
 test "each cell has a bit of its own, which shifts to its neighbors'" (place: [u8; 3]) {

@@ -1,4 +1,4 @@
-// Measures the maze in one region, which is where the search spends most of its time.
+// A gauge for cubes that fit in a few vector registers. The search spends most of its time here.
 //
 // A flood from the start takes a step for each one of the route, with only a few cells in its
 // front. So this first fills in all the dead ends at once, from their tips, until only the route is
@@ -6,15 +6,12 @@
 // dead end, and most changes are seen to score too little on the way.
 import cpu/simd512
 import ./board { Board, Half, half, ones, total }
-import ./cube { Cube, Position }
+import ./cube { Cube, Position, axes }
 import ./gauge { Gauge, Measure }
 import ./grid { Square }
 import ./region { Flood }
 import ./score { Counts }
 import ./ways { Passages, Ways, one_or_more, two_or_more }
-
-// The axes of each plate's columns and rows.
-const axes = [[0, 1], [0, 2], [2, 1]]
 
 // - `slices` has the region's cells in each plane across x, then across y, and then across z.
 // - `extruded` has, for each plate and each of its axes, the cells that it lets go to the next one.

@@ -38,6 +38,9 @@ pub fn Position.on(self, face: Face) -> Square {
   }
 }
 
+// The axes of each face's columns and rows, where x, y and z are 0, 1 and 2.
+pub const axes = [[0, 1], [0, 2], [2, 1]]
+
 // The plates are in the order of the faces, and each is the set of squares that are cut out of it.
 pub data Cube { size: GridSize, plates: [Squares; 3] }
 

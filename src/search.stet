@@ -6,6 +6,7 @@ import ./board
 import ./cell_maze { CellMaze }
 import ./climber { Climber }
 import ./cube { Cube, Face, Position }
+import ./forest { Forest }
 import ./gauge { Gauge }
 import ./grid { GridSize }
 import ./pins { Pins }
@@ -51,7 +52,7 @@ fn climb_with_fastest_gauge(
   } else if size / 2 <= board.width(4) {
     climb(size, lattices, CellMaze.new<8, 4>(), tries, rng)
   } else {
-    climb(size, lattices, CellMaze.new<16, 16>(), tries, rng)
+    climb(size, lattices, Forest(size), tries, rng)
   }
 }
 

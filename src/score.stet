@@ -29,8 +29,9 @@ pub inline fn Bar.new(current: F64, temperature: F64, luck: F64) -> Bar {
 pub fn Bar.lowest() -> Bar { Bar(0.0, 0.0, 0.0) }
 
 pub inline fn Bar.is_met_by(self, score: F64) -> Bool {
+  least = @luck * (1.0 + @luck * (0.5 + @luck * (1.0 / 3.0)))  // The logarithm's series begins so.
   score >= @estimate
-    and (score >= @current * (1.0 + margin - @temperature * @luck) or score >= @exact())
+    and (score >= @current * (1.0 + margin - @temperature * least) or score >= @exact())
 }
 
 fn Bar.exact(self) -> F64 {

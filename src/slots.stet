@@ -5,6 +5,7 @@
 // cell, which is cut. One between two cells is a gate, which may be open or closed. The rest are
 // posts, which stay solid. So slots and walls are each one square wide.
 import random { Rng }
+import cpu/simd512
 import ./grid { GridSize, Parts, Square, Squares }
 import ./islands
 import ./pins { Decoration }
@@ -90,7 +91,7 @@ pub fn Lattice.random_slots(self, edit rng: Rng) -> (Squares, Loops) {
   var unclosed = List.filled_by(loops.count, index => index)
   for gate in reverse order {
     found = unclosed.find_where(index => loops.has(index, gate)) else continue
-    loops.close(unclosed.swap_remove(found), gate)
+    loops.close(unclosed.swap_remove(found), gate, no_entry)
     slots.remove(@gates[gate])
   }
 
@@ -101,27 +102,48 @@ pub fn Lattice.random_slots(self, edit rng: Rng) -> (Squares, Loops) {
 // close, as a bridge. This keeps each closed gate's loop, as a bit for each of its open gates.
 //
 // `words` has the first word of every loop, then the second of every loop, and so on. A loop is
-// mostly zeros, so a change then rewrites only one or two runs of it. `closed` is in reading order.
+// mostly zeros, so a change then rewrites only one or two runs of it.
+// `closed` has an entry for each closed gate, in reading order, after a 0. Both are padded to whole
+// vectors.
 pub type Loops {
   gates: List<Square>,
   count: u16,
+  stride: u16,
   word_count: u8,
   words: List<u64>,
-  closed: List<ClosedGate>,
+  closed: List<u32>,
+  spare: List<u32>,
 }
 
-data ClosedGate { gate: u16, loop_index: u16 }
+inline fn entry(gate: Int, loop_index: Int) -> u32 { u32(gate * 0x10000 + loop_index) }
+const no_entry = u32.max_value()
 
-// `rank` is the opened gate's place among the closed ones, and `bridge` is the closed one's number.
-pub type Change { pub readonly opened: Square, pub readonly closed: Square, rank: u16, bridge: u16 }
+// `found` is the opened gate's entry, and `bridge` is the closed one's number.
+pub type Change {
+  pub readonly opened: Square,
+  pub readonly closed: Square,
+  found: u32,
+  bridge: u16,
+}
 
 // Makes a loop around each piece that's loose while every gate is open.
 fn Loops.around_pieces(size: GridSize, slots: Squares, gates: [Square]) -> Loops {
   pieces = Parts(size, square => not slots.has(square))
   count = pieces.count - 1  // The first piece is the frame's.
   word_count = gates.size.ceil_div(64)
-  words = List.filled(word_count * count, u64(0))
-  var loops = Loops { gates, count, word_count: u8(word_count), words, closed: [] }
+  stride = count.round_up(8)
+  words = List.filled(word_count * stride, u64(0))
+  closed = [0] + List.filled(count.round_up(16) + 1, no_entry)
+  var loops = Loops {
+    gates,
+    count,
+    stride,
+    word_count: u8(word_count),
+    words,
+    closed,
+    spare: closed,
+  }
+
   for gate, square in gates {
     // A gate with a post missing can't hold anything.
     if posts(square).any(post => slots.has(post)) { continue }
@@ -137,9 +159,9 @@ fn Loops.around_pieces(size: GridSize, slots: Squares, gates: [Square]) -> Loops
 // Chooses evenly among the closed gates, and then among the bridges for that one. Returns none if
 // there's no gate to open, or none to close.
 pub inline fn Loops.random_change(self, edit rng: Rng) -> Change? {
-  if @closed.is_empty() { return none }
-  rank = rng.below(@closed.size)
-  ClosedGate { gate, loop_index } = @closed[rank]
+  if @count == 0 { return none }
+  found = @closed[1 + rng.below(@count)]
+  (gate, loop_index) = (found >> 16, found & 0xffff)
   var total = 0
   for word in 0..@word_count { total += @word(loop_index, word).count_ones() }
   if total == 0 { return none }
@@ -155,41 +177,75 @@ pub inline fn Loops.random_change(self, edit rng: Rng) -> Change? {
   }
 
   bridge = 64 * words_before + grid.nth_bit(@word(loop_index, words_before), chosen - bits_before)
-  Change { opened: @gates[gate], closed: @gates[bridge], rank: u16(rank), bridge: u16(bridge) }
+  Change { opened: @gates[gate], closed: @gates[bridge], found, bridge: u16(bridge) }
 }
 
 // The change has to have been chosen since the last one was made.
-pub fn Loops.make(edit self, change: Change) {
-  ClosedGate { gate, loop_index } = @closed.remove(change.rank)
-  @flip(loop_index, gate)
-  @close(loop_index, change.bridge)
+pub inline fn Loops.make(edit self, change: Change) {
+  @close(change.found & 0xffff, change.bridge, change.found)
 }
 
-// Closes one gate of a loop that's all open. Every other loop through that gate now has to go
-// around the rest of this one.
-simd fn Loops.close(edit self, loop_index: Size, gate: Size) {
-  (count, home, bit) = (Int(@count), gate / 64, gate % 64)
+// Closes one gate of a loop, in place of the one whose entry is `opened`. Every other loop through
+// that gate now has to go around the rest of this one.
+simd fn Loops.close(edit self, loop_index: Size, gate: Size, opened: u32) {
+  simd512.enable()
+  (stride, home, bit) = (Int(@stride), gate / 64, u64(1) << (gate % 64))
+  var others: u64 = 0
   for word in 0..@word_count {
-    detour = @word(loop_index, word)
-    if detour == 0 or word == home { continue }
-    for index in 0..count {
-      @words[word * count + index] ^= detour & (0 -% ((@words[home * count + index] >> bit) & 1))
-    }
-
-    @word(loop_index, word) = detour
+    others |= u64(@whole_word(loop_index, word, opened) != 0) << word
   }
 
   // The gate's own word is last, since it says which loops to change.
-  detour = @word(loop_index, home)
-  for edit bits in @words[home * count..][..count] { bits ^= detour & (0 -% ((bits >> bit) & 1)) }
-  @word(loop_index, home) = detour
-  @flip(loop_index, gate)
-  entry = ClosedGate { gate: u16(gate), loop_index: u16(loop_index) }
-  @closed.insert(@closed.count(other => other.gate < entry.gate), entry)
+  grid.each_bit(others & ~(u64(1) << home), word => {
+    detour = @whole_word(loop_index, word, opened)
+    for at in 0..stride by 8 {
+      @reroute(word * stride + at, home * stride + at, bit, detour)
+    }
+
+    @word(loop_index, word) = detour
+  })
+
+  detour = @whole_word(loop_index, home, opened)
+  for at in home * stride..(home + 1) * stride by 8 { @reroute(at, at, bit, detour) }
+  @word(loop_index, home) = detour ^ bit
+  replace_sorted(@closed, edit @spare, opened, entry(gate, loop_index))
+  swap(edit @closed, edit @spare)
+}
+
+inline fn Loops.whole_word(self, loop_index: Size, word: Int, opened: u32) -> u64 {
+  @word(loop_index, word) | (u64(opened >> 22 == word) << ((opened >> 16) % 64))
+}
+
+// Adds a detour to one word of eight loops, for each that has this bit in its word at `tested`.
+inline fn Loops.reroute(edit self, changed: Int, tested: Int, bit: u64, detour: u64) {
+  var detours = [u64(0); 8]
+  from = @words[tested..][..8]
+  for k in 0..8 {
+    detours[k] = if from[k] & bit != 0 { detour } else { 0 }
+  }
+
+  edit to = @words[changed..][..8]
+  for k in 0..8 { to[k] ^= detours[k] }
+}
+
+// Copies the entries, with one taken out and another put in order. It has no branch to mispredict.
+inline fn replace_sorted(entries: [u32], edit out: [u32], removed: u32, added: u32) {
+  for at in 0..entries.size - 2 by 16 {
+    from = entries[at..][..18]
+    var merged = [u32(0); 16]
+    for k in 0..16 {
+      before = if from[k] < removed { from[k] } else { from[k + 1] }
+      here = if from[k + 1] < removed { from[k + 1] } else { from[k + 2] }
+      merged[k] = max(before, min(here, added))
+    }
+
+    edit to = out[at + 1..][..16]
+    for k in 0..16 { to[k] = merged[k] }
+  }
 }
 
 inline fn Loops.word(self, loop_index: Size, word: Int) -> edit u64 {
-  @words[word * @count + loop_index]
+  @words[word * @stride + loop_index]
 }
 
 fn Loops.has(self, loop_index: Size, gate: Size) -> Bool {

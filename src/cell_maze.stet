@@ -18,6 +18,7 @@ import ./ways { Passages, Ways, one_or_more, two_or_more }
 // - `trunk_passages` are those of the trunk that was last kept.
 pub type CellMaze<lanes, rows> {
   extruded: [[Board<lanes, rows>; 2]; 3],
+  unchanged: [Board<lanes, rows>; 2],
   start: Board<lanes, rows>,
   measured: Trail<lanes, rows>,
   kept: Trail<lanes, rows>,
@@ -41,6 +42,7 @@ pub fn CellMaze.new<lanes, rows>() -> CellMaze<lanes, rows> {
   trail = Trail { trunk: empty, next: empty, farthest: empty }
   CellMaze {
     extruded: [[empty; 2]; 3],
+    unchanged: [empty; 2],
     start: empty,
     measured: trail,
     kept: trail,
@@ -64,12 +66,13 @@ pub CellMaze<lanes, rows> is Gauge {
   }
 
   inline fn change(edit self, face: Int, opened: Square, closed: Square) {
+    for side in 0..2 { board.store(edit @unchanged[side], @extruded[face][side]) }
     @flip(face, opened)
     @flip(face, closed)
   }
 
-  inline fn undo(edit self, face: Int, opened: Square, closed: Square) {
-    @change(face, closed, opened)
+  inline fn undo(edit self, face: Int, _opened: Square, _closed: Square) {
+    for side in 0..2 { board.store(edit @extruded[face][side], @unchanged[side]) }
   }
 
   fn measure(edit self, target: F64) -> Measure { @fill_dead_ends(target) }

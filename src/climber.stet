@@ -3,6 +3,7 @@
 //
 // A Gauge measures nearly every try. A Space floods the rest: a start that's outside the
 // Gauge's region, or a maze with a loop. Both give the same score and the same goal.
+import hint
 import random { Rng }
 import ./cube { Cube, Position }
 import ./gauge { Gauge }
@@ -64,25 +65,33 @@ pub fn Climber.new<G: Gauge>(
 // The start mostly stays put. A jump gets it out of a pocket that a decoration has walled in, and
 // starting from the goal lets the route grow at its other end.
 pub inline fn Climber.try_change<G: Gauge>(edit self, lattices: [Lattice], temperature: F64) {
+  draw = @draw()
+  if draw.roll <= 8 or @region is none { return @try_unusual(lattices, draw, temperature) }
+  gates = draw.change else return @try_unusual(lattices, draw, temperature)
+
+  // This is `try_unusual` cut down to the usual case, in which the cube can wait for the verdict.
+  bar = Bar(@score, temperature, @rng.float())
+  @gauge.change(draw.face, gates.opened, gates.closed)
+  verdict = @judge(bar)
+  if verdict is not :refused {
+    @flip(draw.face, gates)
+    if verdict is :kept or @try_flood(lattices, @start, bar) {
+      return @loops[draw.face].make(gates)
+    }
+
+    @flip(draw.face, gates)
+  }
+
+  @gauge.undo(draw.face, gates.opened, gates.closed)
+}
+
+// The roll chooses the start: 0 for anywhere, up to 8 for the goal, and otherwise the same one.
+data Draw { face: Int, change: Change?, roll: Int }
+
+inline fn Climber.draw<G>(edit self) -> Draw {
   face = @rng.below(3)
   change = @loops[face].random_change(edit @rng)
-  roll = @rng.below(256)
-  if roll is 1..=8 and @goal is none { @goal = @gauge.goal(@cube, @start, edit @flood) }
-  if change is some(gates) {
-    @flip(face, gates)
-    if @region is not none { @gauge.change(face, gates.opened, gates.closed) }
-  }
-
-  is_kept = if roll > 8 and @region is not none {
-    @try_cell(lattices, @start, Bar(@score, temperature, @rng.float()))
-  } else {
-    @try_unusual_start(lattices, roll, temperature)
-  }
-
-  gates = change else return
-  if is_kept { return @loops[face].make(gates) }
-  @flip(face, gates)
-  if @region is not none { @gauge.undo(face, gates.opened, gates.closed) }
+  Draw { face, change, roll: @rng.below(256) }
 }
 
 inline fn Climber.flip<G>(edit self, face: Int, gates: Change) {
@@ -90,8 +99,24 @@ inline fn Climber.flip<G>(edit self, face: Int, gates: Change) {
   @cube.plates[face].flip(gates.closed)
 }
 
+fn Climber.try_unusual<G: Gauge>(edit self, lattices: [Lattice], draw: Draw, temperature: F64) {
+  hint.no_inline()
+  Draw { face, change, roll } = draw
+  if roll is 1..=8 and @goal is none { @goal = @gauge.goal(@cube, @start, edit @flood) }
+  if change is some(gates) {
+    @flip(face, gates)
+    if @region is not none { @gauge.change(face, gates.opened, gates.closed) }
+  }
+
+  is_kept = @try_rolled_start(lattices, roll, temperature)
+  gates = change else return
+  if is_kept { return @loops[face].make(gates) }
+  @flip(face, gates)
+  if @region is not none { @gauge.undo(face, gates.opened, gates.closed) }
+}
+
 // This and the other tries return whether they kept the maze.
-fn Climber.try_unusual_start<G: Gauge>(
+fn Climber.try_rolled_start<G: Gauge>(
   edit self,
   lattices: [Lattice],
   roll: Int,
@@ -148,26 +173,24 @@ fn Climber.try_start<G: Gauge>(edit self, lattices: [Lattice], start: Position, 
   }
 
   @gauge.start_at(start)
-  is_kept = @try_cell(lattices, start, bar)
+  verdict = @judge(bar)
+  if verdict is :kept { @start = start }
+  is_kept = verdict is :kept or (verdict is :unsure and @try_flood(lattices, start, bar))
   if not is_kept { @gauge.start_at(@start) }
   is_kept
 }
 
-// The start has to be the one that the gauge has.
-inline fn Climber.try_cell<G: Gauge>(
-  edit self,
-  lattices: [Lattice],
-  start: Position,
-  bar: Bar,
-) -> Bool {
+type Verdict = kept | refused | unsure
+
+inline fn Climber.judge<G: Gauge>(edit self, bar: Bar) -> Verdict {
   match @gauge.measure(bar.estimate) {
-    :too_weak => false
-    :has_loop => @try_flood(lattices, start, bar)
+    :too_weak => :refused
+    :has_loop => :unsure
     :counted(counts) => {
-      if not bar.is_met_by(counts.score()) { return false }
-      if not @gauge.keep() { return @try_flood(lattices, start, bar) }
-      (@start, @score, @goal) = (start, counts.score(), none)
-      true
+      if not bar.is_met_by(counts.score()) { return :refused }
+      if not @gauge.keep() { return :unsure }
+      (@score, @goal) = (counts.score(), none)
+      :kept
     }
   }
 }

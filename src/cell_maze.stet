@@ -16,6 +16,8 @@ import ./ways { Passages, Ways, one_or_more, two_or_more }
 // - `slices` has the region's cells in each plane across x, then across y, and then across z.
 // - `extruded` has, for each plate and each of its axes, the cells that it lets go to the next one.
 // - `trunk_passages` are those of the trunk that was last kept.
+// - The last two colors are those of each trail's farthest cells. The boards come first, so that
+//   they stay aligned.
 pub type CellMaze<lanes, rows> {
   extruded: [[Board<lanes, rows>; 2]; 3],
   unchanged: [Board<lanes, rows>; 2],
@@ -26,10 +28,13 @@ pub type CellMaze<lanes, rows> {
   slices: List<Board<lanes, rows>>,
   width: u8,
   start_color: u8,
+  measured_color: u8,
+  kept_color: u8,
 }
 
 // What a measure leaves behind. `trunk` is the first part of the route, which wasn't filled in.
-// `next` is the odd cell and then the even one after it, through which lie all the `farthest`.
+// `next` is the odd cell and then the even one after it, through which lie all the farthest. One
+// half of `farthest` has those, and the other is left over from an earlier step.
 data Trail<lanes, rows> {
   trunk: Board<lanes, rows>,
   next: Board<lanes, rows>,
@@ -50,6 +55,8 @@ pub fn CellMaze.new<lanes, rows>() -> CellMaze<lanes, rows> {
     slices: [],
     width: 0,
     start_color: 0,
+    measured_color: 0,
+    kept_color: 0,
   }
 }
 
@@ -79,14 +86,14 @@ pub CellMaze<lanes, rows> is Gauge {
 
   simd fn any_goal(self) -> Position? {
     if not @is_trunk_whole() { return none }
-    color = @measured.farthest_color()
+    color = @measured_color
     board.any_cell(@measured.farthest[color], color)
   }
 
   fn keep(edit self) -> Bool { @keep_trail() }
 
   fn goal(self, cube: Cube, start: Position, edit flood: Flood) -> Position {
-    @kept.goal(cube, start, edit flood)
+    @kept.goal(@kept_color, cube, start, edit flood)
   }
 }
 
@@ -170,7 +177,7 @@ simd fn CellMaze.fill_dead_ends<lanes, rows>(edit self, target: F64) -> Measure 
   }
 
   board.store(edit @measured.trunk, [even, odd])
-  @flood_from_trunk(open, [even, odd], tips)
+  @flood_from_trunk(open, [even, odd], tips, steps + 1)
 }
 
 // Returns the cells of this color that aren't dead ends, if only `others` are left of the other.
@@ -190,15 +197,29 @@ inline fn CellMaze.flood_from_trunk<lanes, rows>(
   open: Ways<lanes, rows>,
   trunk: Board<lanes, rows>,
   tips: Board<lanes, rows>,
+  most_steps: Int,
 ) -> Measure {
   trunk_steps = count_both(trunk) - 1
-  var even = trunk[0], odd = trunk[1], steps: u16 = 0
-  loop {
+  var even = trunk[0], odd = trunk[1]
+
+  // That branch takes as long to flood, or one step less, so only the end needs to be watched.
+  unwatched = if trunk_steps > 0 { most_steps - 2 } else { 0 }
+  for _ in 0..unwatched by 2 {
+    odd = open.toward(even, 1, (r, k, six) => one_or_more(six, odd[r][k]))
+    even = open.toward(odd, 0, (r, k, six) => one_or_more(six, even[r][k]))
+  }
+
+  var steps = unwatched
+  while steps < most_steps {
     more_odd = open.toward(even, 1, (r, k, six) => one_or_more(six, odd[r][k]))
     more_even = open.toward(more_odd, 0, (r, k, six) => one_or_more(six, even[r][k]))
     board.update(edit @measured.farthest[1], (r, k, _) => odd[r][k] ^ more_odd[r][k])
     odd = more_odd
-    if board.is_blank<lanes, rows>((r, k) => even[r][k] ^ more_even[r][k]) { break }
+    if board.is_blank<lanes, rows>((r, k) => even[r][k] ^ more_even[r][k]) {
+      steps += Int(not board.is_blank<lanes, rows>((r, k) => @measured.farthest[1][r][k]))
+      break
+    }
+
     board.update(edit @measured.farthest[0], (r, k, _) => even[r][k] ^ more_even[r][k])
     even = more_even
     steps += 2
@@ -211,12 +232,17 @@ inline fn CellMaze.flood_from_trunk<lanes, rows>(
       ones(tips[0][r][k] & even[r][k]) +% ones(tips[1][r][k] & odd[r][k]),
     )
   )
-  if passages >= cells { return :has_loop }
-  var length = trunk_steps + steps + @measured.farthest_color()
+  @measured_color = u8(steps % 2)
+  if passages >= cells or (trunk_steps > 0 and steps == unwatched) { return :has_loop }
+  var length = trunk_steps + steps
   if trunk_steps == 0 {
     // An odd start has nothing to flood in the first step, and a start with no way out is its own
     // goal.
-    if cells == 1 { @measured.farthest = @start } else { length -= @start_color }
+    if cells == 1 {
+      (@measured.farthest, @measured_color) = (@start, @start_color)
+    } else {
+      length -= @start_color
+    }
   }
 
   :counted(Counts {
@@ -257,12 +283,17 @@ simd fn CellMaze.keep_trail<lanes, rows>(edit self) -> Bool {
     board.store(edit @trunk_passages[axis], trunk_passages[axis])
   }
 
-  @kept = @measured
+  (@kept, @kept_color) = (@measured, @measured_color)
   true
 }
 
-simd fn Trail.goal<lanes, rows>(self, cube: Cube, start: Position, edit flood: Flood) -> Position {
-  color = @farthest_color()
+simd fn Trail.goal<lanes, rows>(
+  self,
+  color: Int,
+  cube: Cube,
+  start: Position,
+  edit flood: Flood,
+) -> Position {
   if count(@farthest[color]) == 1 { return board.any_cell(@farthest[color], color) }
   farthest = if count_both(@trunk) == 1 {
     flood.farthest(cube, start)
@@ -271,11 +302,6 @@ simd fn Trail.goal<lanes, rows>(self, cube: Cube, start: Position, edit flood: F
   }
 
   farthest else panic("the flood began in a cell")
-}
-
-// The even half is left over from an earlier step, unless the odd half is empty.
-inline fn Trail.farthest_color<lanes, rows>(self) -> Int {
-  Int(not board.is_blank<lanes, rows>((r, k) => @farthest[1][r][k]))
 }
 
 inline fn count<lanes, rows>(cells: Half<lanes, rows>) -> Int {

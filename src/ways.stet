@@ -71,7 +71,7 @@ pub inline fn count(six: Six, among: u64) -> u64 {
     +% (ones(d & among) +% ones(e & among) +% ones(f & among))
 }
 
-inline fn majority(a: u64, b: u64, c: u64) -> u64 { (a & b) | (c & (a ^ b)) }
+inline fn majority(a: u64, b: u64, c: u64) -> u64 { (a & b) | (c & (a | b)) }
 
 // Tests whether a flood from the sources reaches all of the targets.
 pub inline fn Ways.floods<lanes, rows>(

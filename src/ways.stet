@@ -62,7 +62,16 @@ pub inline fn one_or_more(six: Six, also: u64) -> u64 {
 
 pub inline fn two_or_more(six: Six, also: u64) -> u64 {
   (a, b, c, d, e, f) = six
-  (majority(a, b, c) | majority(d, e, f) | also) | (((c | b) | a) & ((f | e) | d))
+  (first_sum, first_carry) = add_bits(c, b, a)
+  (second_sum, second_carry) = add_bits(f, e, d)
+  (first_carry | second_carry | also) | (first_sum & second_sum)
+}
+
+// Each input is used just once, so the AND that made it can be part of the same instruction.
+inline fn add_bits(a: u64, b: u64, c: u64) -> (u64, u64) {
+  two = a ^ b
+  three = two ^ c
+  (three, (a | two) ^ (two & three))
 }
 
 pub inline fn count(six: Six, among: u64) -> u64 {

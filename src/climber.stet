@@ -23,6 +23,7 @@ pub type Climber<G> {
   pub readonly score: F64,
   goal: Position?,
   region: Region?,
+  shadows: [Squares; 3],  // These are up to date while there's no region.
   rng: Rng,
   loops: List<Loops>,
   space: Space,
@@ -52,6 +53,7 @@ pub fn Climber.new<G: Gauge>(
     score: 0.0,
     goal: none,
     region: none,
+    shadows: [Squares {}; 3],
     rng,
     loops,
     space,
@@ -108,11 +110,19 @@ fn Climber.try_unusual<G: Gauge>(edit self, lattices: [Lattice], draw: Draw, tem
     if @region is not none { @gauge.change(face, gates.opened, gates.closed) }
   }
 
-  is_kept = @try_rolled_start(lattices, roll, temperature)
+  is_unchanged =
+    roll > 8 and @region is none and not (change is some(gates) and @is_in_reach(face, gates))
+  if is_unchanged { _ = @rng.float() }  // The same score meets any bar, but one is still drawn.
+  is_kept = is_unchanged or @try_rolled_start(lattices, roll, temperature)
   gates = change else return
   if is_kept { return @loops[face].make(gates) }
   @flip(face, gates)
   if @region is not none { @gauge.undo(face, gates.opened, gates.closed) }
+}
+
+fn Climber.is_in_reach<G>(self, face: Int, gates: Change) -> Bool {
+  shadow = @shadows[face]
+  shadow.has(gates.closed) or gates.opened.neighbors().any(square => shadow.has(square))
 }
 
 // This and the other tries return whether they kept the maze.
@@ -207,6 +217,7 @@ fn Climber.try_flood<G: Gauge>(edit self, lattices: [Lattice], start: Position, 
     if @gauge.load(@cube, region.cube(@cube.size, lattices)) { @region = region }
   }
 
+  if @region is none { @shadows = @space.shadows() }
   (@start, @score, @goal) = (start, survey.score(), survey.goal)
   true
 }

@@ -1,8 +1,8 @@
 // The inside of a cube as a three-dimensional bitboard, and the flood that measures its maze.
-// The search spends most of its time here.
+// It suits any maze, but the search only needs it where a Gauge won't do.
 import random { Rng }
 import ./cube { Cube, Position }
-import ./grid { GridSize }
+import ./grid { GridSize, Squares }
 import ./score { Counts }
 
 // What a flood found. The goal is a position that's as far as any from the start, and `length` is
@@ -17,6 +17,8 @@ pub fn Survey.score(self) -> F64 {
 // Positions in one row that are all the same number of steps from the start.
 data Wave { bits: u64, row: u32, steps: u32 }
 
+const no_wave = Wave { bits: 0, row: 0, steps: 0 }
+
 // A position is bit x of row `z * size + y`. The frames keep every possible position off the
 // cube's surface, so its six neighbors are always on the bitboard, and none wraps around.
 // One Space serves for any number of cubes of its size, so that the search needn't allocate.
@@ -24,7 +26,7 @@ pub type Space { size: GridSize, possible: List<u64>, dry: List<u64>, waves: Lis
 
 pub fn Space.new(size: GridSize) -> Space {
   rows = List.filled(size * size, u64(0))
-  waves = List.filled(size * size * size, Wave { bits: 0, row: 0, steps: 0 })
+  waves = List.filled(256, no_wave)
   Space { size, possible: rows, dry: rows, waves }
 }
 
@@ -72,6 +74,26 @@ pub fn Space.survey(edit self, start: Position) -> Survey? {
   Survey { goal, length: last.steps, dead_ends, reachable }
 }
 
+// Returns the squares of each plate that the rod passed through in the last survey.
+pub simd fn Space.shadows(self) -> [Squares; 3] {
+  var front = Squares {}, top = Squares {}, left = Squares {}
+  size = @size
+  for z in 1..size - 1 {
+    (possible, dry) = (@possible[z * size..][..size], @dry[z * size..][..size])
+    var layer: u64 = 0
+    for y in 0..size {
+      reached = possible[y] & ~dry[y]
+      front.rows[y] |= reached
+      left.rows[y] |= u64(reached != 0) << z
+      layer |= reached
+    }
+
+    top.rows[z] = layer
+  }
+
+  [front, top, left]
+}
+
 fn Space.row(self, position: Position) -> Int { position.z * @size + position.y }
 
 fn Space.position(self, row: Int, x: Int) -> Position {
@@ -85,11 +107,23 @@ fn Space.is_tip(self, position: Position) -> Bool {
 // Removes from `dry` all that the first wave can reach, nearest first, and returns the last wave.
 // A maze's front is only a few positions wide, so this queues the rows that it's in. Shifting the
 // whole bitboard for each step would mostly move zeros.
-fn flood(edit dry: [u64], edit waves: [Wave], size: GridSize, first: Wave) -> Wave {
+fn flood(edit dry: [u64], edit waves: List<Wave>, size: GridSize, first: Wave) -> Wave {
   dry[first.row] &= ~first.bits
   waves[0] = first
-  var done = 0, queued = 1
-  while done < queued {
+  var waiting = 1
+  loop {
+    (done, queued) = spread(edit dry, edit waves, size, waiting)
+    if done == queued { return waves[queued - 1] }
+    waiting = queued - done
+    waves.copy_items(done, 0, waiting)
+    waves.grow_to(4 * waiting, no_wave)
+  }
+}
+
+// Works through the queue until it's empty or full. Returns how many waves were done and queued.
+fn spread(edit dry: [u64], edit waves: [Wave], size: GridSize, waiting: Size) -> (Int, Int) {
+  var done = 0, queued = Int(waiting)
+  while done < queued and queued <= waves.size - 5 {
     Wave { bits, row, steps } = waves[done]
     done += 1
     wet(edit dry, edit waves, edit queued, (bits <<% 1) | (bits >> 1), row, steps + 1)
@@ -99,7 +133,7 @@ fn flood(edit dry: [u64], edit waves: [Wave], size: GridSize, first: Wave) -> Wa
     wet(edit dry, edit waves, edit queued, bits, Int(row) + size, steps + 1)
   }
 
-  waves[queued - 1]
+  (done, queued)
 }
 
 // Floods whichever of these bits are still dry. A branch on whether there are any would often be

@@ -1,3 +1,4 @@
+import ./cube { Face }
 import ./plain
 import ./samples { Percent, SmallSize, scattered_cube, small_cube }
 
@@ -70,4 +71,21 @@ test "the largest cube can be flooded to its far corner" {
     dead_ends: 0,
     reachable: 61 * 61 * 61,
   }
+}
+
+test "the shadows are where the rod can go on each plate" (
+  size: SmallSize,
+  density: Percent,
+  seed: u32,
+) {
+  cube = scattered_cube(size, density, seed)
+  var space = Space(size), rng = random.new(seed)
+  start = space.random_position(cube, edit rng) else return
+  _ = space.survey(start)
+  var expected = [Squares {}; 3]
+  for at, _ in plain.distances(cube, start) {
+    for index, face in Face.all { expected[index].add(at.on(face)) }
+  }
+
+  expect space.shadows() == expected
 }

@@ -34,7 +34,9 @@ pub fn Region.cube(self, size: GridSize, lattices: [Lattice]) -> Cube {
 }
 
 // Cells in one row that are all the same number of steps from the start.
-data Wave { bits: u64, y: i8, z: i8, depth: u16 }
+data Wave { bits: u64, y: i16, z: i16, depth: u32 }
+
+const no_wave = Wave { bits: 0, y: 0, z: 0, depth: 0 }
 
 // A flood that takes two steps at a time, from cell to cell. Its waves are in the same order as a
 // Space's, so the two choose the same one of the farthest positions.
@@ -47,7 +49,7 @@ pub fn Flood.new(size: GridSize) -> Flood {
   Flood {
     width: u8(width + 2),
     dry: List.filled((width + 2) * (width + 2), u64(0)),
-    waves: [],
+    waves: List.filled(256, no_wave),
     queued: 0,
   }
 }
@@ -63,13 +65,12 @@ pub simd fn Flood.farthest(
   @dry.fill(u64.max_value())
   if blocked is some(cell) { @row(cell.y, cell.z) ^= u64(1) << cell.x }
   @queued = 0
-  @make_room()
   @wet_nearest_cells(start)
 
   [front, top, left] = cube.plates
   var done = 0
   while done < @queued {
-    @make_room()
+    if @waves.size < @queued + 5 { done -= @drop_waves_before(@waves[done].depth) }
     (bits, y, z) = (@waves[done].bits, Int(@waves[done].y), Int(@waves[done].z))
     depth = @waves[done].depth + 1
     done += 1
@@ -86,7 +87,7 @@ pub simd fn Flood.farthest(
 }
 
 // At each depth, the cells that were reached from one side of a gate have the same color.
-fn Flood.sides_tie(self, depth: u16) -> Bool {
+fn Flood.sides_tie(self, depth: u32) -> Bool {
   var colors = 0
   for wave in reverse @waves[..@queued] {
     if wave.depth < depth { break }
@@ -106,15 +107,20 @@ fn Flood.wet_nearest_cells(edit self, start: Position) {
 }
 
 // An empty wave is written too, and left to be overwritten, as a branch would be mispredicted.
-inline fn Flood.wet(edit self, bits: u64, y: Int, z: Int, depth: u16) {
+inline fn Flood.wet(edit self, bits: u64, y: Int, z: Int, depth: u32) {
   reached = @row(y, z) & bits
   @row(y, z) ^= reached
-  @waves[@queued] = Wave { bits: reached, y: i8(y), z: i8(z), depth }
+  @waves[@queued] = Wave { bits: reached, y: i16(y), z: i16(z), depth }
   @queued += Int(reached != 0)
 }
 
-inline fn Flood.make_room(edit self) {
-  if @waves.size < @queued + 5 { @waves.grow_by(64, Wave { bits: 0, y: 0, z: 0, depth: 0 }) }
+// Makes room in the queue, and returns how many waves it dropped.
+fn Flood.drop_waves_before(edit self, depth: u32) -> Int {
+  count = @waves[..@queued].partition_point(wave => wave.depth < depth)
+  @queued -= count
+  @waves.copy_items(count, 0, @queued)
+  @waves.grow_to(4 * @queued, no_wave)
+  count
 }
 
 inline fn Flood.row(self, y: Int, z: Int) -> edit u64 { @dry[((z + 1) * @width + y + 1) >> 1] }

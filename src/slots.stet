@@ -106,7 +106,7 @@ pub fn Lattice.random_slots(self, edit rng: Rng) -> (Squares, Loops) {
 // `closed` has an entry for each closed gate, in reading order, after a 0. Both are padded to whole
 // vectors.
 pub type Loops {
-  gates: List<Square>,
+  gates: List<Gate>,
   count: u16,
   stride: u16,
   word_count: u8,
@@ -114,6 +114,10 @@ pub type Loops {
   closed: List<u32>,
   spare: List<u32>,
 }
+
+data Gate { column: u8, row: u8 }
+
+inline fn Gate.square(self) -> Square { Square { column: @column, row: @row } }
 
 inline fn entry(gate: Int, loop_index: Int) -> u32 { u32(gate * 0x10000 + loop_index) }
 const no_entry = u32.max_value()
@@ -135,7 +139,7 @@ fn Loops.around_pieces(size: GridSize, slots: Squares, gates: [Square]) -> Loops
   words = List.filled(word_count * stride, u64(0))
   closed = [0] + List.filled(count.round_up(16) + 1, no_entry)
   var loops = Loops {
-    gates,
+    gates: gates.map(at => Gate { column: u8(at.column), row: u8(at.row) }),
     count,
     stride,
     word_count: u8(word_count),
@@ -177,7 +181,12 @@ pub inline fn Loops.random_change(self, edit rng: Rng) -> Change? {
   }
 
   bridge = 64 * words_before + grid.nth_bit(@word(loop_index, words_before), chosen - bits_before)
-  Change { opened: @gates[gate], closed: @gates[bridge], found, bridge: u16(bridge) }
+  Change {
+    opened: @gates[gate].square(),
+    closed: @gates[bridge].square(),
+    found,
+    bridge: u16(bridge),
+  }
 }
 
 // The change has to have been chosen since the last one was made.

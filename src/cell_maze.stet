@@ -15,6 +15,7 @@ import ./ways { Passages, Ways, one_or_more, two_or_more }
 
 // - `slices` has the region's cells in each plane across x, then across y, and then across z.
 // - `extruded` has, for each plate and each of its axes, the cells that it lets go to the next one.
+// - `unchanged` is one plate's part of that, from before the last change.
 // - `trunk_passages` are those of the trunk that was last kept.
 // - The last two colors are those of each trail's farthest cells. The boards come first, so that
 //   they stay aligned.
@@ -86,8 +87,7 @@ pub CellMaze<lanes, rows> is Gauge {
 
   simd fn any_goal(self) -> Position? {
     if not @is_trunk_whole() { return none }
-    color = @measured_color
-    board.any_cell(@measured.farthest[color], color)
+    board.any_cell(@measured.farthest[@measured_color], @measured_color)
   }
 
   fn keep(edit self) -> Bool { @keep_trail() }
@@ -140,6 +140,7 @@ inline fn CellMaze.passages<lanes, rows>(self) -> Passages<lanes, rows> {
   }))
 }
 
+// The sums of a word's bits are far too small to wrap, but a guard would keep them out of vectors.
 simd fn CellMaze.fill_dead_ends<lanes, rows>(edit self, target: F64) -> Measure {
   simd512.enable()
   open = Ways(@passages())
@@ -166,6 +167,8 @@ simd fn CellMaze.fill_dead_ends<lanes, rows>(edit self, target: F64) -> Measure 
     even = @unfilled(open, odd, 0)
     even_count = count(even)
     steps += 2
+
+    // Every other cell of the route is even, and each step filled at most one cell of it.
     length = 2 * (2 * even_count + steps)
     if not score.could_reach(Counts { length, dead_ends, reachable }, target) { return :too_weak }
     odd = @unfilled(open, even, 1)
@@ -233,6 +236,8 @@ inline fn CellMaze.flood_from_trunk<lanes, rows>(
     )
   )
   @measured_color = u8(steps % 2)
+
+  // A trunk that has no such branch is a loop.
   if passages >= cells or (trunk_steps > 0 and steps == unwatched) { return :has_loop }
   var length = trunk_steps + steps
   if trunk_steps == 0 {

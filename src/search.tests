@@ -79,3 +79,15 @@ test "it finds the plain search's maze while the start jumps between regions" {
   pins = Pins.parse(9, "top 1 4\n#######\nfront 1 1\nooo#\nooo#\noo.#\n####")
   expect_plain_maze(pins, 6000, each(1..4))
 }
+
+// Each plate is in one piece, and yet the rod can go around in a loop. The search may open the
+// top's one free gate, or close it.
+const loop_pins = "front 1 1\nooooo\no###o\no#o#o\n##o#o\nooooo\n"
+  + "top 1 1\no#ooo\no#o##\nooo#o\no###o\no.ooo\n"
+  + "left 1 1\nooo#o\no###o\nooooo\no#o##\no#ooo"
+
+test "it finds the plain search's maze where a regular maze may have a loop" {
+  set_time_limit(120s)
+  (size, tries) = each((7, 2000), (9, 6000), (11, 6000), (35, 1200))
+  expect_plain_maze(Pins.parse(size, loop_pins), tries, 1)
+}

@@ -103,6 +103,7 @@ pub fn Lattice.random_slots(self, edit rng: Rng) -> (Squares, Loops) {
 //
 // `words` has the first word of every loop, then the second of every loop, and so on. A loop is
 // mostly zeros, so a change then rewrites only one or two runs of it.
+//
 // `closed` has an entry for each closed gate, in reading order, after a 0. Both are padded to whole
 // vectors.
 pub type Loops {

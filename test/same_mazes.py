@@ -1,0 +1,50 @@
+#!/usr/bin/env python3
+"""Checks that a million tries still give the files that the plain search gave.
+
+The digests were taken from the program before it was tuned, whose search is src/plain_search.tests.
+"""
+import hashlib
+import os
+import subprocess
+from pathlib import Path
+
+HEART = """\
+front
+.#######.
+##oo#oo##
+#ooooooo#
+#ooooooo#
+##ooooo##
+.##ooo##.
+..##o##..
+...###...
+top 1 1
+#######
+#######
+##ooo##
+##o####
+##ooo##
+####o##
+##ooo##
+#######
+#######
+"""
+DIGESTS = {
+    "15 --seed 1": "93d0d33b621e1f22",
+    "15 --seed 2": "e4fb0f0642d4044d",
+    "15 --seed 3": "3586153b1be4ec58",
+    "15 --seed 4": "a692b128009ca86f",
+    "15 --seed 5": "7881e12308672ecd",
+    "21 --pins heart.txt --seed 7": "84956de07aea5437",
+    "21 --pins heart.txt --seed 8": "8eeeddd52af75d92",
+    "31": "f054145d9fce56d7",
+    "35 --pins heart.txt": "db4d5c86baea88bd",
+    "63": "b6d4f4dcf4cab97a",
+}
+
+Path("heart.txt").write_text(HEART)
+for number, (arguments, digest) in enumerate(DIGESTS.items()):
+    folder = Path(f"maze-{number}")
+    subprocess.run([os.environ["PROGRAM"], *arguments.split(), "-o", folder], check=True)
+    saved = (folder / "panels.svg").read_bytes() + (folder / "solution.txt").read_bytes()
+    assert hashlib.sha256(saved).hexdigest().startswith(digest), arguments

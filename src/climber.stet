@@ -3,7 +3,6 @@
 //
 // A Gauge measures nearly every try. A Space floods the rest: a start that's outside the
 // Gauge's region, or a maze with a loop. Both give the same score and the same goal.
-import hint
 import random { Rng }
 import ./cube { Cube, Position }
 import ./gauge { Gauge }
@@ -102,7 +101,6 @@ inline fn Climber.flip<G>(edit self, face: Int, gates: Change) {
 }
 
 fn Climber.try_unusual<G: Gauge>(edit self, lattices: [Lattice], draw: Draw, temperature: F64) {
-  hint.no_inline()
   Draw { face, change, roll } = draw
   if roll is 1..=8 and @goal is none { @goal = @gauge.goal(@cube, @start, edit @flood) }
   if change is some(gates) {

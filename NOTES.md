@@ -22,6 +22,7 @@
 - A dead end is a position that the rod can reach and can leave in only one direction, other than
   the start and the goal.
 - The goal is as far from the start as any position that the rod can reach.
+- The same options always give the same maze, whatever the processor or its number of cores.
 - Outside a decoration, slots run along odd columns and odd rows, and are one square wide.
 - A decoration's cut squares are slots like any others, so the rod may pass through them.
 - A drawing that can't be centered exactly goes half a square up or to the left. Drawings may overlap

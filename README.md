@@ -19,13 +19,13 @@ gets **panels.svg**, the cutting outlines, and **solution.txt**, the moves and a
 | `--pitch MM` | 4 | The width of a square, and so of a slot or a wall |
 | `--thickness MM` | 3 | The thickness of the material |
 
-With the defaults, on four cores:
+With the defaults, on four cores with AVX-512:
 
 | Size | Time | Steps | Dead ends |
 |-|-|-|-|
-| 15 | 1 s | 276 | 136 |
-| 31 | 10 s | 2,694 | 1,349 |
-| 63 | 65 s | 16,810 | 10,975 |
+| 15 | 0.06 s | 276 | 136 |
+| 31 | 0.4 s | 2,694 | 1,349 |
+| 63 | 2 s | 16,810 | 10,975 |
 
 It exits with 1 if it finds no way for the rod to move, 2 for bad options or pins, and 3 if it can't save.
 
@@ -43,6 +43,10 @@ centered, unless the heading gives the column and row of its top left square, co
 
 `o` is cut, `#` is solid, and `.` is left to the search. A drawing is refused if it cuts the plate's
 outermost squares, or rings any material with cuts. Touching at a corner doesn't count as a join.
+
+Slots run along the odd columns and rows. If a drawing cuts a square that's off those lines, or leaves
+a slot ending between two junctions, give it a solid border. Without one, the search floods the whole
+maze on every try, which takes 1.3 s at size 15 and 10 s at size 31.
 
 ## Making the cube
 1. Engrave the blue lines and cut the red ones. They're at true size, so set any kerf offset in your
@@ -67,10 +71,19 @@ the solution's text; and that both files are saved or neither is. test/cut_and_p
 plates from the saved SVG, and plays the saved solution on them. No cube has been cut from real
 material yet, and nothing checks how strong a long wall is.
 
+It's also **only tested** that the search's shortcuts don't change its answer. The tests compare it with
+src/plain_search.tests, which floods the whole maze on every try, and test/same_mazes.py compares
+full-length runs with the files that that search gave.
+
 ## The code
 | In src/ | Job |
 |-|-|
 | grid, cube, pins | Plates as bitboards, positions, and decorations |
-| islands, slots, space, search | The fast search: change a slot, extrude, intersect and flood |
+| search, climber, score | The annealing, and what it keeps |
+| islands, slots | Slot changes that leave a plate in one piece |
+| space | Extrude, intersect and flood a whole maze of any shape |
+| region, gauge | Where a maze is regular, so that a gauge can measure it faster |
+| cell_maze, board, ways | The gauge up to size 33, which fills all dead ends at once in vectors |
+| forest, lines | The gauge for larger cubes, which floods only what a change disturbs |
 | rules, plate_check, solver, maze | The rules, and the proved check of the search's answer |
 | panel, sheet, solution, main | The files and the command |

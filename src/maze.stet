@@ -4,7 +4,7 @@ import ./pins { Pins }
 import ./plate_check
 import ./rules
 import ./search { Candidate }
-import ./solver
+import ./solver { Reach }
 
 pub type Maze {
   pub readonly pins: Pins,
@@ -12,7 +12,7 @@ pub type Maze {
   pub readonly start: Position,
   pub readonly goal: Position,
   pub readonly route: List<Position>,
-  pub readonly dead_ends: Int,
+  pub readonly dead_ends: Set<Position>,
 }
   // Every plate is in one piece, with its frame and its decoration as they were.
   claim every face in 0..3 {
@@ -20,9 +20,15 @@ pub type Maze {
   }
   // All three plates allow each step of the route, and there's no shorter one.
   claim rules.is_shortest_route(@cube, @start, @goal, @route)
+  // The goal is as far from the start as any position that the rod can reach.
+  claim rules.has_nothing_beyond(@cube, @start, @route.size - 1)
+  // No dead end is missed, and nothing else is counted as one.
+  claim every at: Position {
+    @dead_ends.has(at) == rules.is_dead_end(@cube, @start, @goal, at)
+  }
 
 // Only a bug in the search could cause one of these.
-pub type Flaw = unsound_plate | no_route | wrong_length
+pub type Flaw = unsound_plate | no_route | wrong_length | near_goal | wrong_dead_ends
 
 pub fn Maze.new(pins: Pins, candidate: Candidate) -> Maze {
   claim if succeeds { result.pins == pins and result.cube == candidate.cube }
@@ -36,7 +42,10 @@ pub fn Maze.new(pins: Pins, candidate: Candidate) -> Maze {
 
   route = solver.shortest_route(cube, start, survey.goal) else fail Flaw.no_route
   if route.size - 1 != survey.length { fail Flaw.wrong_length }
-  Maze { pins, cube, start, goal: survey.goal, route, dead_ends: survey.dead_ends }
+  Reach { depth, dead_ends } = solver.explore(cube, start, survey.goal)
+  if depth > survey.length { fail Flaw.near_goal }
+  if dead_ends.size != survey.dead_ends { fail Flaw.wrong_dead_ends }
+  Maze { pins, cube, start, goal: survey.goal, route, dead_ends }
 }
 
 // Returns the number of steps in the route.

@@ -1,4 +1,5 @@
 import ./samples { drawn, small_candidate }
+import ./space { Survey }
 
 test "a true candidate becomes a maze" {
   expect Maze(Pins.blank(5), small_candidate()).length() == 6
@@ -25,4 +26,22 @@ test "nor does one whose goal is out of reach" {
   var candidate = small_candidate()
   candidate.survey.goal = Position { x: 1, y: 1, z: 3 }
   expect Maze(Pins.blank(5), candidate) fails :no_route
+}
+
+test "nor does one whose goal is nearer than another position" {
+  var candidate = small_candidate()
+  candidate.survey = Survey {
+    goal: Position { x: 3, y: 3, z: 2 },
+    length: 5,
+    dead_ends: 2,
+    reachable: 9,
+  }
+
+  expect Maze(Pins.blank(5), candidate) fails :near_goal
+}
+
+test "nor does one with the wrong count of dead ends" {
+  var candidate = small_candidate()
+  candidate.survey.dead_ends = each(0, 2)
+  expect Maze(Pins.blank(5), candidate) fails :wrong_dead_ends
 }

@@ -91,3 +91,30 @@ pub spec fn is_shortest_route(
     if is_route(cube, start, goal, other) { route.size <= other.size }
   }
 }
+
+pub spec fn is_reachable(cube: Cube, start: Position, at: Position) -> Bool {
+  any route: List<Position> { is_route(cube, start, at, route) }
+}
+
+// True if the rod can get there in this many steps or fewer.
+pub spec fn is_within(cube: Cube, start: Position, at: Position, steps: Int) -> Bool {
+  any route: List<Position> { is_route(cube, start, at, route) and route.size - 1 <= steps }
+}
+
+pub spec fn has_nothing_beyond(cube: Cube, start: Position, steps: Int) -> Bool {
+  every at: Position {
+    if is_reachable(cube, start, at) { is_within(cube, start, at, steps) }
+  }
+}
+
+pub spec fn has_one_way_out(cube: Cube, at: Position) -> Bool {
+  any way_out: Position {
+    is_one_step(at, way_out) and is_possible(cube, way_out) and every next: Position {
+      if is_one_step(at, next) and is_possible(cube, next) { next == way_out }
+    }
+  }
+}
+
+pub spec fn is_dead_end(cube: Cube, start: Position, goal: Position, at: Position) -> Bool {
+  is_reachable(cube, start, at) and has_one_way_out(cube, at) and at != start and at != goal
+}

@@ -8,7 +8,7 @@ data Move { direction: Direction, steps: Int }
 
 pub fn summary(maze: Maze) -> Text {
   "The shortest route takes {maze.length().with_noun("step", "steps")}, "
-    + "and the maze has {maze.dead_ends.with_noun("dead end", "dead ends")}."
+    + "and the maze has {maze.dead_ends.size.with_noun("dead end", "dead ends")}."
 }
 
 pub fn page(maze: Maze) -> Text {

@@ -1,6 +1,6 @@
 // Solves the finished cube from its plates alone, without the search's bitboard flood.
 import ./cube { Cube, Direction, Position }
-import ./rules { is_one_step, is_possible, is_route, is_shortest_route }
+import ./rules { is_one_step, is_possible, is_reachable, is_route, is_shortest_route, is_within }
 
 // Returns none if the rod can't get from the start to the goal.
 pub fn shortest_route(cube: Cube, start: Position, goal: Position) -> List<Position>? {
@@ -28,6 +28,47 @@ pub fn shortest_route(cube: Cube, start: Position, goal: Position) -> List<Posit
   route
 }
 
+// What the rod can reach: the most steps that any of it takes, and the dead ends.
+pub data Reach { depth: Int, dead_ends: Set<Position> }
+
+// The rod has to fit at the start.
+pub fn explore(cube: Cube, start: Position, goal: Position) -> Reach {
+  claim rules.has_nothing_beyond(cube, start, result.depth)
+  claim every at: Position {
+    result.dead_ends.has(at) == rules.is_dead_end(cube, start, goal, at)
+  }
+
+  found = steps_to(cube, start)
+  if not is_lower_bound(cube, start, found) { panic("the flood stopped too soon") }
+  prove every at: Position { found.has(at) == is_reachable(cube, start, at) } by {
+    prove every route: List<Position> {
+      if is_route(cube, start, at, route) { found.has(at) }
+    } by {
+      no_route_leaves(cube, start, at, found, route)
+    }
+  }
+
+  var depth = 0, dead_ends = Set<Position>()
+  for at, steps in found {
+    invariant every done, its_steps in found { _rest.has(done) or its_steps <= depth }
+    invariant every done: Position {
+      dead_ends.has(done) == (rules.is_dead_end(cube, start, goal, done) and not _rest.has(done))
+    }
+
+    depth = max(depth, steps)
+    if at != start and at != goal and has_one_way_out(cube, at) { dead_ends.add(at) }
+  }
+
+  Reach { depth, dead_ends }
+}
+
+fn has_one_way_out(cube: Cube, at: Position) -> Bool {
+  claim result == rules.has_one_way_out(cube, at)
+
+  ways = ways_out(cube, at)
+  ways.first() is some(first) and ways.all(way => way == first)
+}
+
 fn ways_out(cube: Cube, from: Position) -> List<Position> {
   claim every to: Position {
     result.has(to) == (is_one_step(from, to) and is_possible(cube, to))
@@ -36,14 +77,28 @@ fn ways_out(cube: Cube, from: Position) -> List<Position> {
   Direction.all.map(direction => from.step(direction)).filter(to => cube.allows(to))
 }
 
-// Searches breadth first, outward from the goal.
-fn steps_to(cube: Cube, goal: Position) -> Map<Position, Size> {
+// Searches breadth first, outward from one end of the routes. A step can always be taken back, so
+// either end will do.
+fn steps_to(cube: Cube, end: Position) -> Map<Position, Size> {
+  claim every at, steps in result { is_within(cube, end, at, steps) }
+
   var found = Map<Position, Size>(), waiting = Deque<(Position, Size)>()
-  if cube.allows(goal) { waiting.push_back((goal, 0)) }
+  if cube.allows(end) {
+    prove is_route(cube, end, end, [end])
+    waiting.push_back((end, 0))
+  }
+
   while waiting.pop_front() is some((at, steps)) {
+    invariant every entry in waiting {
+      entry.1 <= found.size and is_within(cube, end, entry.0, entry.1)
+    }
+
     if found.has(at) { continue }
     found[at] = steps
-    for next in ways_out(cube, at) { waiting.push_back((next, steps + 1)) }
+    for next in ways_out(cube, at) {
+      proof one_more_step(cube, end, at, next, steps)
+      waiting.push_back((next, steps + 1))
+    }
   }
 
   found
@@ -93,4 +148,33 @@ proof fn no_route_beats(
   }
 
   if route.size > 1 { no_route_beats(cube, route[1], goal, steps_left, route[1..]) }
+}
+
+proof fn no_route_leaves(
+  cube: Cube,
+  start: Position,
+  end: Position,
+  found: Map<Position, Size>,
+  route: [Position],
+) {
+  require has_no_shortcut(cube, start, found)
+  claim if is_route(cube, start, end, route) { found.has(end) }
+
+  if route.size > 1 {
+    no_route_leaves(cube, start, route[route.size - 2], found, route[..route.size - 1])
+  }
+}
+
+proof fn one_more_step(cube: Cube, start: Position, at: Position, next: Position, steps: Int) {
+  require is_within(cube, start, at, steps), steps < 1 << 40
+  require is_one_step(at, next), is_possible(cube, next)
+  claim is_within(cube, start, next, steps + 1)
+
+  prove every route: List<Position> {
+    if is_route(cube, start, at, route) and route.size - 1 <= steps {
+      is_within(cube, start, next, steps + 1)
+    }
+  } by {
+    prove is_route(cube, start, next, route + [next])
+  }
 }

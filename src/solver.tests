@@ -1,5 +1,5 @@
 import ./plain
-import ./samples { Percent, SmallSize, scattered_cube, small_cube }
+import ./samples { Percent, SmallSize, gated_cube, scattered_cube, small_cube }
 
 fn at(x: Int, y: Int, z: Int) -> Position { Position { x, y, z } }
 
@@ -38,4 +38,21 @@ test "the checks refuse a jump, a blocked step and a count that's too high" {
   var steps_left = steps_to(cube, corner)
   steps_left[at(3, 3, 3)] = 7
   expect not is_lower_bound(cube, corner, steps_left)
+}
+
+test "neither the start nor the goal is a dead end" {
+  (stub, far) = (at(1, 3, 1), at(3, 3, 3))
+  expect explore(small_cube(), corner, far) == Reach { depth: 6, dead_ends: Set.of([stub]) }
+  expect explore(small_cube(), stub, far) == Reach { depth: 8, dead_ends: Set() }
+}
+
+test "it finds the plain flood's depth and dead ends, even among loops" (
+  size: SmallSize,
+  density: Percent,
+  seed: u32,
+) {
+  (cube, goal) = (gated_cube(size, density, seed), at(3, 3, 3))
+  reach = explore(cube, corner, goal)
+  expect reach.depth == plain.distances(cube, corner).values().max()
+  expect reach.dead_ends.size == plain.dead_ends(cube, corner, goal)
 }

@@ -78,7 +78,7 @@ def play(solution, panels):
         assert str(at) == stated
 
     reached = distances(start, ways_out)
-    assert at == goal and steps == length == reached[goal]
+    assert at == goal and steps == length == reached[goal] == max(reached.values())
     assert dead_ends == sum(len(ways_out(at)) == 1 for at in set(reached) - {start, goal})
     return length, dead_ends
 

@@ -1,4 +1,5 @@
 // The grid of a plate, and sets of its squares as bitboards.
+import ./rules
 
 // How many squares a plate has along each side. Slots and walls alternate, with a wall at each
 // end, so it's odd. A row has to fit in one word.
@@ -29,7 +30,16 @@ pub fn Squares.has(self, square: Square) -> Bool {
   0 <= square.column < 64 and 0 <= square.row < 64 and (@rows[square.row] >> square.column) & 1 == 1
 }
 
-pub fn Squares.add(edit self, square: Square) { @rows[square.row] |= u64(1) << square.column }
+pub fn Squares.add(edit self, square: Square) {
+  claim every row in 0..64 {
+    every column in 0..64 {
+      rules.is_in(self, column, row)
+        == (rules.is_in(old self, column, row) or square == Square { column, row })
+    }
+  }
+
+  @rows[square.row] |= u64(1) << square.column
+}
 
 pub fn Squares.remove(edit self, square: Square) { @rows[square.row] &= ~(u64(1) << square.column) }
 

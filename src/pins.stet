@@ -2,17 +2,46 @@
 // them.
 import ./cube { Face }
 import ./grid { GridSize, Square, Squares }
-import ./islands
+import ./plate_check
+import ./rules
 
 pub data Decoration { solid: Squares = Squares {}, cut: Squares = Squares {} }
 
 pub fn Decoration.has(self, square: Square) -> Bool { @solid.has(square) or @cut.has(square) }
 
-// Decorations that can be made: no square is pinned both ways, none cuts the frame, and each plate
-// is in one piece if nothing else is cut.
+// Decorations that can be made.
 pub type Pins { pub readonly size: GridSize, pub readonly decorations: [Decoration; 3] }
+  claim every face in 0..3 { rules.pins_nothing_both_ways(@decorations[face]) }
+  claim every face in 0..3 { rules.keeps_frame(@size, @decorations[face].cut) }
+  // Each plate is in one piece if nothing else is cut.
+  claim every face in 0..3 { rules.is_one_piece(@size, @decorations[face].cut) }
 
-pub fn Pins.blank(size: GridSize) -> Pins { Pins { size, decorations: [Decoration {}; 3] } }
+pub fn Pins.blank(size: GridSize) -> Pins {
+  proof uncut_plate_is_one_piece(size)
+  Pins { size, decorations: [Decoration {}; 3] }
+}
+
+proof fn uncut_plate_is_one_piece(size: GridSize) {
+  claim rules.is_one_piece(size, Squares {})
+
+  prove every row in 0..size {
+    every column in 0..size { rules.is_joined(size, Squares {}, column, row, column + row) }
+  } by {
+    uncut_square_is_joined(size, column, row)
+  }
+}
+
+proof fn uncut_square_is_joined(size: GridSize, column: Int, row: Int) {
+  require 0 <= column < size, 0 <= row < size
+  decreases column + row
+  claim rules.is_joined(size, Squares {}, column, row, column + row)
+
+  if column > 0 {
+    uncut_square_is_joined(size, column - 1, row)
+  } else if row > 0 {
+    uncut_square_is_joined(size, column, row - 1)
+  }
+}
 
 pub fn Pins.on(self, face: Face) -> read Decoration { @decorations[Int(face)] }
 
@@ -43,15 +72,24 @@ type Drawing { heading: Line, rows: List<Line> }
 fn Line.error(self, mistake: Mistake) -> PinError { :on_line(@number, mistake) }
 
 pub fn Pins.parse(size: GridSize, text: Str) -> Pins {
-  var pins = Pins.blank(size)
-  for drawing in split_drawings(text) { pins.stamp(drawing) }
-  for face in Face.all {
-    if islands.find(size, pins.on(face).cut).list().first() is some(square) {
+  var decorations = [Decoration {}; 3]
+  for drawing in split_drawings(text) {
+    invariant every face in 0..3 { is_consistent(size, decorations[face]) }
+
+    stamp(size, edit decorations, drawing)
+  }
+
+  for index, face in Face.all {
+    if plate_check.first_loose_square(size, decorations[index].cut) is some(square) {
       fail PinError.island(face, square)
     }
   }
 
-  pins
+  Pins { size, decorations }
+}
+
+spec fn is_consistent(size: Int, decoration: Decoration) -> Bool {
+  rules.pins_nothing_both_ways(decoration) and rules.keeps_frame(size, decoration.cut)
 }
 
 fn split_drawings(text: Str) -> List<Drawing> {
@@ -80,16 +118,21 @@ fn parse_heading(heading: Str) -> (Face, Square?)? {
   }
 }
 
-fn Pins.stamp(edit self, drawing: Drawing) {
+fn stamp(size: GridSize, edit decorations: [Decoration; 3], drawing: Drawing) {
+  proved require every face in 0..3 { is_consistent(size, decorations[face]) }
+  claim if succeeds {
+    every face in 0..3 { is_consistent(size, decorations[face]) }
+  }
+
   Drawing { heading, rows } = drawing
   (face, place) = parse_heading(heading.text) else fail heading.error(:bad_heading)
   width = rows.first()?.text.size else fail heading.error(:no_drawing)
-  corner = place else Square { column: (@size - width) / 2, row: (@size - rows.size) / 2 }
-  if not (0 <= corner.column <= @size - width and 0 <= corner.row <= @size - rows.size) {
+  corner = place else Square { column: (size - width) / 2, row: (size - rows.size) / 2 }
+  if not (0 <= corner.column <= size - width and 0 <= corner.row <= size - rows.size) {
     fail heading.error(:off_plate)
   }
 
-  edit decoration = @decorations[Int(face)]
+  edit decoration = decorations[Int(face)]
   for down, line in rows {
     if not line.text.bytes.all(symbol => symbol is '#' | 'o' | '.') {
       fail line.error(:unknown_symbol)
@@ -98,10 +141,23 @@ fn Pins.stamp(edit self, drawing: Drawing) {
     if line.text.size != width { fail line.error(:ragged) }
     for across, symbol in line.text.bytes {
       square = Square { column: corner.column + across, row: corner.row + down }
-      if symbol == 'o' and not square.is_inside_frame(@size) { fail line.error(:cuts_frame) }
-      if symbol == 'o' { decoration.cut.add(square) }
-      if symbol == '#' { decoration.solid.add(square) }
-      if decoration.cut.has(square) and decoration.solid.has(square) { fail line.error(:conflict) }
+      if decoration.pin(size, square, symbol) is some(mistake) { fail line.error(mistake) }
     }
   }
+}
+
+// Pins a square as its symbol says, or else returns why it can't.
+fn Decoration.pin(edit self, size: GridSize, square: Square, symbol: u8) -> Mistake? {
+  claim if is_consistent(size, old self) { is_consistent(size, self) }
+
+  if symbol == 'o' {
+    if not square.is_inside_frame(size) { return :cuts_frame }
+    if @solid.has(square) { return :conflict }
+    @cut.add(square)
+  } else if symbol == '#' {
+    if @cut.has(square) { return :conflict }
+    @solid.add(square)
+  }
+
+  none
 }

@@ -6,7 +6,7 @@ import ./rules
 pub fn is_sound(size: GridSize, decoration: Decoration, slots: Squares) -> Bool {
   claim if result { rules.is_sound_plate(size, decoration, slots) }
 
-  is_one_piece(size, slots) and cuts_only_what_it_should(size, decoration, slots)
+  first_loose_square(size, slots) is none and cuts_only_what_it_should(size, decoration, slots)
 }
 
 fn cuts_only_what_it_should(size: GridSize, decoration: Decoration, slots: Squares) -> Bool {
@@ -26,18 +26,19 @@ fn cuts_only_what_it_should(size: GridSize, decoration: Decoration, slots: Squar
   true
 }
 
-fn is_one_piece(size: GridSize, slots: Squares) -> Bool {
-  claim if result { rules.is_one_piece(size, slots) }
+// Returns the first square in reading order that would fall out.
+pub fn first_loose_square(size: GridSize, slots: Squares) -> Square? {
+  claim if result is none { rules.is_one_piece(size, slots) }
 
   joined = joined_to_corner(size, slots)
   for row in 0..size {
     for column in 0..size {
       square = Square { column, row }
-      if not slots.has(square) and not joined.has(square) { return false }
+      if not slots.has(square) and not joined.has(square) { return square }
     }
   }
 
-  true
+  none
 }
 
 // Returns the solid squares that are joined to the top left corner, and by how many steps.

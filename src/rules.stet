@@ -54,6 +54,14 @@ pub spec fn keeps_decoration(decoration: Decoration, slots: Squares) -> Bool {
   }
 }
 
+pub spec fn pins_nothing_both_ways(decoration: Decoration) -> Bool {
+  every row in 0..64 {
+    every column in 0..64 {
+      not (is_in(decoration.solid, column, row) and is_in(decoration.cut, column, row))
+    }
+  }
+}
+
 pub spec fn is_sound_plate(size: Int, decoration: Decoration, slots: Squares) -> Bool {
   is_one_piece(size, slots) and keeps_frame(size, slots) and keeps_decoration(decoration, slots)
 }

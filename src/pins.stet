@@ -2,8 +2,9 @@
 // them.
 import ./cube { Face }
 import ./grid { GridSize, Square, Squares }
+import ./pin_rules
 import ./plate_check
-import ./rules
+import ./rules { is_in }
 
 pub data Decoration { solid: Squares = Squares {}, cut: Squares = Squares {} }
 
@@ -67,18 +68,24 @@ pub PinError is Shown {
 }
 
 type Line { number: Int, text: Str }
-type Drawing { heading: Line, rows: List<Line> }
 
 fn Line.error(self, mistake: Mistake) -> PinError { :on_line(@number, mistake) }
 
-pub fn Pins.parse(size: GridSize, text: Str) -> Pins {
-  var decorations = [Decoration {}; 3]
-  for drawing in split_drawings(text) {
-    invariant every face in 0..3 { is_consistent(size, decorations[face]) }
+fn Line.is_row(self) -> Bool { @text.get(0) is some('#' | 'o' | '.') }
 
-    stamp(size, edit decorations, drawing)
+spec fn texts(lines: [Line]) -> [[u8]] { lines.map(line => line.text.bytes) }
+
+pub fn Pins.parse(size: GridSize, text: Str) -> Pins {
+  spec written = pin_rules.written_lines(text.lines())
+  claim if succeeds {
+    result.size == size and pin_rules.is_all_legible(size, written)
   }
 
+  claim if succeeds {
+    pin_rules.is_as_drawn(size, written, written.size, result.decorations)
+  }
+
+  decorations = stamp_all(size, written_lines(text.lines()))
   for index, face in Face.all {
     if plate_check.first_loose_square(size, decorations[index].cut) is some(square) {
       fail PinError.island(face, square)
@@ -92,20 +99,59 @@ spec fn is_consistent(size: Int, decoration: Decoration) -> Bool {
   rules.pins_nothing_both_ways(decoration) and rules.keeps_frame(size, decoration.cut)
 }
 
-fn split_drawings(text: Str) -> List<Drawing> {
-  var drawings = List<Drawing>()
-  for index, whole_line in text.trim_prefix("\u{feff}").lines() {
-    line = Line { number: index + 1, text: whole_line.cut_text("//").0.trim() }
-    if line.text.is_empty() { continue }
-    if line.text[0] is '#' | 'o' | '.' {
-      edit drawing = drawings.last() else fail line.error(:bad_heading)
-      drawing.rows.push(line)
-    } else {
-      drawings.push(Drawing { heading: line, rows: [] })
+fn written_lines(whole_lines: [Str]) -> List<Line> {
+  claim texts(result) == pin_rules.written_lines(whole_lines)
+
+  var lines = List<Line>()
+  for index, whole_line in whole_lines {
+    invariant texts(lines) == pin_rules.written_lines(whole_lines[..index])
+
+    text = whole_line.cut_text("//").0.trim()
+    prove text == pin_rules.without_comment(whole_line)
+    if not text.is_empty() { lines.push(Line { number: index + 1, text }) }
+  }
+
+  lines
+}
+
+fn stamp_all(size: GridSize, lines: [Line]) -> [Decoration; 3] {
+  spec written = texts(lines)
+  claim if succeeds {
+    every face in 0..3 { is_consistent(size, result[face]) }
+  }
+
+  claim if succeeds { pin_rules.is_all_legible(size, written) }
+  claim if succeeds { pin_rules.is_as_drawn(size, written, written.size, result) }
+
+  var decorations = [Decoration {}; 3]
+  for index, line in lines {
+    invariant every face in 0..3 { is_consistent(size, decorations[face]) }
+    invariant every i in 0..index {
+      if pin_rules.is_row(written[i]) {
+        i > 0
+      } else {
+        pin_rules.is_legible(size, written[i], pin_rules.rows_below(written, i))
+      }
+    }
+
+    invariant pin_rules.is_as_drawn(size, written, index, decorations)
+
+    if not line.is_row() {
+      stamp(size, edit decorations, line, rows_below(lines, index))
+    } else if index == 0 {
+      fail line.error(:bad_heading)
     }
   }
 
-  drawings
+  decorations
+}
+
+fn rows_below(lines: [Line], heading: Size) -> [Line] {
+  require heading < lines.size
+  claim texts(result) == pin_rules.rows_below(texts(lines), heading)
+
+  rest = lines[heading + 1..]
+  rest[..rest.find_where(line => not line.is_row()) else rest.size]
 }
 
 // Returns the face that a heading names, and the drawing's top left square if it gives one.
@@ -118,46 +164,115 @@ fn parse_heading(heading: Str) -> (Face, Square?)? {
   }
 }
 
-fn stamp(size: GridSize, edit decorations: [Decoration; 3], drawing: Drawing) {
+// Returns a drawing's face and its top left square.
+fn place(size: GridSize, heading: Line, rows: [Line]) -> (Face, Square) {
+  claim if succeeds {
+    pin_rules.place_of(size, heading.text, texts(rows))
+      == pin_rules.Place { face: Int(result.0), left: result.1.column, top: result.1.row }
+  }
+
+  claim if succeeds {
+    rows.size > 0
+      and 0 <= result.1.column <= size - rows[0].text.size
+      and 0 <= result.1.row <= size - rows.size
+  }
+
+  (face, given) = parse_heading(heading.text) else fail heading.error(:bad_heading)
+  width = rows.first()?.text.size else fail heading.error(:no_drawing)
+  corner = given else Square { column: (size - width) / 2, row: (size - rows.size) / 2 }
+  if not (0 <= corner.column <= size - width and 0 <= corner.row <= size - rows.size) {
+    fail heading.error(:off_plate)
+  }
+
+  (face, corner)
+}
+
+// True if the decoration has gained the pins for these symbols, and no others.
+spec fn gained(before: Decoration, after: Decoration, symbol_at: fn(Int, Int) -> u8) -> Bool {
+  every row in 0..64 {
+    every column in 0..64 {
+      is_in(after.cut, column, row)
+          == (is_in(before.cut, column, row) or symbol_at(column, row) == 'o')
+        and is_in(after.solid, column, row)
+          == (is_in(before.solid, column, row) or symbol_at(column, row) == '#')
+    }
+  }
+}
+
+fn stamp(size: GridSize, edit decorations: [Decoration; 3], heading: Line, rows: [Line]) {
   proved require every face in 0..3 { is_consistent(size, decorations[face]) }
   claim if succeeds {
     every face in 0..3 { is_consistent(size, decorations[face]) }
   }
 
-  Drawing { heading, rows } = drawing
-  (face, place) = parse_heading(heading.text) else fail heading.error(:bad_heading)
-  width = rows.first()?.text.size else fail heading.error(:no_drawing)
-  corner = place else Square { column: (size - width) / 2, row: (size - rows.size) / 2 }
-  if not (0 <= corner.column <= size - width and 0 <= corner.row <= size - rows.size) {
-    fail heading.error(:off_plate)
+  claim if succeeds { pin_rules.is_legible(size, heading.text, texts(rows)) }
+  claim if succeeds {
+    every face in 0..3 {
+      gained(
+        (old decorations)[face],
+        decorations[face],
+        (column, row) => pin_rules.symbol_at(size, heading.text, texts(rows), face, column, row),
+      )
+    }
   }
 
-  edit decoration = decorations[Int(face)]
+  (face, corner) = place(size, heading, rows)
+  var decoration = decorations[Int(face)]
   for down, line in rows {
+    invariant is_consistent(size, decoration)
+    invariant every i in 0..down {
+      rows[i].text.size == rows[0].text.size
+        and every symbol in rows[i].text.bytes { symbol is '#' | 'o' | '.' }
+    }
+
+    invariant gained(
+      decorations[Int(face)],
+      decoration,
+      (column, row) => if 0 <= row - corner.row < down {
+        rows[row - corner.row].text.bytes.get(column - corner.column) else '.'
+      } else {
+        '.'
+      },
+    )
+
     if not line.text.bytes.all(symbol => symbol is '#' | 'o' | '.') {
       fail line.error(:unknown_symbol)
     }
 
-    if line.text.size != width { fail line.error(:ragged) }
-    for across, symbol in line.text.bytes {
-      square = Square { column: corner.column + across, row: corner.row + down }
-      if decoration.pin(size, square, symbol) is some(mistake) { fail line.error(mistake) }
-    }
+    if line.text.size != rows[0].text.size { fail line.error(:ragged) }
+    decoration.stamp_row(size, Square { column: corner.column, row: corner.row + down }, line)
   }
+
+  decorations[Int(face)] = decoration
 }
 
-// Pins a square as its symbol says, or else returns why it can't.
-fn Decoration.pin(edit self, size: GridSize, square: Square, symbol: u8) -> Mistake? {
-  claim if is_consistent(size, old self) { is_consistent(size, self) }
-
-  if symbol == 'o' {
-    if not square.is_inside_frame(size) { return :cuts_frame }
-    if @solid.has(square) { return :conflict }
-    @cut.add(square)
-  } else if symbol == '#' {
-    if @cut.has(square) { return :conflict }
-    @solid.add(square)
+fn Decoration.stamp_row(edit self, size: GridSize, first: Square, line: Line) {
+  proved require is_consistent(size, self)
+  claim if succeeds { is_consistent(size, self) }
+  claim if succeeds {
+    gained(old self, self, (column, row) => if row == first.row {
+      line.text.bytes.get(column - first.column) else '.'
+    } else {
+      '.'
+    })
   }
 
-  none
+  for across, symbol in line.text.bytes {
+    invariant is_consistent(size, self)
+    invariant gained(old self, self, (column, row) => if row == first.row {
+      line.text.bytes[..across].get(column - first.column) else '.'
+    } else {
+      '.'
+    })
+
+    square = Square { column: first.column + across, row: first.row }
+    if symbol == 'o' {
+      if not square.is_inside_frame(size) { fail line.error(:cuts_frame) }
+      if @solid.has(square) { fail line.error(:conflict) }
+      @cut.add(square)
+    } else if symbol == '#' {
+      if @cut.has(square) { fail line.error(:conflict) }
+      @solid.add(square)
+    }
+  }
 }

@@ -75,3 +75,60 @@ test "a damaged file is read or refused, and never panics" (at: u8, junk: Text) 
   index = Int(at) % valid.size
   _ = Pins.parse(7, valid[..index] + junk + valid[index + 1..]) catch _ {}
 }
+
+table Symbol | text: Str {
+  free       | "."
+  solid      | "#"
+  cut        | "o"
+}
+
+type Side = Int where 1 <= it <= 3
+type Offset = Int where 0 <= it <= 4
+
+data Sketch {
+  face: Face,
+  corner: (Offset, Offset)?,
+  width: Side,
+  height: Side,
+  symbols: [Symbol; 9],
+}
+
+type Sketches = List<Sketch> where it.size <= 4
+
+// The claims would let the parser refuse a good file, so this says when it may.
+test "several drawings are refused only for a conflict, a cut frame or an island" (
+  sketches: Sketches,
+) {
+  var text = "", expected = [Decoration {}; 3]
+  for Sketch { face, corner, width, height, symbols } in sketches {
+    (left, top) = corner else (Offset((7 - width) / 2), Offset((7 - height) / 2))
+    text.add(if corner is none { "{face.name}\n" } else { "{face.name} {left} {top}\n" })
+    for down in 0..height {
+      for across in 0..width {
+        (symbol, square) =
+          (symbols[3 * down + across], Square { column: left + across, row: top + down })
+        text.add(symbol.text)
+        if symbol is :cut { expected[Int(face)].cut.add(square) }
+        if symbol is :solid { expected[Int(face)].solid.add(square) }
+      }
+
+      text.add(" // A row.\n\n")
+    }
+  }
+
+  can_be_made = expected.all(decoration => {
+    plain.loose_squares(7, decoration.cut).is_empty() and decoration.cut.list().all(square => {
+      0 < square.column < 6 and 0 < square.row < 6 and not decoration.solid.has(square)
+    })
+  })
+
+  if can_be_made {
+    expect Pins.parse(7, text).decorations == expected
+  } else {
+    expect Pins.parse(7, text) fails (:on_line(_, :conflict | :cuts_frame) | :island(_, _))
+  }
+}
+
+test "a drawing that can't be centered goes half a square up and to the left" {
+  expect Pins.parse(7, "top\noo\n#o") == Pins.parse(7, "top 2 2\noo\n#o")
+}

@@ -1,0 +1,106 @@
+// What a pins file says, as README.md describes it. Like rules.stet, this shares no code with the
+// program.
+import ./pins { Decoration }
+import ./rules { is_in }
+
+// Leaves out comments, indents and blank lines.
+pub spec fn written_lines(lines: [[u8]]) -> [[u8]] {
+  lines.map(without_comment).filter(line => line.size > 0)
+}
+
+pub spec fn without_comment(line: [u8]) -> [u8] {
+  end = first_split_index(line, "//", 0)
+  (if end < 0 { line } else { line[..end] }).trim()
+}
+
+// Any other line is a heading.
+pub spec fn is_row(line: [u8]) -> Bool { line.size > 0 and line[0] is '#' | 'o' | '.' }
+
+pub spec fn rows_below(lines: [[u8]], heading: Int) -> [[u8]] {
+  require 0 <= heading < lines.size
+
+  rest = lines[heading + 1..]
+  rest[..rest.find_where(line => not is_row(line)) else rest.size]
+}
+
+// A drawing's plate, and its top left square.
+pub spec data Place { face: Int, left: Int, top: Int }
+
+pub spec fn face_named(name: [u8]) -> Int? {
+  if name == "front" { 0 } else if name == "top" { 1 } else if name == "left" { 2 } else { none }
+}
+
+pub spec fn place_of(size: Int, heading: [u8], rows: [[u8]]) -> Place? {
+  words = heading.word_list()
+  if rows.size == 0 or not (words.size == 1 or words.size == 3) { return none }
+  face = try face_named(words[0])
+  if words.size == 3 {
+    Place { face, left: try parsed_int(words[1]), top: try parsed_int(words[2]) }
+  } else {
+    Place { face, left: (size - rows[0].size) / 2, top: (size - rows.size) / 2 }
+  }
+}
+
+// True if the drawing is a rectangle of known symbols, and all of it is on the plate.
+pub spec fn is_legible(size: Int, heading: [u8], rows: [[u8]]) -> Bool {
+  place_of(size, heading, rows) is some(place)
+    and 0 <= place.left <= size - rows[0].size
+    and 0 <= place.top <= size - rows.size
+    and every row in rows {
+      row.size == rows[0].size and every symbol in row { symbol is '#' | 'o' | '.' }
+    }
+}
+
+// True if every line belongs to a legible drawing, so that none can be passed over.
+pub spec fn is_all_legible(size: Int, lines: [[u8]]) -> Bool {
+  every i in 0..lines.size {
+    if is_row(lines[i]) { i > 0 } else { is_legible(size, lines[i], rows_below(lines, i)) }
+  }
+}
+
+// Returns what one drawing has in a square. Where it doesn't reach, the square is free.
+pub spec fn symbol_at(
+  size: Int,
+  heading: [u8],
+  rows: [[u8]],
+  face: Int,
+  column: Int,
+  row: Int,
+) -> u8 {
+  place = place_of(size, heading, rows) else return '.'
+  if face != place.face or not (0 <= row - place.top < rows.size) { return '.' }
+  rows[row - place.top].get(column - place.left) else '.'
+}
+
+// True if a drawing that's headed before line `end` has the symbol in this square.
+pub spec fn draws(
+  size: Int,
+  lines: [[u8]],
+  end: Int,
+  face: Int,
+  column: Int,
+  row: Int,
+  symbol: u8,
+) -> Bool {
+  require end <= lines.size
+
+  any i in 0..end {
+    not is_row(lines[i])
+      and symbol_at(size, lines[i], rows_below(lines, i), face, column, row) == symbol
+  }
+}
+
+// True if just those squares are pinned that the drawings before line `end` pin.
+pub spec fn is_as_drawn(size: Int, lines: [[u8]], end: Int, decorations: [Decoration; 3]) -> Bool {
+  require end <= lines.size
+
+  every face in 0..3 {
+    every row in 0..64 {
+      every column in 0..64 {
+        is_in(decorations[face].cut, column, row) == draws(size, lines, end, face, column, row, 'o')
+          and is_in(decorations[face].solid, column, row)
+            == draws(size, lines, end, face, column, row, '#')
+      }
+    }
+  }
+}

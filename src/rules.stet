@@ -72,6 +72,11 @@ pub spec fn is_possible(cube: Cube, at: Position) -> Bool {
     and is_in(cube.plates[2], at.z, at.y)
 }
 
+// Returns the column and the row where a rod passes through a plate.
+pub spec fn crossing(face: Int, at: Position) -> (Int, Int) {
+  if face == 0 { (at.x, at.y) } else if face == 1 { (at.x, at.z) } else { (at.z, at.y) }
+}
+
 pub spec fn is_one_step(from: Position, to: Position) -> Bool {
   gap(from.x, to.x) + gap(from.y, to.y) + gap(from.z, to.z) == 1
 }

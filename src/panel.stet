@@ -1,9 +1,11 @@
 // A plate as it's cut: its slots, and a ring of finger joints that holds the cube together.
 import ./cube { Cube, Face }
 import ./grid { GridSize, Square, Squares }
+import ./outline_check
+import ./panel_rules
 
 // The plate's squares keep their numbers, so the joints are in columns and rows -1 and `size`.
-pub type Panel { face: Face, size: GridSize, slots: Squares }
+pub type Panel { pub readonly face: Face, pub readonly size: GridSize, pub readonly slots: Squares }
 
 // The top left corner of the square in this column and row.
 pub data Corner { column: Int, row: Int }
@@ -17,7 +19,9 @@ pub fn Panel.new(cube: Cube, face: Face) -> Panel {
 
 // Along each edge of the cube, two panels take turns. The top goes first and also has the cube's
 // corners, and the front goes before the left.
-fn Panel.is_solid(self, square: Square) -> Bool {
+pub fn Panel.is_solid(self, square: Square) -> Bool {
+  claim result == panel_rules.is_material(Int(@face), @size, @slots, square.column, square.row)
+
   Square { column, row } = square
   if not (-1 <= column <= @size and -1 <= row <= @size) { return false }
   match (0 <= column < @size, 0 <= row < @size) {
@@ -45,6 +49,14 @@ fn Edge.end(self) -> Corner {
 // Returns the outlines in the order to cut them. The outer one is last, since the panel can shift
 // once it's free of the sheet.
 pub fn Panel.outlines(self) -> List<Outline> {
+  claim panel_rules.cuts_out(Int(@face), @size, @slots, result)
+
+  outlines = @trace_all().reversed()
+  if not outline_check.cuts_out(self, outlines) { panic("the outlines aren't the panel's") }
+  outlines
+}
+
+fn Panel.trace_all(self) -> List<Outline> {
   var outlines = List<Outline>(), traced = Set<Edge>()
   for row in -1..=@size {
     for column in -1..=@size {
@@ -56,7 +68,7 @@ pub fn Panel.outlines(self) -> List<Outline> {
     }
   }
 
-  outlines.reversed()
+  outlines
 }
 
 fn Panel.trace_from(self, first: Edge, edit traced: Set<Edge>) -> Outline {

@@ -1,10 +1,10 @@
 // Lays the six panels out as an SVG file at their true size. Red lines are cut, and blue ones
 // engraved.
-import markup
 import ./cube { Face }
-import ./grid { GridSize, Square }
+import ./grid { GridSize }
 import ./maze { Maze }
-import ./panel { Panel }
+import ./panel { Outline, Panel }
+import ./sheet_rules { Spot }
 
 pub type Millimeters = Decimal(2)
 pub type Length = Millimeters where 0 < it <= 1000, "has to be more than 0 and at most 1000 mm"
@@ -19,95 +19,127 @@ pub fn Dimensions.shortest_rod(self, size: GridSize) -> Millimeters {
 
 pub fn Dimensions.cube_width(self, size: GridSize) -> Millimeters { @pitch * size + @thickness * 2 }
 
-// Returns how far a column or a row begins from its panel's edge. The joints are as deep as the
-// material is thick.
-fn Dimensions.offset(self, size: GridSize, index: Int) -> Millimeters {
-  if index < 0 { 0 } else if index > size { @cube_width(size) } else { @thickness + @pitch * index }
-}
-
 const spacing: Millimeters = 4
 
 // A line to engrave in one square, through points that are in tenths of its width.
-type Mark = List<(Int, Int)>
+pub type Mark = List<(u8, u8)>
 
-const start_triangle: Mark = [(5, 2), (8, 8), (2, 8), (5, 2)]
-const goal_cross: Mark = [(2, 2), (8, 8), (5, 5), (8, 2), (2, 8)]
+pub const start_triangle: Mark = [(5, 2), (8, 8), (2, 8), (5, 2)]
+pub const goal_cross: Mark = [(2, 2), (8, 8), (5, 5), (8, 2), (2, 8)]
 
-table initial(face: Face) -> Mark {
+pub table initial(face: Face) -> Mark {
   :front => [(7, 2), (3, 2), (3, 8), (3, 5), (6, 5)]
   :top   => [(2, 2), (8, 2), (5, 2), (5, 8)]
   :left  => [(3, 2), (3, 8), (7, 8)]
 }
 
-// Marks go on the frame, where they can't touch a slot. Each pair gives a column and a row.
-fn marks(maze: Maze, face: Face) -> List<(Square, Mark)> {
-  (start, goal, last) = (maze.start.on(face), maze.goal.on(face), maze.cube.size - 1)
-  [
-    (Square { column: 0, row: 0 }, initial(face)),
-    (Square { column: start.column, row: 0 }, start_triangle),
-    (Square { column: 0, row: start.row }, start_triangle),
-    (Square { column: goal.column, row: last }, goal_cross),
-    (Square { column: last, row: goal.row }, goal_cross),
-  ]
+// One of the six panels. Each plate is above its copy for the opposite face. That one is mirrored,
+// so that its engraving is on the outside once it's turned over to match.
+data Placement { size: GridSize, dimensions: Dimensions, face: Face, is_mirrored: Bool }
+
+spec fn Placement.spot(self) -> Spot {
+  Spot { size: @size, dimensions: @dimensions, face: @face, is_mirrored: @is_mirrored }
 }
 
-type Point = (Millimeters, Millimeters)
+// Takes a point's distances from the panel's own edges.
+fn Placement.point(self, across: Millimeters, down: Millimeters) -> Text {
+  claim result == @spot().point(across, down)
 
-// Where a panel goes on the sheet.
-data Placement { left: Millimeters, top: Millimeters, width: Millimeters, is_mirrored: Bool }
-
-fn Placement.points_text(self, points: [Point]) -> Text {
-  points
-    .map(((x, y)) => "{@left + (if @is_mirrored { @width - x } else { x })},{@top + y}")
-    .join(" ")
+  width = @dimensions.cube_width(@size)
+  (left, top) =
+    (spacing + (width + spacing) * Int(@face), spacing + (width + spacing) * Int(@is_mirrored))
+  "{left + (if @is_mirrored { width - across } else { across })},{top + down}"
 }
 
-// Each plate is above its copy for the opposite face. That one is mirrored, so that its engraving
-// is on the outside once it's turned over to match.
+// The file has only numbers and fixed words, so nothing needs escaping. It's built as Text, since a
+// proof can't see into Html.
 pub fn svg(maze: Maze, dimensions: Dimensions) -> Text {
-  width = dimensions.cube_width(maze.cube.size)
-  stride = width + spacing
-  var groups = List<Html>()
-  for row in 0..2 {
-    for column, face in Face.all {
-      (left, top) = (spacing + stride * column, spacing + stride * row)
-      groups.push(panel_group(maze, face, dimensions, Placement {
-        left,
-        top,
-        width,
-        is_mirrored: row == 1,
-      }))
-    }
-  }
+  claim sheet_rules.is_sheet(maze, dimensions, result)
 
-  (across, down) = ("{spacing + stride * 3}", "{spacing + stride * 2}")
-  document: Html = """
+  cube = maze.cube
+  cuts = [
+    Panel(cube, :front).outlines(),
+    Panel(cube, :top).outlines(),
+    Panel(cube, :left).outlines(),
+  ]
+  stride = dimensions.cube_width(cube.size) + spacing
+  (across, down) = (spacing + stride * 3, spacing + stride * 2)
+  text = """
     <svg xmlns="http://www.w3.org/2000/svg" width="{across}mm" height="{down}mm"
       viewBox="0 0 {across} {down}" fill="none" stroke-width="0.1">
-    {groups}</svg>
+    {panel_row(maze, dimensions, cuts, false)}{panel_row(maze, dimensions, cuts, true)}</svg>
 
     """
-  document.text()
+  prove text == sheet_rules.document(maze, dimensions, cuts)
+  text
 }
 
-fn panel_group(maze: Maze, face: Face, dimensions: Dimensions, placement: Placement) -> Html {
+fn panel_row(
+  maze: Maze,
+  dimensions: Dimensions,
+  cuts: [List<Outline>; 3],
+  is_mirrored: Bool,
+) -> Text {
+  claim result == sheet_rules.panel_row(maze, dimensions, cuts, is_mirrored)
+
   size = maze.cube.size
-  var lines = List<Html>()
-  for (square, mark) in marks(maze, face) {
-    (left, top) = (dimensions.offset(size, square.column), dimensions.offset(size, square.row))
-    points =
-      mark.map(((x, y)) => (left + tenths(dimensions.pitch, x), top + tenths(dimensions.pitch, y)))
-    lines.push("<polyline stroke=\"blue\" points=\"{placement.points_text(points)}\"/>\n")
-  }
-
-  for outline in Panel(maze.cube, face).outlines() {
-    points =
-      outline.map(at => (dimensions.offset(size, at.column), dimensions.offset(size, at.row)))
-    lines.push("<polygon stroke=\"red\" points=\"{placement.points_text(points)}\"/>\n")
-  }
-
-  name = if placement.is_mirrored { face.opposite } else { face.name }
-  "<g id=\"{name}\">\n{lines}</g>\n"
+  Placement { size, dimensions, face: :front, is_mirrored }.group(maze, cuts[0])
+    + Placement { size, dimensions, face: :top, is_mirrored }.group(maze, cuts[1])
+    + Placement { size, dimensions, face: :left, is_mirrored }.group(maze, cuts[2])
 }
 
-fn tenths(whole: Millimeters, count: Int) -> Millimeters { (whole * count).div(10, :half_up) }
+fn Placement.group(self, maze: Maze, outlines: [Outline]) -> Text {
+  claim result == @spot().group(maze, outlines)
+
+  var polygons = ""
+  for done, outline in outlines {
+    invariant polygons == outlines[..done].flat_map(earlier => @spot().cut(earlier))
+
+    polygons.add(@cut(outline))
+  }
+
+  name = if @is_mirrored { @face.opposite } else { @face.name }
+  "<g id=\"{name}\">\n{@engraving(maze)}{polygons}</g>\n"
+}
+
+fn Placement.cut(self, outline: Outline) -> Text {
+  claim result == @spot().cut(outline)
+
+  points = outline.map(at => @point(@line(at.column), @line(at.row)))
+  "<polygon stroke=\"red\" points=\"{points.join(" ")}\"/>\n"
+}
+
+// Marks go on the frame, where they can't touch a slot. Each pair gives a column and a row.
+fn Placement.engraving(self, maze: Maze) -> Text {
+  claim result == @spot().engraving(maze)
+
+  (start, goal, last) = (maze.start.on(@face), maze.goal.on(@face), @size - 1)
+  @mark(initial(@face), 0, 0)
+    + @mark(start_triangle, start.column, 0)
+    + @mark(start_triangle, 0, start.row)
+    + @mark(goal_cross, goal.column, last)
+    + @mark(goal_cross, last, goal.row)
+}
+
+fn Placement.mark(self, mark: Mark, column: Int, row: Int) -> Text {
+  claim result == @spot().mark(mark, column, row)
+
+  points = mark.map(((x, y)) => @point(@past(column, x), @past(row, y)))
+  "<polyline stroke=\"blue\" points=\"{points.join(" ")}\"/>\n"
+}
+
+// Returns how far a column or a row begins from its panel's edge. The joints are as deep as the
+// material is thick.
+fn Placement.line(self, index: Int) -> Millimeters {
+  claim result == @spot().line(index)
+
+  if index < 0 { return 0 }
+  if index > @size { return @dimensions.cube_width(@size) }
+  @dimensions.thickness + @dimensions.pitch * index
+}
+
+fn Placement.past(self, index: Int, tenths: u8) -> Millimeters {
+  claim result == @spot().past(index, tenths)
+
+  @line(index) + (@dimensions.pitch * tenths).div(10, :half_up)
+}

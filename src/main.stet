@@ -7,10 +7,13 @@ import io
 import system
 import ./grid { GridSize }
 import ./maze { Maze }
+import ./pin_rules
 import ./pins { Pins }
 import ./search
 import ./sheet { Dimensions, Length, Millimeters }
+import ./sheet_rules
 import ./solution
+import ./solution_rules
 
 // Designs a cube maze of three slotted plates, each SIZE squares wide. SIZE is odd, from 5 to 63.
 data Options {
@@ -31,6 +34,9 @@ const no_maze: u8 = 1
 const bad_input: u8 = 2
 const not_saved: u8 = 3
 
+// Nothing else writes a file.
+claim never uses files except [files.read, save]
+
 fn read_pins(options: Options) -> Pins {
   file = options.pins else return Pins.blank(options.size)
   Pins.parse(options.size, io.read_text(file.path()))
@@ -38,16 +44,32 @@ fn read_pins(options: Options) -> Pins {
 
 // The folder appears whole or not at all, so outlines never sit beside another maze's solution.
 fn save(folder: Path, maze: Maze, dimensions: Dimensions) {
+  // Both files are about this one maze.
+  claim before add_file(_, name, text) {
+    (name == "panels.svg" and sheet_rules.is_sheet(maze, dimensions, text))
+      or (name == "solution.txt" and solution_rules.is_solution(maze, text))
+  }
+
+  claim never uses files except [file_trees.save_tree_with, add_file]
+
+  // Making the sheet checks its outlines, which has to come before the disk is touched.
+  (panels, page) = (sheet.svg(maze, dimensions), solution.page(maze))
   options = system.TreeOptions { max_total_bytes: Size.largest(), mode: 0o666 }
   file_trees.save_tree_with(folder, options, (edit tree) => {
-    tree.add_file("panels.svg", add => add(sheet.svg(maze, dimensions)))
-    tree.add_file("solution.txt", add => add(solution.page(maze)))
+    add_file(edit tree, "panels.svg", panels)
+    add_file(edit tree, "solution.txt", page)
   })
+}
+
+fn add_file(edit tree: file_trees.TreeWriter, name: Str, text: Str) {
+  tree.add_file(name, add => add(text))
 }
 
 fn in_millimeters(length: Millimeters) -> Text { "{length.text().without_trailing_zeros()} mm" }
 
 fn print_summary(maze: Maze, dimensions: Dimensions) {
+  claim any Console.print(line) returned _ { line == solution_rules.summary(maze) }
+
   width = in_millimeters(dimensions.cube_width(maze.cube.size))
   slot = in_millimeters(dimensions.pitch)
   rod = in_millimeters(dimensions.shortest_rod(maze.cube.size))
@@ -61,6 +83,26 @@ fn main() -> u8 {
   // The maze that's saved was checked against the decorations that were read.
   claim before save(_, saved, _) {
     any read_pins(_) returned drawn { saved.pins == drawn }
+  }
+
+  // It has the size that was asked for, and every square that the pins file draws.
+  claim before save(_, saved, dimensions) {
+    any cli.read<Options>(_, _, _, _, _) returned options {
+      saved.cube.size == options.size
+        and dimensions.pitch == options.pitch
+        and dimensions.thickness == options.thickness
+        and if options.pins is some(file) {
+          any io.read_text(path) returned text {
+            path == file.path()
+              and pin_rules.keeps_drawings(saved.cube, pin_rules.written_lines(text.lines()))
+          }
+        }
+    }
+  }
+
+  // The counts that are printed are the saved maze's.
+  claim before print_summary(shown, _) {
+    any save(_, saved, _) returned _ { identical(saved, shown) }
   }
 
   options = cli.read<Options>("mazecut") catch e { return cli.report(e) }

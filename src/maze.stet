@@ -14,6 +14,7 @@ pub type Maze {
   pub readonly route: List<Position>,
   pub readonly dead_ends: Set<Position>,
 }
+  claim @cube.size == @pins.size
   // Every plate is in one piece, with its frame and its decoration as they were.
   claim every face in 0..3 {
     rules.is_sound_plate(@cube.size, @pins.decorations[face], @cube.plates[face])
@@ -28,12 +29,13 @@ pub type Maze {
   }
 
 // Only a bug in the search could cause one of these.
-pub type Flaw = unsound_plate | no_route | wrong_length | near_goal | wrong_dead_ends
+pub type Flaw = wrong_size | unsound_plate | no_route | wrong_length | near_goal | wrong_dead_ends
 
 pub fn Maze.new(pins: Pins, candidate: Candidate) -> Maze {
   claim if succeeds { result.pins == pins and result.cube == candidate.cube }
 
   Candidate { cube, start, survey } = candidate
+  if cube.size != pins.size { fail Flaw.wrong_size }
   for face in 0..3 {
     if not plate_check.is_sound(cube.size, pins.decorations[face], cube.plates[face]) {
       fail Flaw.unsound_plate

@@ -10,6 +10,10 @@ test "a candidate that alters any plate's decoration doesn't" {
   expect Maze(pins, small_candidate()) fails :unsound_plate
 }
 
+test "nor does one of another size than its pins" {
+  expect Maze(Pins.blank(7), small_candidate()) fails :wrong_size
+}
+
 test "nor does one with an island" {
   var candidate = small_candidate()
   candidate.cube.plates[0] = drawn("##### #ooo# #o#o# #ooo# #####")

@@ -1,5 +1,6 @@
 // What a pins file says, as README.md describes it. Like rules.stet, this shares no code with the
 // program.
+import ./cube { Cube }
 import ./pins { Decoration }
 import ./rules { is_in }
 
@@ -100,6 +101,25 @@ pub spec fn is_as_drawn(size: Int, lines: [[u8]], end: Int, decorations: [Decora
         is_in(decorations[face].cut, column, row) == draws(size, lines, end, face, column, row, 'o')
           and is_in(decorations[face].solid, column, row)
             == draws(size, lines, end, face, column, row, '#')
+      }
+    }
+  }
+}
+
+// True if the cube is cut wherever a drawing has an o, and solid wherever one has a #.
+pub spec fn keeps_drawings(cube: Cube, lines: [[u8]]) -> Bool {
+  is_all_legible(cube.size, lines) and every face in 0..3 {
+    every row in 0..cube.size {
+      every column in 0..cube.size {
+        not draws(
+          cube.size,
+          lines,
+          lines.size,
+          face,
+          column,
+          row,
+          if is_in(cube.plates[face], column, row) { '#' } else { 'o' },
+        )
       }
     }
   }

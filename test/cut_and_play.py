@@ -1,5 +1,5 @@
 #!/usr/bin/env python3
-"""Runs the built program, cuts the panels out of its SVG, and plays its solution on them.
+"""Runs the built program, cuts the panels out of its SVG, assembles them and plays its solution.
 
 This knows only what a user would: the two files, and how README.md says to assemble the cube.
 """
@@ -18,6 +18,21 @@ MOVES = {
     "back": (0, 0, -1), "front": (0, 0, 1),
 }
 
+# How each mark looks: whether it has ink at the corners, the sides and the middle of its box.
+MARKS = {
+    "### ##. #..": "F", "### .#. .#.": "T", "#.. #.. ###": "L",
+    "### .## ..#": "F", "..# ..# ###": "L",  # These are the mirror images.
+    ".#. ... ###": "triangle", "#.# .#. #.#": "cross",
+}
+
+# README.md's step 3: each letter's faces, where its head points, and the sides that it's next to.
+LETTERS = {
+    "F": ({"front", "back"}, "up", {"up", "left"}),
+    "T": ({"up", "down"}, "back", {"back", "left"}),
+    "L": ({"left", "right"}, "up", {"up", "back"}),
+}
+SIDES = {offset: name for name, offset in MOVES.items()}
+
 
 def add(point, offset):
     return tuple(a + b for a, b in zip(point, offset))
@@ -34,16 +49,25 @@ def distances(start, neighbors):
     return found
 
 
+def lines_of(group, color):
+    """Returns a panel's lines of one color, in squares from its plate's top left corner."""
+    lines = {"red": [], "blue": []}
+    for shape in group:
+        points = [tuple(map(Fraction, point.split(","))) for point in shape.get("points").split()]
+        lines[shape.get("stroke")].append(points)
+
+    outer = lines["red"][-1]
+    origin = [min(point[axis] for point in outer) + Fraction(THICKNESS) for axis in (0, 1)]
+    return [
+        [[(a - b) / Fraction(PITCH) for a, b in zip(point, origin)] for point in line]
+        for line in lines[color]
+    ]
+
+
 def cut_out(group, size):
     """Returns a panel's slots, and checks that what's left is in one piece."""
-    loops = [
-        [tuple(map(Fraction, point.split(","))) for point in shape.get("points").split()]
-        for shape in group if shape.get("stroke") == "red"
-    ]
-    origin = [min(point[axis] for point in loops[-1]) + Fraction(THICKNESS) for axis in (0, 1)]
     slots = set()
-    for loop in loops[:-1]:
-        corners = [[(a - b) / Fraction(PITCH) for a, b in zip(point, origin)] for point in loop]
+    for corners in lines_of(group, "red")[:-1]:
         assert all(n.denominator == 1 and 0 < n < size for corner in corners for n in corner)
         for (x, y), (next_x, next_y) in zip(corners, corners[1:] + corners[:1]):
             assert x == next_x or y == next_y
@@ -56,9 +80,68 @@ def cut_out(group, size):
     return slots
 
 
+def read_mark(line):
+    """Returns what an engraved line looks like, and the one square that it's in."""
+    def has_ink(x, y):
+        return any(
+            (x - ax) * (by - ay) == (y - ay) * (bx - ax)
+            and min(ax, bx) <= x <= max(ax, bx) and min(ay, by) <= y <= max(ay, by)
+            for (ax, ay), (bx, by) in zip(line, line[1:])
+        )
+
+    xs, ys = ([min(ns), (min(ns) + max(ns)) / 2, max(ns)] for ns in zip(*line))
+    look = " ".join("".join("#" if has_ink(x, y) else "." for x in xs) for y in ys)
+    [square] = {(x // 1, y // 1) for x, y in line}
+    return MARKS[look], square
+
+
+class Panel:
+    """A panel that's been put on the cube, going by its engraving alone."""
+
+    def __init__(self, group, size):
+        self.size, self.slots = size, cut_out(group, size)
+        self.marks = [read_mark(line) for line in lines_of(group, "blue")]
+        assert all(min(square) >= 0 and max(square) < size for _, square in self.marks)
+        assert not any(square in self.slots for _, square in self.marks)
+
+        # Of the 24 ways to hold it with the engraving outward, the instructions have to leave one.
+        [(letter, square)] = [mark for mark in self.marks if mark[0] in LETTERS]
+        faces, head, beside = LETTERS[letter]
+        assert set(square) <= {0, size - 1}
+        [(self.face, self.across, self.down)] = [
+            (SIDES[cross(across, down)], across, down)
+            for across in SIDES for down in SIDES
+            if SIDES.get(cross(across, down)) in faces and side(down, -1) == head
+            and {side(across, 1 if square[0] else -1), side(down, 1 if square[1] else -1)} == beside
+        ]
+
+    def crossing(self, position):
+        """Returns the square that a rod passes through."""
+        return tuple(
+            sum(n * step for n, step in zip(position, way)) + (self.size - 1) * (sum(way) < 0)
+            for way in (self.across, self.down)
+        )
+
+    def marked(self, shape):
+        """Returns the square that a pair of marks on the frame points to."""
+        squares = [square for name, square in self.marks if name == shape]
+        [column] = [column for column, row in squares if row in (0, self.size - 1)]
+        [row] = [row for column, row in squares if column in (0, self.size - 1)]
+        assert len(squares) == 2
+        return column, row
+
+
+def side(way, sign):
+    return SIDES[tuple(sign * n for n in way)]
+
+
+def cross(a, b):
+    return tuple(a[i - 2] * b[i - 1] - a[i - 1] * b[i - 2] for i in range(3))
+
+
 def play(solution, panels):
-    def fits(x, y, z):
-        return (x, y) in panels["front"] and (x, z) in panels["top"] and (z, y) in panels["left"]
+    def fits(*position):
+        return all(panel.crossing(position) in panel.slots for panel in panels)
 
     def ways_out(at):
         return [add(at, move) for move in MOVES.values() if fits(*add(at, move))]
@@ -69,6 +152,10 @@ def play(solution, panels):
     length, dead_ends = numbers(r"takes ([\d,]+) steps?, and the maze has ([\d,]+) dead end")
     start = numbers(r"Start at \((\d+), (\d+), (\d+)\)")
     goal = numbers(r"The goal is \((\d+), (\d+), (\d+)\)")
+    for panel in panels:
+        assert panel.marked("triangle") == panel.crossing(start), panel.face
+        assert panel.marked("cross") == panel.crossing(goal), panel.face
+
     assert fits(*start)
     at, steps = start, 0
     for direction, count, stated in re.findall(r"\d\. (\w+) (\d+) +to (\(.*\))", solution):
@@ -92,22 +179,29 @@ def design(size, tries, drawings=()):
     subprocess.run([os.environ["PROGRAM"], str(size), "-o", folder, *options.split()], check=True)
 
     sheet = ElementTree.parse(folder / "panels.svg").getroot()
-    panels = {group.get("id"): cut_out(group, size) for group in sheet}
+    panels = {group.get("id"): Panel(group, size) for group in sheet}
+    assert len(sheet) == 6 and {name: panel.face for name, panel in panels.items()} == {
+        "front": "front", "top": "up", "left": "left",
+        "back": "back", "bottom": "down", "right": "right",
+    }
     for face, opposite in [("front", "back"), ("top", "bottom"), ("left", "right")]:
-        assert panels[face] == {(size - 1 - column, row) for column, row in panels[opposite]}
+        mirrored = {(size - 1 - column, row) for column, row in panels[opposite].slots}
+        assert panels[face].slots == mirrored
 
     for face, left, top, rows in drawings:
         for row, line in enumerate(rows, top):
             for column, symbol in enumerate(line, left):
-                assert symbol in (".", "o" if (column, row) in panels[face] else "#")
+                assert symbol in (".", "o" if (column, row) in panels[face].slots else "#")
 
-    return play((folder / "solution.txt").read_text(), panels)
+    return play((folder / "solution.txt").read_text(), panels.values())
 
 
 heart = [".oo#oo.", "ooooooo", ".ooooo.", "..ooo..", "...o..."]
 slash = ["..#o", ".#o#", "#o#.", "o#.."]
 
 design(5, 0)
+for small in (7, 9, 11, 13):
+    design(small, 1000)
 design(21, 100_000, [("front", 7, 8, heart), ("top", 2, 3, slash), ("left", 1, 1, slash)])
 design(63, 20_000, [("front", 55, 57, heart), ("left", 58, 58, slash)])
 

@@ -10,6 +10,7 @@ import ./forest { Forest }
 import ./gauge { Gauge }
 import ./grid { GridSize }
 import ./pins { Pins }
+import ./plain_search
 import ./slots { Lattice }
 import ./space { Space, Survey }
 
@@ -22,6 +23,8 @@ data Peak { cube: Cube, start: Position, score: F64 }
 
 // Returns the best maze that it saw in this many tries, or none if the rod couldn't move in any.
 pub fn best_maze(pins: Pins, tries: Size, seed: Int) -> Candidate? {
+  tested claim same as plain_search.best_maze
+
   lattices = Face.all.map(face => Lattice(pins.size, pins.on(face)))
   peaks = parallel.filled_by(climber_count, index => {
     share = tries / climber_count + Int(index < tries % climber_count)

@@ -91,3 +91,8 @@ test "it finds the plain search's maze where a regular maze may have a loop" {
   (size, tries) = each((7, 2000), (9, 6000), (11, 6000), (35, 1200))
   expect_plain_maze(Pins.parse(size, loop_pins), tries, 1)
 }
+
+test "there's no maze if the rod fits only in a gate, which the search opens and closes" {
+  set_time_limit(120s)
+  expect best_maze(Pins.parse(5, "top\n#o#\n###\n###\nleft\no##\n###\n###"), 8000, 1) is none
+}

@@ -1,0 +1,67 @@
+// Compares the search with the plain one, in runs that are too long for unoptimized tests. Unlike
+// a digest, this outlives a change to what the search does: make that change in both.
+//
+// With the argument `full`, every run has the default million tries. slow/full_length.sh does that.
+import parallel
+import random
+import /src/cube { Face }
+import /src/grid { GridSize }
+import /src/pins { Pins }
+import /src/plain_search
+import /src/search
+
+const heart: Str = embed "../examples/heart.txt"
+
+// Pins one square in 30. Only gates are cut, so most of the maze stays regular.
+fn sprinkled(size: GridSize, seed: Int) -> Text {
+  var rng = random.new(seed), text = ""
+  for face in Face.all {
+    for _ in 0..size * size / 30 {
+      (column, row) = (1 + rng.below(size - 2), 1 + rng.below(size - 2))
+      symbol = if (column + row) % 2 == 1 and rng.chance(0.5) { "o" } else { "#" }
+      more = "{text}{face.name} {column} {row}\n{symbol}\n"
+      _ = Pins.parse(size, more) catch _ { continue }
+      text = more
+    }
+  }
+
+  text
+}
+
+type Kind = blank | heart | walled | sprinkled
+
+fn compare(kind: Kind, size: GridSize, tries: Size) {
+  seed = 4 * size + Int(kind)
+  text = match kind {
+    :blank => ""
+    :heart => Text(heart)
+    // The wall makes two regions, between which the start jumps.
+    :walled => "top 0 {size / 2}\n{"#".repeat(size)}"
+    :sprinkled => sprinkled(size, seed)
+  }
+
+  pins = Pins.parse(size, text) catch e { panic("{e}") }
+  if search.best_maze(pins, tries, seed) != plain_search.best_maze(pins, tries, seed) {
+    panic("the {kind.name} mazes differ at size {size}, with {tries} tries and seed {seed}")
+  }
+}
+
+// These are the smallest and the largest sizes of each gauge, and of each layout of its boards.
+const runs: List<(GridSize, Size)> = [
+  (13, 200_000),
+  (17, 200_000),
+  (19, 100_000),
+  (21, 100_000),
+  (23, 60_000),
+  (33, 40_000),
+  (35, 40_000),
+  (63, 12_000),
+]
+
+fn main() {
+  is_full = Env.args() is [_]
+  for (size, short) in runs {
+    tries = if is_full { 1_000_000 } else { short }
+    _ = parallel.filled_by(Kind.all.size, index => compare(Kind.all[index], size, tries))
+  }
+}

@@ -26,6 +26,13 @@ inline fn link(to: Int, steps: Int) -> Links { one_link + steps * one_step + to 
 inline fn end_of(links: Links) -> Int { links & (one_step - 1) }
 inline fn steps_of(links: Links) -> Int { (links >> 20) & (one_step - 1) }
 
+// A link's parts don't run into each other, even in the largest cube.
+claim every to: u16 {
+  every steps: u16 {
+    end_of(link(to, steps)) == to and steps_of(link(to, steps)) == steps
+  }
+}
+
 // This stands for no cell. It has an entry in each list, which spares the loops a branch.
 const nowhere = 0
 const off_route: u16 = 0xffff

@@ -56,3 +56,10 @@ test "it finds the plain flood's depth and dead ends, even among loops" (
   expect reach.depth == plain.distances(cube, corner).values().max()
   expect reach.dead_ends.size == plain.dead_ends(cube, corner, goal)
 }
+
+test "the check refuses a route that has the wrong start or goal" {
+  route = [corner, at(2, 1, 1)]
+  expect is_walkable(small_cube(), corner, at(2, 1, 1), route)
+  expect not is_walkable(small_cube(), at(1, 2, 1), at(2, 1, 1), route)
+  expect not is_walkable(small_cube(), corner, at(3, 1, 1), route)
+}

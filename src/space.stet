@@ -3,6 +3,7 @@
 import random { Rng }
 import ./cube { Cube, Position }
 import ./grid { GridSize, Squares }
+import ./rules
 import ./score { Counts }
 
 // What a flood found. The goal is a position that's as far as any from the start, and `length` is
@@ -33,6 +34,13 @@ pub fn Space.new(size: GridSize) -> Space {
 // Extrudes each plate through the cube, and keeps the positions where all three meet.
 pub simd fn Space.load(edit self, cube: Cube) {
   require cube.size == @size
+  claim every z in 1..@size - 1 {
+    every y in 0..@size {
+      every x in 0..64 {
+        has_bit(@possible[z * @size + y], x) == rules.is_possible(cube, Position { x, y, z })
+      }
+    }
+  }
 
   size = @size
   front = cube.slots(:front).rows[..size]
@@ -167,6 +175,18 @@ simd fn count_flooded(possible: [u64], dry: [u64], size: GridSize) -> (Int, Int)
 
 // Returns the possible positions of a row that have exactly one possible neighbor.
 inline fn tips(possible: [u64], row: Int, size: GridSize) -> u64 {
+  claim every x in 1..63 {
+    has_bit(result, x)
+      == (has_bit(possible[row], x)
+        and Int(has_bit(possible[row], x - 1))
+            + Int(has_bit(possible[row], x + 1))
+            + Int(has_bit(possible[row - 1], x))
+            + Int(has_bit(possible[row + 1], x))
+            + Int(has_bit(possible[row - size], x))
+            + Int(has_bit(possible[row + size], x))
+          == 1)
+  }
+
   here = possible[row]
   (left, right) = (here <<% 1, here >> 1)
   (up, down) = (possible[row - 1], possible[row + 1])

@@ -55,12 +55,31 @@ pub inline fn Ways.toward<lanes, rows>(
 // A word for each direction. The functions below are grouped so that they take few instructions.
 pub type Six = (u64, u64, u64, u64, u64, u64)
 
+// Returns how many ways one cell has.
+spec fn ways_of(six: Six, bit: Int) -> Int {
+  (a, b, c, d, e, f) = six
+  Int(has_bit(a, bit))
+    + Int(has_bit(b, bit))
+    + Int(has_bit(c, bit))
+    + Int(has_bit(d, bit))
+    + Int(has_bit(e, bit))
+    + Int(has_bit(f, bit))
+}
+
 pub inline fn one_or_more(six: Six, also: u64) -> u64 {
+  claim every bit in 0..64 {
+    has_bit(result, bit) == (ways_of(six, bit) >= 1 or has_bit(also, bit))
+  }
+
   (a, b, c, d, e, f) = six
   (((also | c) | b) | a) | ((f | e) | d)
 }
 
 pub inline fn two_or_more(six: Six, also: u64) -> u64 {
+  claim every bit in 0..64 {
+    has_bit(result, bit) == (ways_of(six, bit) >= 2 or has_bit(also, bit))
+  }
+
   (a, b, c, d, e, f) = six
   (first_sum, first_carry) = add_bits(c, b, a)
   (second_sum, second_carry) = add_bits(f, e, d)

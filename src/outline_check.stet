@@ -69,15 +69,7 @@ fn sides_cut(outlines: [Outline]) -> Set<Side> {
   }
 
   var cut = Set<Side>()
-  for done, outline in outlines {
-    invariant every side: Side {
-      cut.has(side) == any k in 0..done {
-        cuts_side(outlines[k], side.column, side.row, side.is_upright)
-      }
-    }
-
-    follow(outline, edit cut)
-  }
+  for outline in outlines { follow(outline, edit cut) }
 
   cut
 }

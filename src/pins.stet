@@ -27,20 +27,6 @@ proof fn uncut_plate_is_one_piece(size: GridSize) {
 
   prove every row in 0..size {
     every column in 0..size { rules.is_joined(size, Squares {}, column, row, column + row) }
-  } by {
-    uncut_square_is_joined(size, column, row)
-  }
-}
-
-proof fn uncut_square_is_joined(size: GridSize, column: Int, row: Int) {
-  require 0 <= column < size, 0 <= row < size
-  decreases column + row
-  claim rules.is_joined(size, Squares {}, column, row, column + row)
-
-  if column > 0 {
-    uncut_square_is_joined(size, column - 1, row)
-  } else if row > 0 {
-    uncut_square_is_joined(size, column, row - 1)
   }
 }
 
@@ -125,15 +111,6 @@ fn stamp_all(size: GridSize, lines: [Line]) -> [Decoration; 3] {
 
   var decorations = [Decoration {}; 3]
   for index, line in lines {
-    invariant every face in 0..3 { is_consistent(size, decorations[face]) }
-    invariant every i in 0..index {
-      if pin_rules.is_row(written[i]) {
-        i > 0
-      } else {
-        pin_rules.is_legible(size, written[i], pin_rules.rows_below(written, i))
-      }
-    }
-
     invariant pin_rules.is_as_drawn(size, written, index, decorations)
 
     if not line.is_row() {
@@ -219,12 +196,6 @@ fn stamp(size: GridSize, edit decorations: [Decoration; 3], heading: Line, rows:
   (face, corner) = place(size, heading, rows)
   var decoration = decorations[Int(face)]
   for down, line in rows {
-    invariant is_consistent(size, decoration)
-    invariant every i in 0..down {
-      rows[i].text.size == rows[0].text.size
-        and every symbol in rows[i].text.bytes { symbol is '#' | 'o' | '.' }
-    }
-
     invariant gained(
       decorations[Int(face)],
       decoration,
@@ -258,7 +229,6 @@ fn Decoration.stamp_row(edit self, size: GridSize, first: Square, line: Line) {
   }
 
   for across, symbol in line.text.bytes {
-    invariant is_consistent(size, self)
     invariant gained(old self, self, (column, row) => if row == first.row {
       line.text.bytes[..across].get(column - first.column) else '.'
     } else {

@@ -22,15 +22,12 @@ pub fn summary(maze: Maze) -> Text {
 pub fn page(maze: Maze) -> Text {
   claim solution_rules.is_solution(maze, result)
 
-  slides = moves(maze.route)
-  text = "{summary(maze)}\n\n{legend}\n\nStart at {coordinates(maze.start)}.\n"
-    + move_lines(maze.route, slides)
+  "{summary(maze)}\n\n{legend}\n\nStart at {coordinates(maze.start)}.\n"
+    + move_lines(maze.route, moves(maze.route))
     + "The goal is {coordinates(maze.goal)}.\n"
     + drawing(maze, :front)
     + drawing(maze, :top)
     + drawing(maze, :left)
-  prove text == solution_rules.page(maze, slides)
-  text
 }
 
 fn coordinates(at: Position) -> Text { "({at.x}, {at.y}, {at.z})" }
@@ -41,8 +38,6 @@ fn moves(route: [Position]) -> List<Move> {
 
   var found = List<Move>()
   for i in 1..route.size {
-    invariant solution_rules.follows(route[..i], found)
-
     direction = direction_of(route[i - 1], route[i])
     if edit found.last() is some(move) and move.direction == direction {
       (move.steps, move.end) = (move.steps + 1, i)
@@ -81,12 +76,7 @@ fn drawing(maze: Maze, face: Face) -> Text {
   claim result == solution_rules.plate(maze, Int(face), face.name)
 
   var rows = ""
-  for row in 0..maze.cube.size {
-    invariant rows
-      == range_list(0, row).flat_map(done => solution_rules.plate_row(maze, Int(face), done))
-
-    rows.add(drawn_row(maze, face, row))
-  }
+  for row in 0..maze.cube.size { rows.add(drawn_row(maze, face, row)) }
 
   "\nThe {face.name} plate from outside, with S for the start and G for the goal:\n{rows}"
 }

@@ -60,22 +60,54 @@ maze on every try, which takes 1.3 s at size 15 and 10 s at size 31.
 4. On each face, the triangles mark the column and row where the rod starts, and the crosses its goal.
 
 ## What's proved, and what's tested
-The search isn't proved. Instead, these rules are **checked on every run** before anything is saved,
-and it's **proved** that no maze which breaks one can pass that check:
+### The maze and its outlines
+The search isn't proved, and nor is tracing the outlines. Instead, these rules are **checked on every
+run** before anything is saved, and it's **proved** that nothing which breaks one can pass the checks:
 - Every plate is in one piece, and its frame is uncut.
-- Every square that was read from the pins file as cut or solid still is.
+- Every square that your pins file draws as `o` is cut, and every one that it draws as `#` is solid.
 - The route goes from the start to the goal a square at a time, and all three plates allow each step.
-- No other route from that start to that goal is shorter, and the maze's length is this route's.
+- No other route from that start to that goal is shorter.
+- No position that the rod can reach is farther from the start than the goal is.
+- The count of dead ends is exact.
+- Each panel's outlines run along every edge of its material, and nowhere else.
 
-These are **only tested**: reading the pins file; that the search finds a good maze, and that the
-check accepts it; the count of dead ends; turning the checked maze into outlines, finger joints and
-the solution's text; and that both files are saved or neither is. test/cut_and_play.py rebuilds the
-plates from the saved SVG, and plays the saved solution on them. No cube has been cut from real
-material yet, and nothing checks how strong a long wall is.
+If a check fails, the program panics and saves nothing. That the checks do pass is only tested.
 
-It's also **only tested** that the search's shortcuts don't change its answer. The tests compare it with
-src/plain_search.tests, which floods the whole maze on every try, and test/same_mazes.py compares
-full-length runs with the files that that search gave.
+### From your file to the saved files
+These are **proved**, with no further check:
+- If a pins file is accepted, each of its drawings was read, and the pins are just what they draw.
+  Those pin no square both ways, leave the frame uncut, and let nothing fall out.
+- The maze that's saved has the size that you asked for, and both files are about that one maze.
+- panels.svg has that maze's checked outlines for all six panels, at your pitch and thickness, with
+  the lower row mirrored. No panel's cuts stray into another's. Each panel's marks are on the
+  columns and rows of the start and the goal.
+- Every finger joins its plate's frame, and the fingers fill the cube's edges without overlapping.
+- The moves in solution.txt make each step of the checked route, toward the side that they name. Its
+  start, goal and drawings are that maze's, and so are the length and the count of dead ends, both
+  there and as they're printed.
+
+The proofs begin with the options and the text that Stet's libraries read, and end with the text that's
+handed to them to save. They go by what src/rules.stet and the four src/*_rules.stet files say that a
+maze and its files mean, so those are the ones to review.
+
+### Only tested
+- That a good pins file is accepted, and the message for a bad one.
+- That both files are saved or neither is, and that nothing is replaced.
+- The shapes of the marks and letters, that the outer outline is cut last, and the printed sizes of the
+  cube and its rods.
+- That the files mean to a reader what the proofs take them to. test/cut_and_play.py cuts the six panels
+  from the SVG, assembles them by their letters and the steps above, reads the start and the goal from
+  each, and plays the solution.
+- That the search finds a good maze, and that its shortcuts don't change its answer. Only a few of its
+  bit tricks are proved. It's compared with src/plain_search.stet, which floods the whole maze on every
+  try. test/same_as_plain.stet does that at sizes 13 to 63, for 200,000 down to 12,000 tries, and
+  slow/full_length.sh, which you run by hand, for a million. test/same_mazes.py has digests of earlier
+  versions' files.
+- That the processor doesn't matter. test/any_processor.py compares builds with and without AVX-512, one
+  with no vectors, and runs on one core or more. It can only run what its own machine has, and nothing
+  has been run on ARM, or on an x86 chip without AVX2.
+
+No cube has been cut from real material yet, and nothing checks how strong a long wall is.
 
 ## The code
 | In src/ | Job |
@@ -87,5 +119,7 @@ full-length runs with the files that that search gave.
 | region, gauge | Where a maze is regular, so that a gauge can measure it faster |
 | cell_maze, board, ways | The gauge up to size 33, which fills all dead ends at once in vectors |
 | forest, lines | The gauge for larger cubes, which floods only what a change disturbs |
+| plain_search, plain_slots, plain_space | The search with no shortcuts, which only tests run |
 | rules, plate_check, solver, maze | The rules, and the proved check of the search's answer |
-| panel, sheet, solution, main | The files and the command |
+| panel, outline_check, sheet, solution, main | The outlines and their check, the files and the command |
+| pin_rules, panel_rules, sheet_rules, solution_rules | What the files mean, for the claims |

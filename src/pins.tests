@@ -14,6 +14,12 @@ test "comments, indents and a Windows editor's marks are ignored" {
   expect Pins.parse(5, "") == Pins.blank(5)
 }
 
+test "a comment doesn't swallow the drawings of a file that has other line breaks" {
+  end = each("\r", "\u{b}", "\u{c}", "\u{85}", "\u{2028}", "\u{2029}")
+  expect Pins.parse(5, "// A dot{end}top{end}o{end}") fails :on_line(1, _)
+  expect Pins.parse(5, "top\no // A bar{end}o\n") fails :on_line(2, _)
+}
+
 test "drawings may overlap where they agree" {
   expect Pins.parse(5, "top\no#.\ntop\n.#o") == Pins.parse(5, "top\no#o")
 }

@@ -94,6 +94,7 @@ fn main() -> u8 {
         and if options.pins is some(file) {
           any io.read_text(path) returned text {
             path == file.path()
+              and pin_rules.hides_no_line(text.lines())
               and pin_rules.keeps_drawings(saved.cube, pin_rules.written_lines(text.lines()))
           }
         }

@@ -4,6 +4,16 @@ import ./cube { Cube }
 import ./pins { Decoration }
 import ./rules { is_in }
 
+// The lines are split only at LF and CR LF, but an editor may show any of Unicode's other breaks as
+// a new line too. A comment would run on past one of those, and hide what's drawn after it.
+pub spec fn hides_no_line(lines: [[u8]]) -> Bool {
+  every line in lines {
+    every other_break in ["\r", "\u{b}", "\u{c}", "\u{85}", "\u{2028}", "\u{2029}"] {
+      not line.trim().contains(other_break)
+    }
+  }
+}
+
 // Leaves out comments, indents and blank lines.
 pub spec fn written_lines(lines: [[u8]]) -> [[u8]] {
   lines.map(without_comment).filter(line => line.size > 0)

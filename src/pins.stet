@@ -63,6 +63,7 @@ spec fn texts(lines: [Line]) -> [[u8]] { lines.map(line => line.text.bytes) }
 
 pub fn Pins.parse(size: GridSize, text: Str) -> Pins {
   spec written = pin_rules.written_lines(text.lines())
+  claim if succeeds { pin_rules.hides_no_line(text.lines()) }
   claim if succeeds {
     result.size == size and pin_rules.is_all_legible(size, written)
   }

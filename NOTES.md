@@ -27,5 +27,7 @@
 - A decoration's cut squares are slots like any others, so the rod may pass through them.
 - A drawing that can't be centered exactly goes half a square up or to the left. Drawings may overlap
   where they agree, and the rows of one have to be equally wide.
+- A pins file is UTF-8, and its lines end with LF or CR LF. It's refused if there's another kind of
+  line break within a line's text, even in a comment.
 - An existing file or folder is never replaced. The new folder's parent has to exist.
 - The pitch and the thickness have at most two decimal places, and are at most 1,000 mm.

@@ -38,6 +38,10 @@ const not_saved: u8 = 3
 claim never uses files except [files.read, save]
 
 fn read_pins(options: Options) -> Pins {
+  claim if succeeds {
+    every io.read_text(_) returned text { pin_rules.hides_no_line(text.lines()) }
+  }
+
   file = options.pins else return Pins.blank(options.size)
   Pins.parse(options.size, io.read_text(file.path()))
 }
@@ -94,7 +98,6 @@ fn main() -> u8 {
         and if options.pins is some(file) {
           any io.read_text(path) returned text {
             path == file.path()
-              and pin_rules.hides_no_line(text.lines())
               and pin_rules.keeps_drawings(saved.cube, pin_rules.written_lines(text.lines()))
           }
         }

@@ -33,6 +33,7 @@ proof fn uncut_plate_is_one_piece(size: GridSize) {
 pub fn Pins.on(self, face: Face) -> read Decoration { @decorations[Int(face)] }
 
 pub table Mistake | message: LogLine {
+  odd_line_break  | "this line has a line break in it, so save the file with LF or CR LF endings"
   bad_heading     | "expected front, top or left, and then either nothing or a column and a row"
   unknown_symbol  | "draw a solid square as #, a cut one as o and a free one as a period"
   no_drawing      | "this heading has no drawing below it"
@@ -86,12 +87,19 @@ spec fn is_consistent(size: Int, decoration: Decoration) -> Bool {
   rules.pins_nothing_both_ways(decoration) and rules.keeps_frame(size, decoration.cut)
 }
 
+const odd_line_breaks: [Str; 6] = ["\r", "\u{b}", "\u{c}", "\u{85}", "\u{2028}", "\u{2029}"]
+
 fn written_lines(whole_lines: [Str]) -> List<Line> {
-  claim texts(result) == pin_rules.written_lines(whole_lines)
+  claim succeeds == pin_rules.hides_no_line(whole_lines)
+  claim if succeeds { texts(result) == pin_rules.written_lines(whole_lines) }
 
   var lines = List<Line>()
   for index, whole_line in whole_lines {
     invariant texts(lines) == pin_rules.written_lines(whole_lines[..index])
+
+    if odd_line_breaks.any(odd => whole_line.trim().contains(odd)) {
+      fail PinError.on_line(index + 1, :odd_line_break)
+    }
 
     text = whole_line.cut_text("//").0.trim()
     prove text == pin_rules.without_comment(whole_line)

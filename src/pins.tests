@@ -16,8 +16,13 @@ test "comments, indents and a Windows editor's marks are ignored" {
 
 test "a comment doesn't swallow the drawings of a file that has other line breaks" {
   end = each("\r", "\u{b}", "\u{c}", "\u{85}", "\u{2028}", "\u{2029}")
-  expect Pins.parse(5, "// A dot{end}top{end}o{end}") fails :on_line(1, _)
-  expect Pins.parse(5, "top\no // A bar{end}o\n") fails :on_line(2, _)
+  expect Pins.parse(5, "// A dot{end}top{end}o{end}") fails :on_line(1, :odd_line_break)
+  expect Pins.parse(5, "top\no // A bar{end}o\n") fails :on_line(2, :odd_line_break)
+}
+
+test "an extra CR or a page break between lines hides nothing, and is ignored" {
+  end = each("\r\r\n", "\n\r", "\n\u{c}\n")
+  expect Pins.parse(5, "// A dot{end}top{end}o{end}") == Pins.parse(5, "top\no")
 }
 
 test "drawings may overlap where they agree" {

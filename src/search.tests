@@ -31,6 +31,13 @@ test "a route is found when only the decorations have one" {
   expect survey_after(pins, 1000).length == 2
 }
 
+test "a route is found even if the rod fits nowhere in the first slots" {
+  // The rod has to be in the gate at column 4, row 3 of the front, which often starts out closed.
+  (wall, slot) = ("#######\n", "###o###\n")
+  pins = Pins.parse(9, "top\n{slot.repeat(7)}left\n{wall.repeat(2)}ooooooo\n{wall.repeat(4)}")
+  for seed in 0..100 { expect best_maze(pins, 400, seed)?.survey.length == 6 }
+}
+
 test "a plain corridor is used from end to end" {
   pins = Pins.parse(5, "front\nooo\no#o\no#o\ntop\nooo\n##o\n##o\nleft\no##\no##\nooo")
   survey = survey_after(pins, 800)

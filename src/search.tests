@@ -38,6 +38,35 @@ test "a route is found even if the rod fits nowhere in the first slots" {
   for seed in 0..100 { expect best_maze(pins, 400, seed)?.survey.length == 6 }
 }
 
+// Pins all of a plate solid, except where the rod passes through it in these positions.
+fn drawing_around(size: GridSize, face: Face, positions: [Position]) -> Text {
+  var text = Text(face.name)
+  for row in 0..size {
+    text.add("\n")
+    for column in 0..size {
+      text.add(
+        if positions.any(at => at.on(face) == grid.Square { column, row }) { "o" } else { "#" }
+      )
+    }
+  }
+
+  text + "\n"
+}
+
+// The claims would let the search refuse every set of pins, so this says when it has to succeed.
+test "if two plates allow just one step, the third is cut to allow it too" {
+  set_time_limit(120s)
+  from = Position { x: each(1..6), y: each(1..6), z: each(1..6) }
+  step = [from, from.step(each(cube.Direction.right, :down, :front))]
+  free = each(Face.all)
+  needs_post = step.any(at => at.on(free).column % 2 == 0 and at.on(free).row % 2 == 0)
+  if needs_post or max(step[1].x, max(step[1].y, step[1].z)) == 6 { return }
+
+  drawings = Face.all.filter(face => face != free).map(face => drawing_around(7, face, step))
+  seed = 100 * from.x + 10 * from.y + from.z
+  expect best_maze(Pins.parse(7, drawings.join("")), 400, seed)?.survey.length == 1
+}
+
 test "a plain corridor is used from end to end" {
   pins = Pins.parse(5, "front\nooo\no#o\no#o\ntop\nooo\n##o\n##o\nleft\no##\no##\nooo")
   survey = survey_after(pins, 800)

@@ -29,11 +29,13 @@ pub type Climber<G> {
   flood: Flood,
 }
 
-// Starts from random slots. Returns none if the rod fits nowhere in them.
+// Starts from random slots. While the rod fits nowhere in them, it spends tries on random changes,
+// and returns none if those run out.
 pub fn Climber.new<G: Gauge>(
   size: GridSize,
   lattices: [Lattice],
   take gauge: G,
+  edit tries: Int,
   take rng: Rng,
 ) -> Climber<G>? {
   var cube = Cube { size, plates: [Squares {}; 3] }, loops = List<Loops>()
@@ -43,8 +45,18 @@ pub fn Climber.new<G: Gauge>(
     loops.push(its_loops)
   }
 
-  var space = Space(size)
-  start = try space.random_position(cube, edit rng)
+  var space = Space(size), found = space.random_position(cube, edit rng)
+  while found is none and tries > 0 {
+    tries -= 1
+    face = rng.below(3)
+    gates = loops[face].random_change(edit rng) else continue
+    cube.plates[face].flip(gates.opened)
+    cube.plates[face].flip(gates.closed)
+    loops[face].make(gates)
+    found = space.random_position(cube, edit rng)
+  }
+
+  start = try found
   var climber = Climber {
     gauge,
     cube,

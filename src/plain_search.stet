@@ -36,8 +36,8 @@ fn score(survey: Survey) -> F64 {
 // runs from 0 to 1. One gate matters less on a larger plate. The numbers were found by trial.
 fn temperature(size: GridSize, progress: F64) -> F64 { (4.0 - 3.5 * progress) / F64(size * size) }
 
-fn climb(size: GridSize, lattices: [Lattice], tries: Int, take rng: Rng) -> Candidate? {
-  var climber = try Climber(size, lattices, rng), best = climber.current
+fn climb(size: GridSize, lattices: [Lattice], take tries: Int, take rng: Rng) -> Candidate? {
+  var climber = try Climber(size, lattices, edit tries, rng), best = climber.current
   for done in 0..tries {
     climber.try_change(lattices, temperature(size, F64(done) / F64(tries)))
     if score(climber.current.survey) > score(best.survey) { best = climber.current }
@@ -48,24 +48,35 @@ fn climb(size: GridSize, lattices: [Lattice], tries: Int, take rng: Rng) -> Cand
 
 type Climber { rng: Rng, space: Space, current: Candidate }
 
-// Starts from random slots. Returns none if the rod fits nowhere in them.
-fn Climber.new(size: GridSize, lattices: [Lattice], take rng: Rng) -> Climber? {
+// Starts from random slots. While the rod fits nowhere in them, it spends tries on random changes,
+// and returns none if those run out.
+fn Climber.new(size: GridSize, lattices: [Lattice], edit tries: Int, take rng: Rng) -> Climber? {
   var cube = Cube { size, plates: [Squares {}; 3] }
   for face, lattice in lattices { cube.plates[face] = lattice.random_slots(edit rng) }
   var space = Space(size)
   space.load(cube)
+  while space.positions().is_empty() and tries > 0 {
+    tries -= 1
+    cube = changed(cube, lattices, edit rng)
+    space.load(cube)
+  }
+
   start = try random_start(edit space, edit rng)
   survey = space.survey(start) else panic("the start is one of the possible positions")
   Climber { rng, space, current: Candidate { cube, start, survey } }
 }
 
-fn Climber.try_change(edit self, lattices: [Lattice], temperature: F64) {
-  var cube = @current.cube
-  face = @rng.below(lattices.size)
-  if lattices[face].rerouted(cube.plates[face], edit @rng) is some(slots) {
+fn changed(take cube: Cube, lattices: [Lattice], edit rng: Rng) -> Cube {
+  face = rng.below(lattices.size)
+  if lattices[face].rerouted(cube.plates[face], edit rng) is some(slots) {
     cube.plates[face] = slots
   }
 
+  cube
+}
+
+fn Climber.try_change(edit self, lattices: [Lattice], temperature: F64) {
+  cube = changed(@current.cube, lattices, edit @rng)
   @space.load(cube)
   start = @next_start() else return
   survey = @space.survey(start) else return

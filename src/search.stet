@@ -63,11 +63,11 @@ simd fn climb<G: Gauge>(
   size: GridSize,
   lattices: [Lattice],
   take gauge: G,
-  tries: Int,
+  take tries: Int,
   take rng: Rng,
 ) -> Peak? {
   simd512.enable()
-  var climber = try Climber(size, lattices, gauge, rng)
+  var climber = try Climber(size, lattices, gauge, edit tries, rng)
   var best = Peak { cube: climber.cube, start: climber.start, score: climber.score }
   for done in 0..tries {
     climber.try_change(lattices, temperature(size, F64(done) / F64(tries)))

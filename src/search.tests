@@ -64,7 +64,9 @@ test "if two plates allow just one step, the third is cut to allow it too" {
 
   drawings = Face.all.filter(face => face != free).map(face => drawing_around(7, face, step))
   seed = 100 * from.x + 10 * from.y + from.z
-  expect best_maze(Pins.parse(7, drawings.join("")), 400, seed)?.survey.length == 1
+  pins = Pins.parse(7, drawings.join(""))
+  expect best_maze(pins, 400, seed)?.survey.length == 1
+  expect_plain_maze(pins, 400, seed)
 }
 
 test "a plain corridor is used from end to end" {

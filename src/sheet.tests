@@ -26,3 +26,8 @@ test "the frame marks the columns of the start and the goal" {
 test "half a rod reaches from the middle of square 1 through the far panel" {
   expect small.shortest_rod(5) == 75  // That's 3.5 squares and one thickness, each way.
 }
+
+test "a thin rod stays in the far panel when it's pushed to the end of a slot" {
+  // Square 1 begins 12.5 mm into this cube of 55 mm, so rods that are 3 mm thick cross at 14 mm.
+  expect small.shortest_rod(5) >= 2 * (55 - 14)
+}

@@ -14,6 +14,8 @@ pub data Dimensions { pitch: Length, thickness: Length }
 
 // A rod has to pass through both of its panels, even when the crossing is next to one of them.
 pub fn Dimensions.shortest_rod(self, size: GridSize) -> Millimeters {
+  claim sheet_rules.spans_cube(size, self, result)
+
   @pitch * (2 * size - 3) + @thickness * 2
 }
 

@@ -22,6 +22,15 @@ pub spec fn width(size: Int, dimensions: Dimensions) -> Millimeters {
   dimensions.thickness + dimensions.pitch * size + dimensions.thickness
 }
 
+// True if a rod of this length reaches the outside of both its panels, wherever its middle is. A
+// thin one can get as near to the frame as you like.
+pub spec fn spans_cube(size: Int, dimensions: Dimensions, rod: Millimeters) -> Bool {
+  (across, frame) = (width(size, dimensions), dimensions.thickness + dimensions.pitch)
+  every middle: Millimeters {
+    if frame <= middle <= across - frame { rod >= middle * 2 and rod >= (across - middle) * 2 }
+  }
+}
+
 // Returns where the panel with this index begins, in either direction. There are 4 mm before each.
 pub spec fn margin(size: Int, dimensions: Dimensions, index: Int) -> Millimeters {
   width(size, dimensions) * index + Millimeters(4) * (index + 1)

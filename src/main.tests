@@ -31,7 +31,7 @@ test "it saves the outlines and the solution" with scenarios {
   with_tool(() => {
     summary = "The shortest route takes 8 steps, and the maze has 0 dead ends.\n"
     sizes =
-      "The cube is 31.5 mm wide. Its rods have to be under 5.5 mm thick and over 42.5 mm long.\n"
+      "The cube is 31.5 mm wide. Its rods have to be under 5.5 mm thick and over 48 mm long.\n"
     expect run_command("5 -o cube --pins whole --tries 800 --pitch 5.5 --thickness 2")
       == CommandResult { stdout: summary + sizes }
     expect saved("cube/solution.txt").starts_with(summary)

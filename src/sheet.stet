@@ -16,7 +16,7 @@ pub data Dimensions { pitch: Length, thickness: Length }
 pub fn Dimensions.shortest_rod(self, size: GridSize) -> Millimeters {
   claim sheet_rules.spans_cube(size, self, result)
 
-  @pitch * (2 * size - 3) + @thickness * 2
+  @pitch * (2 * size - 2) + @thickness * 2
 }
 
 pub fn Dimensions.cube_width(self, size: GridSize) -> Millimeters { @pitch * size + @thickness * 2 }

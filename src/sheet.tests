@@ -23,8 +23,8 @@ test "the frame marks the columns of the start and the goal" {
   expect small_sheet().contains(`"38.50,48.50 44.50,54.50 41.50,51.50 44.50,48.50 38.50,54.50"`)
 }
 
-test "half a rod reaches from the middle of square 1 through the far panel" {
-  expect small.shortest_rod(5) == 75  // That's 3.5 squares and one thickness, each way.
+test "half a rod reaches from the near edge of square 1 through the far panel" {
+  expect small.shortest_rod(5) == 85  // That's 4 squares and one thickness, each way.
 }
 
 test "a thin rod stays in the far panel when it's pushed to the end of a slot" {

@@ -53,11 +53,13 @@ maze on every try, which takes 1.3 s at size 15 and 10 s at size 31.
    cutter's software. The upper row is the front, top and left, and the lower row is their mirror
    images: the back, bottom and right.
 2. Join three square rods at their middles. The command prints their thickness and length.
-3. Slide the panels onto the rods with the engraving outward. The letters F and L go upright and
+3. Hold the panels around the rods with the engraving outward. The letters F and L go upright and
    uppermost, with both Fs at the left and both Ls at the back. Both Ts go at the back left, with their
    bars along the back edge. Opposite slots then line up. Mind the Ts: if you swap the top and the
    bottom, they still fit, but the bars are along the left edge and the maze is another one.
-4. On each face, the triangles mark the column and row where the rod starts, and the crosses its goal.
+4. On each panel, the triangles mark the column and row where the rod starts, and the crosses its goal.
+   Slide each panel on with **the rod through its starting square**. The rods fit in other places too,
+   but some of those have no way to the start or the goal.
 
 ## What's proved, and what's tested
 ### The maze and its outlines

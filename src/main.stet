@@ -55,16 +55,22 @@ fn save(folder: Path, maze: Maze, dimensions: Dimensions) {
   }
 
   claim never uses files except [file_trees.save_tree_with, add_file]
+  claim if succeeds { file_trees.save_tree_with(to: folder) returned _ }
 
   // Making the sheet checks its outlines, which has to come before the disk is touched.
   (panels, page) = (sheet.svg(maze, dimensions), solution.page(maze))
   options = system.TreeOptions { max_total_bytes: Size.largest(), mode: 0o666 }
   file_trees.save_tree_with(folder, options, (edit tree) => {
+    claim if succeeds {
+      add_file(name: "panels.svg") returned _ and add_file(name: "solution.txt") returned _
+    }
+
     add_file(edit tree, "panels.svg", panels)
     add_file(edit tree, "solution.txt", page)
   })
 }
 
+// A claim can't ask what `add` is given, so this is only tested.
 fn add_file(edit tree: file_trees.TreeWriter, name: Str, text: Str) {
   tree.add_file(name, add => add(text))
 }
@@ -107,6 +113,13 @@ fn main() -> u8 {
   // The counts that are printed are the saved maze's.
   claim before print_summary(shown, _) {
     any save(_, saved, _) returned _ { identical(saved, shown) }
+  }
+
+  // Apart from --help, exit code 0 means that a maze was saved where it was asked for.
+  claim if result == 0 {
+    after cli.read<Options>(_, _, _, _, _) returned options {
+      any save(folder, _, _) returned _ { folder == options.out.path() }
+    }
   }
 
   options = cli.read<Options>("mazecut") catch e { return cli.report(e) }

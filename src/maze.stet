@@ -21,6 +21,8 @@ pub type Maze {
   }
   // All three plates allow each step of the route, and there's no shorter one.
   claim rules.is_shortest_route(@cube, @start, @goal, @route)
+  // There's something to solve.
+  claim @start != @goal
   // The goal is as far from the start as any position that the rod can reach.
   claim rules.has_nothing_beyond(@cube, @start, @route.size - 1)
   // No dead end is missed, and nothing else is counted as one.
@@ -42,6 +44,7 @@ pub fn Maze.new(pins: Pins, candidate: Candidate) -> Maze {
     }
   }
 
+  if start == survey.goal { fail Flaw.no_route }
   route = solver.shortest_route(cube, start, survey.goal) else fail Flaw.no_route
   if route.size - 1 != survey.length { fail Flaw.wrong_length }
   Reach { depth, dead_ends } = solver.explore(cube, start, survey.goal)

@@ -32,6 +32,13 @@ test "nor does one whose goal is out of reach" {
   expect Maze(Pins.blank(5), candidate) fails :no_route
 }
 
+test "nor does one in which the rod can't move" {
+  var candidate = small_candidate()
+  candidate.cube.plates = [drawn("##### #o### ##### ##### #####"); 3]
+  candidate.survey = Survey { goal: candidate.start, length: 0, dead_ends: 0, reachable: 1 }
+  expect Maze(Pins.blank(5), candidate) fails :no_route
+}
+
 test "nor does one whose goal is nearer than another position" {
   var candidate = small_candidate()
   candidate.survey = Survey {

@@ -31,15 +31,48 @@ pub fn find(size: GridSize, slots: Squares) -> Squares {
 
 // Returns each run of bits in `solid` that has a seed. The seeds have to be solid.
 inline fn spread(seeds: u64, solid: u64) -> u64 {
+  claim every bit in 0..64 {
+    if has_bit(result, bit) { has_bit(seeds | solid, bit) }
+  }
+
   // A carry runs from each seed up to the end of its run.
   var reached = seeds | (solid & ~(solid +% seeds))
 
   // Nothing carries downward, so that way goes by leaps that double.
   var clear = solid
   for doubling in 0..6 {
+    invariant every bit in 0..64 {
+      if has_bit(reached | clear, bit) { has_bit(seeds | solid, bit) }
+    }
+
     reached |= clear & (reached >> (1 << doubling))
     clear &= clear >> (1 << doubling)
   }
 
   reached
+}
+
+// It keeps the seeds, and never stops partway through a run.
+pub proof fn spread_fills_runs(seeds: u64, solid: u64) {
+  require seeds & ~solid == 0
+  claim seeds & ~spread(seeds, solid) == 0 by bits
+  claim is_whole_runs(spread(seeds, solid), solid) by bits
+}
+
+// It never enters a run that has no seed.
+pub proof fn spread_leaps_no_gap(seeds: u64, solid: u64, low: Int, high: Int) {
+  require seeds & ~solid == 0, 0 <= low <= high < 64
+
+  spec run = (u64.max_value() <<% low) & (u64.max_value() >> (63 - high))
+  claim if is_whole_runs(run, solid) and run & seeds == 0 {
+    spread(seeds, solid) & run == 0
+  } by bits
+}
+
+spec fn is_whole_runs(bits: u64, solid: u64) -> Bool {
+  every bit in 0..63 {
+    if has_bit(solid, bit) and has_bit(solid, bit + 1) {
+      has_bit(bits, bit) == has_bit(bits, bit + 1)
+    }
+  }
 }

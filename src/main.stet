@@ -42,6 +42,14 @@ fn read_pins(options: Options) -> Pins {
     every io.read_text(_) returned text { pin_rules.hides_no_line(text.lines()) }
   }
 
+  claim if succeeds { result.size == options.size }
+  claim if succeeds and options.pins is some(named) {
+    any io.read_text(path) returned text {
+      path == named.path()
+        and pin_rules.is_reading_of(result, pin_rules.written_lines(text.lines()))
+    }
+  }
+
   file = options.pins else return Pins.blank(options.size)
   Pins.parse(options.size, io.read_text(file.path()))
 }
@@ -137,6 +145,14 @@ fn main() -> u8 {
     "mazecut: found no way for the rod to move, so pin fewer squares",
   )
   maze = Maze(pins, best) catch flaw { panic("the search proposed a bad maze: {flaw}") }
+  prove every text: Text {
+    if pin_rules.is_reading_of(pins, pin_rules.written_lines(text.lines())) {
+      pin_rules.keeps_drawings(maze.cube, pin_rules.written_lines(text.lines()))
+    }
+  } by {
+    pin_rules.maze_keeps_drawings(maze, pin_rules.written_lines(text.lines()))
+  }
+
   dimensions = Dimensions { pitch: options.pitch, thickness: options.thickness }
   save(folder, maze, dimensions) catch e {
     return io.report(not_saved, "mazecut: couldn't save {options.out}: {e}")

@@ -1,7 +1,8 @@
 // What a pins file says, as README.md describes it. Like rules.stet, this shares no code with the
 // program.
 import ./cube { Cube }
-import ./pins { Decoration }
+import ./maze { Maze }
+import ./pins { Decoration, Pins }
 import ./rules { is_in }
 
 // The lines are split only at LF and CR LF, but an editor may show any of Unicode's other breaks as
@@ -116,8 +117,16 @@ pub spec fn is_as_drawn(size: Int, lines: [[u8]], end: Int, decorations: [Decora
   }
 }
 
+pub spec fn is_reading_of(pins: Pins, lines: [[u8]]) -> Bool {
+  opaque
+
+  is_all_legible(pins.size, lines) and is_as_drawn(pins.size, lines, lines.size, pins.decorations)
+}
+
 // True if the cube is cut wherever a drawing has an o, and solid wherever one has a #.
 pub spec fn keeps_drawings(cube: Cube, lines: [[u8]]) -> Bool {
+  opaque
+
   is_all_legible(cube.size, lines) and every face in 0..3 {
     every row in 0..cube.size {
       every column in 0..cube.size {
@@ -133,4 +142,8 @@ pub spec fn keeps_drawings(cube: Cube, lines: [[u8]]) -> Bool {
       }
     }
   }
+}
+
+pub proof fn maze_keeps_drawings(maze: Maze, lines: [[u8]]) {
+  claim if is_reading_of(maze.pins, lines) { keeps_drawings(maze.cube, lines) }
 }

@@ -9,8 +9,12 @@
 - **How does a longer route weigh against more dead ends?** The search raises their product. By
   itself, that gives one corridor lined with stubs, so deeper dead ends earn something too. That
   costs about a quarter of the route's length at size 15.
-
-## Rules that must always hold
+- **How long may a wall be?** Here there's no limit, and a wall is one square wide and held at one
+  end. With the defaults, the longest runs 16 squares from the frame at size 15, and 110 at size 63.
+  A limit would make plates stronger, and leave the search fewer mazes.
+- **Should a free square that's ringed by cuts be cut too?** Here the drawing is refused, as it is
+  for a solid one, in case that's the middle of a letter O.
+ always hold
 1. Every plate stays in one piece, so nothing falls out when I cut it.
 2. All three plates let the rod make each step of the solution, and it ends at the goal.
 3. The stated length is the solution's, and there's no shorter way to the goal.
@@ -31,3 +35,5 @@
   line break within a line's text, even in a comment.
 - An existing file or folder is never replaced. The new folder's parent has to exist.
 - The pitch and the thickness have at most two decimal places, and are at most 1,000 mm.
+- The summary is printed after the files are saved. If that fails, they stay, and the exit code is
+  101, or 141 for a closed pipe.

@@ -46,7 +46,7 @@ outermost squares, or rings any material with cuts. Touching at a corner doesn't
 
 Slots run along the odd columns and rows. If a drawing cuts a square that's off those lines, or leaves
 a slot ending between two junctions, give it a solid border. Without one, the search floods the whole
-maze on every try, which takes 1.3 s at size 15 and 10 s at size 31.
+maze on every try, which takes 1.3 s at size 15, 10 s at size 31 and 80 s at size 63.
 
 ## Making the cube
 1. Engrave the blue lines and cut the red ones. They're at true size, so set any kerf offset in your
@@ -68,7 +68,7 @@ run** before anything is saved, and it's **proved** that nothing which breaks on
 - Every plate is in one piece, and its frame is uncut.
 - Every square that your pins file draws as `o` is cut, and every one that it draws as `#` is solid.
 - The route goes from the start to the goal a square at a time, and all three plates allow each step.
-- No other route from that start to that goal is shorter.
+- The goal isn't the start, and no other route between them is shorter.
 - No position that the rod can reach is farther from the start than the goal is.
 - The count of dead ends is exact.
 - Each panel's outlines run along every edge of its material, and nowhere else.
@@ -78,8 +78,10 @@ If a check fails, the program panics and saves nothing. That the checks do pass 
 ### From your file to the saved files
 These are **proved**, with no further check:
 - If a pins file is accepted, each of its drawings was read, and the pins are just what they draw.
-  Those pin no square both ways, leave the frame uncut, and let nothing fall out.
+  Those pin no square both ways, leave the frame uncut, and let nothing fall out. No comment in the
+  file runs on past a line break, of any kind.
 - The maze that's saved has the size that you asked for, and both files are about that one maze.
+- Apart from `--help`, it exits with 0 only after a save of both files to your folder has succeeded.
 - panels.svg has that maze's checked outlines for all six panels, at your pitch and thickness, with
   the lower row mirrored. No panel's cuts stray into another's. Each panel's marks are on the
   columns and rows of the start and the goal.
@@ -87,19 +89,25 @@ These are **proved**, with no further check:
 - The moves in solution.txt make each step of the checked route, toward the side that they name. Its
   start, goal and drawings are that maze's, and so are the length and the count of dead ends, both
   there and as they're printed.
+- A rod of the length that it works out passes through both of its panels, wherever the slots let it go,
+  as long as it's square to them. Printing that length is only tested.
 
-The proofs begin with the options and the text that Stet's libraries read, and end with the text that's
-handed to them to save. They go by what src/rules.stet and the four src/*_rules.stet files say that a
-maze and its files mean, so those are the ones to review.
+The proofs begin with the options and the text that Stet's libraries read, and end at `add_file` in
+src/main.stet, whose one line hands a file's name and text to the library. They go by what
+src/rules.stet and the four src/*_rules.stet files say that a maze and its files mean, so those are the
+ones to review.
 
 ### Only tested
 - That a good pins file is accepted, and the message for a bad one.
-- That both files are saved or neither is, and that nothing is replaced.
+- That each file's text reaches the disk whole, that a failure leaves both files or neither, and that
+  nothing is replaced.
 - The shapes of the marks and letters, that the outer outline is cut last, and the printed sizes of the
   cube and its rods.
 - That the files mean to a reader what the proofs take them to. test/cut_and_play.py cuts the six panels
   from the SVG, assembles them by their letters and the steps above, reads the start and the goal from
   each, and plays the solution.
+- That the search finds a maze where there is one. It can miss one if the pins let the rod move in only
+  a few of thousands of places, and then more tries or another seed may help.
 - That the search finds a good maze, and that its shortcuts don't change its answer. Only a few of its
   bit tricks are proved. It's compared with src/plain_search.stet, which floods the whole maze on every
   try. test/same_as_plain.stet does that at sizes 13 to 63, for 200,000 down to 12,000 tries, and

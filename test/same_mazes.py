@@ -1,7 +1,7 @@
 #!/usr/bin/env python3
 """Checks that a million tries still give the files that the plain search gave.
 
-The digests were taken from the program before it was tuned, whose search is src/plain_search.tests.
+The digests were taken from the program before it was tuned, whose search is src/plain_search.stet.
 """
 import hashlib
 import os

@@ -61,6 +61,31 @@ test "a refusal says why, and saves nothing" with scenarios {
   })
 }
 
+// A search of these pins would end with 1, so 3 shows that the folder was looked at first.
+test "a folder with no parent is refused before the search" with scenarios {
+  with_tool(() => {
+    expect run_command("5 --pins wall --tries 20 -o no/such") == CommandResult {
+      exit_code: 3,
+      stderr: "mazecut: can't make no/such: its parent folder doesn't exist\n",
+    }
+
+    expect run_command("5 --pins wall --tries 20 -o whole/cube") == CommandResult {
+      exit_code: 3,
+      stderr: "mazecut: can't make whole/cube: its parent isn't a folder\n",
+    }
+  })
+}
+
+test "bad options or pins are reported before a missing parent" with scenarios {
+  with_tool(() => {
+    expect run_command("5 --pitch 0 -o no/such").exit_code == 2
+    expect run_command("5 --pins typo -o no/such") == CommandResult {
+      exit_code: 2,
+      stderr: "mazecut: --pins: line 2: {pins.Mistake.bad_heading.message}\n",
+    }
+  })
+}
+
 test "an earlier design is never replaced" with scenarios {
   with_tool(() => {
     expect run_command("5 -o cube --tries 20").exit_code == 0

@@ -5,6 +5,7 @@ import cli
 import file_trees
 import io
 import system
+import unix { FileInfo }
 import ./grid { GridSize }
 import ./maze { Maze }
 import ./pin_rules
@@ -98,6 +99,15 @@ fn print_summary(maze: Maze, dimensions: Dimensions) {
 }
 
 fn main() -> u8 {
+  // There's no search until the folder's parent has been found, and no save without a search.
+  claim before search.best_maze(_, _, _) {
+    any cli.read<Options>(_, _, _, _, _) returned options {
+      any FileInfo.open_parent(path, _) returned :ok(_) { path == options.out.path() }
+    }
+  }
+
+  claim before save(_, _, _) { search.best_maze called }
+
   // The maze that's saved was checked against the decorations that were read.
   claim before save(_, saved, _) {
     any read_pins(_) returned drawn { saved.pins == drawn }

@@ -9,6 +9,7 @@ There are none.
 3. The stated length is the solution's, and there's no shorter way to the goal.
 4. My pinned decorations come out exactly as I drew them.
 5. The outlines that I cut are those of the maze that the solution solves.
+6. A folder that has no parent to go in is refused without any search, and leaves nothing on my disk.
 
 ## Other rules that a user would notice
 - The size counts the squares along one side of a plate, frame included.
@@ -28,7 +29,10 @@ There are none.
   where they agree, and the rows of one have to be equally wide.
 - A pins file is UTF-8, and its lines end with LF or CR LF. It's refused if there's another kind of
   line break within a line's text, even in a comment.
-- An existing file or folder is never replaced. The new folder's parent has to exist.
+- An existing file or folder is never replaced.
+- Bad options or pins are reported first. Next comes a folder whose name is taken, or whose parent is
+  missing, isn't a folder or can't be opened, and then finding no way for the rod to move. A failure
+  that only shows on writing, such as a full disk, is reported after the search.
 - The pitch and the thickness have at most two decimal places, and are at most 1,000 mm.
 - The summary is printed after the files are saved. If that fails, they stay, and the exit code is
   101, or 141 for a closed pipe.

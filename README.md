@@ -28,6 +28,7 @@ With the defaults, on four cores with AVX-512:
 | 63 | 2 s | 16,810 | 10,975 |
 
 It exits with 1 if it finds no way for the rod to move, 2 for bad options or pins, and 3 if it can't save.
+The new folder's parent has to exist. If it doesn't, or isn't a folder, you're told before the search.
 
 ## Decorations
 A pins file has any number of drawings. Each is headed by its plate: `front`, `top` or `left`. It's
@@ -80,6 +81,7 @@ These are **proved**, with no further check:
 - If a pins file is accepted, each of its drawings was read, and the pins are just what they draw.
   Those pin no square both ways, leave the frame uncut, and let nothing fall out. No comment in the
   file runs on past a line break, of any kind.
+- Nothing is searched for or written until the new folder's parent has been opened.
 - The maze that's saved has the size that you asked for, and both files are about that one maze.
 - Apart from `--help`, it exits with 0 only after a save of both files to your folder has succeeded.
 - panels.svg has that maze's checked outlines for all six panels, at your pitch and thickness, with
@@ -101,6 +103,8 @@ ones to review.
 - That a good pins file is accepted, and the message for a bad one.
 - That each file's text reaches the disk whole, that a failure leaves both files or neither, and that
   nothing is replaced.
+- That a folder is refused for its parent just when that's missing or isn't a folder, with the message
+  and exit code 3. test/any_folder.py tries paths with links, dots and extra slashes on a real disk.
 - The shapes of the marks and letters, that the outer outline is cut last, and the printed sizes of the
   cube and its rods.
 - That the files mean to a reader what the proofs take them to. test/cut_and_play.py cuts the six panels

@@ -84,6 +84,14 @@ fn add_file(edit tree: file_trees.TreeWriter, name: Str, text: Str) {
   tree.add_file(name, add => add(text))
 }
 
+fn parent_problem(reason: system.FsError) -> LogLine {
+  match reason {
+    :missing => "its parent folder doesn't exist"
+    :not_folder => "its parent isn't a folder"
+    else => "{reason}"
+  }
+}
+
 fn in_millimeters(length: Millimeters) -> Text { "{length.text().without_trailing_zeros()} mm" }
 
 fn print_summary(maze: Maze, dimensions: Dimensions) {
@@ -143,11 +151,16 @@ fn main() -> u8 {
   options = cli.read<Options>("mazecut") catch e { return cli.report(e) }
   pins = read_pins(options) catch e { return io.report(bad_input, "mazecut: --pins: {e}") }
 
-  // Saving would refuse this too, but only after the search.
+  // Saving would refuse these too, but only after the search.
   folder = options.out.path()
   is_taken = io.exists(folder) catch e { return io.report(not_saved, "mazecut: {e}") }
   if is_taken {
     return io.report(not_saved, "mazecut: {options.out} already exists")
+  }
+
+  // The limits don't let io.stat see the parent. This opens it for the folder's name alone.
+  if FileInfo.open_parent(folder, :read) is :failed(reason) {
+    return io.report(not_saved, "mazecut: can't make {options.out}: {parent_problem(reason)}")
   }
 
   best = search.best_maze(pins, options.tries, options.seed) else return io.report(

@@ -14,6 +14,19 @@ test "comments, indents and a Windows editor's marks are ignored" {
   expect Pins.parse(5, "") == Pins.blank(5)
 }
 
+test "files that each begin with a byte order mark can be joined" {
+  joined =
+    "\u{feff}front\r\no\r\n\u{feff}top\r\n\u{feff}#\r\n\u{feff}\r\n\u{feff}// Last\r\nleft\r\no"
+  expect Pins.parse(5, joined) == Pins.parse(5, "front\no\ntop\n#\nleft\no")
+}
+
+test "a byte order mark is refused if it isn't its line's first character" {
+  heading = each("t\u{feff}op", "top\u{feff}", " \u{feff}top", "\u{feff}\u{feff}top")
+  expect Pins.parse(7, "{heading}\no") fails :on_line(1, :bad_heading)
+  expect Pins.parse(7, "front\no\n{heading}\no") fails :on_line(3, :bad_heading)
+  expect Pins.parse(7, "front\no\n\u{feff}top\no\u{feff}o\n") fails :on_line(4, :unknown_symbol)
+}
+
 test "a comment doesn't swallow the drawings of a file that has other line breaks" {
   end = each("\r", "\u{b}", "\u{c}", "\u{85}", "\u{2028}", "\u{2029}")
   expect Pins.parse(5, "// A dot{end}top{end}o{end}") fails :on_line(1, :odd_line_break)

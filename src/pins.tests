@@ -156,3 +156,33 @@ test "several drawings are refused only for a conflict, a cut frame or an island
 test "a drawing that can't be centered goes half a square up and to the left" {
   expect Pins.parse(7, "top\noo\n#o") == Pins.parse(7, "top 2 2\noo\n#o")
 }
+
+table SampleLine | text: Str {
+  drawing        | "top\no"
+  heading        | "left 1 1"
+  row            | "#"
+  indented_row   | "  o"
+  comment        | "// A dot"
+  blank          | ""
+  page_break     | "\u{c}"
+  typo           | "frnt"
+  hiding_comment | "// A\rtop"
+  marked_within  | "o\u{feff}"
+}
+
+fn outcome(text: Str) -> (Pins?, PinError?) {
+  (Pins.parse(7, text), none) catch e { (none, e) }
+}
+
+test "byte order marks before any lines change neither the pins, nor a mistake and its line" (
+  lines: [(SampleLine, Bool)],
+  ends_with_cr: Bool,
+) {
+  var plain_text = "", marked_text = ""
+  for (line, is_marked) in lines {
+    whole_line = if ends_with_cr { "{line.text}\r\n" } else { "{line.text}\n" }
+    plain_text.add(whole_line)
+    marked_text.add(if is_marked { "\u{feff}{whole_line}" } else { whole_line })
+    expect outcome(marked_text) == outcome(plain_text)
+  }
+}

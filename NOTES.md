@@ -29,6 +29,8 @@ There are none.
   where they agree, and the rows of one have to be equally wide.
 - A pins file is UTF-8, and its lines end with LF or CR LF. It's refused if there's another kind of
   line break within a line's text, even in a comment.
+- A byte order mark is ignored if it's the first character of any line. Anywhere else in a heading or
+  a row it's refused, even just after an indent or another mark.
 - An existing file or folder is never replaced.
 - Bad options or pins are reported first. Next comes a folder whose name is taken, or whose parent is
   missing, isn't a folder or can't be opened, and then finding no way for the rod to move. A failure

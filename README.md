@@ -44,6 +44,7 @@ centered, unless the heading gives the column and row of its top left square, co
 
 `o` is cut, `#` is solid, and `.` is left to the search. A drawing is refused if it cuts the plate's
 outermost squares, or rings any material with cuts. Touching at a corner doesn't count as a join.
+You can join pins files, even ones that begin with a byte order mark, if each ends with a line break.
 
 Slots run along the odd columns and rows. If a drawing cuts a square that's off those lines, or leaves
 a slot ending between two junctions, give it a solid border. Without one, the search floods the whole

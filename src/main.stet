@@ -40,14 +40,14 @@ claim never uses files except [files.read, save]
 
 fn read_pins(options: Options) -> Pins {
   claim if succeeds {
-    every io.read_text(_) returned text { pin_rules.hides_no_line(text.lines()) }
+    every io.read_text(_) returned text { pin_rules.hides_no_line(pin_rules.lines_of(text)) }
   }
 
   claim if succeeds { result.size == options.size }
   claim if succeeds and options.pins is some(named) {
     any io.read_text(path) returned text {
       path == named.path()
-        and pin_rules.is_reading_of(result, pin_rules.written_lines(text.lines()))
+        and pin_rules.is_reading_of(result, pin_rules.written_lines(pin_rules.lines_of(text)))
     }
   }
 
@@ -130,7 +130,10 @@ fn main() -> u8 {
         and if options.pins is some(file) {
           any io.read_text(path) returned text {
             path == file.path()
-              and pin_rules.keeps_drawings(saved.cube, pin_rules.written_lines(text.lines()))
+              and pin_rules.keeps_drawings(
+                saved.cube,
+                pin_rules.written_lines(pin_rules.lines_of(text)),
+              )
           }
         }
     }
@@ -169,11 +172,11 @@ fn main() -> u8 {
   )
   maze = Maze(pins, best) catch flaw { panic("the search proposed a bad maze: {flaw}") }
   prove every text: Text {
-    if pin_rules.is_reading_of(pins, pin_rules.written_lines(text.lines())) {
-      pin_rules.keeps_drawings(maze.cube, pin_rules.written_lines(text.lines()))
+    if pin_rules.is_reading_of(pins, pin_rules.written_lines(pin_rules.lines_of(text))) {
+      pin_rules.keeps_drawings(maze.cube, pin_rules.written_lines(pin_rules.lines_of(text)))
     }
   } by {
-    pin_rules.maze_keeps_drawings(maze, pin_rules.written_lines(text.lines()))
+    pin_rules.maze_keeps_drawings(maze, pin_rules.written_lines(pin_rules.lines_of(text)))
   }
 
   dimensions = Dimensions { pitch: options.pitch, thickness: options.thickness }

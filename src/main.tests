@@ -5,12 +5,16 @@ import server/scenarios {
 // These pins fix every square, so the longest route is known: it has 8 steps, and no side turns.
 const whole_cube = "front\nooo\no#o\no#o\ntop\nooo\n##o\n##o\nleft\no##\no##\nooo\n"
 
+// The same pins, from several Windows files.
+const joined_cube = "\u{feff}front\r\nooo\r\no#o\r\no#o\r\n\u{feff}top\r\nooo\r\n\u{feff}##o\r\n##o\r\n\u{feff}\r\n\u{feff}// The last plate.\r\nleft\r\no##\r\no##\r\nooo\r\n"
+
 fn with_tool(scene: fn()) {
   scenarios.run(
     main,
     autostart: false,
     files: [
       ("whole", whole_cube),
+      ("joined", joined_cube),
       ("ring", "top\nooo\no#o\nooo"),
       ("wall", "top\n###\n###\n###"),
       ("typo", "\nfrnt\no"),
@@ -36,6 +40,18 @@ test "it saves the outlines and the solution" with scenarios {
       == CommandResult { stdout: summary + sizes }
     expect saved("cube/solution.txt").starts_with(summary)
     expect saved("cube/panels.svg").count("<polygon") == 12
+  })
+}
+
+test "joined pins files give the maze that one file does" with scenarios {
+  with_tool(() => {
+    expect run_command("5 -o cube --pins joined --tries 800") == CommandResult {
+      stdout: "The shortest route takes 8 steps, and the maze has 0 dead ends.\n"
+        + "The cube is 26 mm wide. Its rods have to be under 4 mm thick and over 38 mm long.\n",
+    }
+
+    expect run_command("5 -o same --pins whole --tries 800").exit_code == 0
+    expect saved("cube/panels.svg") == saved("same/panels.svg")
   })
 }
 

@@ -5,6 +5,12 @@ import ./maze { Maze }
 import ./pins { Decoration, Pins }
 import ./rules { is_in }
 
+// A line may begin with one byte order mark, which isn't part of it. The CR of a CR LF stays, and
+// is trimmed like a space.
+pub spec fn lines_of(text: [u8]) -> [[u8]] {
+  text.parts('\n').map(line => if line.starts_with([0xef, 0xbb, 0xbf]) { line[3..] } else { line })
+}
+
 // The lines are split only at LF and CR LF, but an editor may show any of Unicode's other breaks as
 // a new line too. A comment would run on past one of those, and hide what's drawn after it.
 pub spec fn hides_no_line(lines: [[u8]]) -> Bool {

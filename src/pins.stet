@@ -63,8 +63,8 @@ fn Line.is_row(self) -> Bool { @text.get(0) is some('#' | 'o' | '.') }
 spec fn texts(lines: [Line]) -> [[u8]] { lines.map(line => line.text.bytes) }
 
 pub fn Pins.parse(size: GridSize, text: Str) -> Pins {
-  spec written = pin_rules.written_lines(text.lines())
-  claim if succeeds { pin_rules.hides_no_line(text.lines()) }
+  spec written = pin_rules.written_lines(pin_rules.lines_of(text))
+  claim if succeeds { pin_rules.hides_no_line(pin_rules.lines_of(text)) }
   claim if succeeds {
     result.size == size and pin_rules.is_all_legible(size, written)
   }
@@ -73,7 +73,7 @@ pub fn Pins.parse(size: GridSize, text: Str) -> Pins {
     pin_rules.is_as_drawn(size, written, written.size, result.decorations)
   }
 
-  decorations = stamp_all(size, written_lines(text.lines()))
+  decorations = stamp_all(size, written_lines(unmarked_lines(text)))
   for index, face in Face.all {
     if plate_check.first_loose_square(size, decorations[index].cut) is some(square) {
       fail PinError.island(face, square)
@@ -85,6 +85,14 @@ pub fn Pins.parse(size: GridSize, text: Str) -> Pins {
 
 spec fn is_consistent(size: Int, decoration: Decoration) -> Bool {
   rules.pins_nothing_both_ways(decoration) and rules.keeps_frame(size, decoration.cut)
+}
+
+// Joining files leaves their byte order marks at the starts of lines. This doesn't use lines(),
+// which drops the first line's mark, since that line could then lose two.
+fn unmarked_lines(text: Str) -> List<Str> {
+  claim result == pin_rules.lines_of(text)
+
+  text.split('\n').map(line => line.trim_prefix("\u{feff}"))
 }
 
 const odd_line_breaks: [Str; 6] = ["\r", "\u{b}", "\u{c}", "\u{85}", "\u{2028}", "\u{2029}"]

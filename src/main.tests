@@ -55,6 +55,14 @@ test "joined pins files give the maze that one file does" with scenarios {
   })
 }
 
+test "the help gives the default pitch and thickness" with scenarios {
+  with_tool(() => {
+    help = run_command("--help").stdout
+    expect help.contains("  --pitch MM        the width of a square (4.00 by default)\n")
+    expect help.contains("  --thickness MM    the thickness of the material (3.00 by default)\n")
+  })
+}
+
 test "a refusal says why, and saves nothing" with scenarios {
   with_tool(() => {
     for size in [3, 6, 65] {

@@ -40,6 +40,10 @@ DIGESTS = {
     "31": "f054145d9fce56d7",
     "35 --pins heart.txt": "db4d5c86baea88bd",
     "63": "b6d4f4dcf4cab97a",
+    # These are from the last version whose sizes had only two decimal places.
+    "7 --pitch 2.55 --thickness 0.07": "3086b3bef7dff785",
+    "9 --pitch 0.01 --thickness 1000": "f6559a52fafe7d24",
+    "5 --pitch 999.99 --thickness 3.1000": "078dd2e8b81f8a10",
 }
 
 Path("heart.txt").write_text(HEART)

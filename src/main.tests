@@ -55,6 +55,43 @@ test "joined pins files give the maze that one file does" with scenarios {
   })
 }
 
+test "sixteenths of an inch are exact" with scenarios {
+  with_tool(() => {
+    expect run_command("5 -o eighth --pins whole --tries 800 --pitch 3.175 --thickness 3.175")
+      == CommandResult {
+        stdout: "The shortest route takes 8 steps, and the maze has 0 dead ends.\n"
+          + "The cube is 22.225 mm wide. Its rods have to be under 3.175 mm thick and over 31.75 mm long.\n",
+      }
+
+    expect saved("eighth/panels.svg").contains(`width="82.675mm" height="56.45mm"`)
+    expect run_command("15 -o odd --tries 0 --pitch 4.7625 --thickness 1.5875").stdout.ends_with(
+      "The cube is 74.6125 mm wide. Its rods have to be under 4.7625 mm thick and over 136.525 mm long.\n"
+    )
+  })
+}
+
+test "a size that needs a fifth place, or is out of range, is refused" with scenarios {
+  with_tool(() => {
+    for option in ["--pitch", "--thickness"] {
+      for number in ["3.17501", "0.00001", "999.99999"] {
+        expect_refusal(
+          "5 {option} {number}",
+          2,
+          "{option} has to be a number with at most 4 decimal places (see --help)",
+        )
+      }
+
+      for number in ["0.0000", "-0.0001", "1000.0001"] {
+        expect_refusal(
+          "5 {option} {number}",
+          2,
+          "{option}: has to be more than 0 and at most 1000 mm (see --help)",
+        )
+      }
+    }
+  })
+}
+
 test "the help gives the default pitch and thickness" with scenarios {
   with_tool(() => {
     help = run_command("--help").stdout

@@ -166,3 +166,51 @@ test "two runs into one folder don't mix their files" with scenarios {
     "it's busy",
   ]))
 }
+
+// This has more places than the program's numbers, so it shows any that are rounded.
+type Exact = Decimal(6)
+type TenThousandths = Int where 1 <= it <= 10_000_000
+
+fn exact(number: Str) -> Exact { Exact.read(number) else panic("that isn't a number") }
+
+fn typed(length: Exact) -> Text { length.text().without_trailing_zeros() }
+
+// Returns each distance from the sheet's left edge, and from its top, at which a cut has a corner.
+fn cut_lines(svg: Str) -> (Set<Exact>, Set<Exact>) {
+  var across = Set<Exact>(), down = Set<Exact>()
+  for line in svg.lines() {
+    points = line.strip_prefix(`<polygon stroke="red" points="`) else continue
+    for point in points.trim_suffix(`"/>`).words() {
+      (x, some(y)) = point.cut(',') else panic("that isn't a point")
+      across.add(exact(x))
+      down.add(exact(y))
+    }
+  }
+
+  (across, down)
+}
+
+test "the cuts and the printed sizes are exactly at any pitch and thickness that I type" (
+  pitch_count: TenThousandths,
+  thickness_count: TenThousandths,
+) with scenarios {
+  (pitch, thickness) = (Exact.units(100 * pitch_count), Exact.units(100 * thickness_count))
+  (width, rod) = (pitch * 5 + thickness * 2, pitch * 8 + thickness * 2)
+
+  // The fingers have corners on every line of a panel's grid. There are 4 mm before each panel.
+  panel_lines = [0, width] + List.filled_by(6, index => thickness + pitch * index)
+  lines = List.filled_by(3, index => panel_lines.map(line => (width + 4) * index + 4 + line))
+  with_tool(() => {
+    ran = run_command("5 -o cube --tries 0 --pitch {typed(pitch)} --thickness {typed(thickness)}")
+    expect ran.exit_code == 0
+    expect ran.stdout.lines()[1]
+      == "The cube is {typed(width)} mm wide. Its rods have to be under {typed(pitch)} mm thick and over {typed(rod)} mm long."
+
+    svg = saved("cube/panels.svg")
+    expect cut_lines(svg) == (Set.of(lines[0] + lines[1] + lines[2]), Set.of(lines[0] + lines[1]))
+    quoted = svg.split('"').list()
+    (across, down) = (quoted[3].trim_suffix("mm"), quoted[5].trim_suffix("mm"))
+    expect (exact(across), exact(down)) == (width * 3 + 16, width * 2 + 12)
+    expect quoted[7] == "0 0 {across} {down}"
+  })
+}

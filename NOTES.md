@@ -10,6 +10,8 @@ There are none.
 4. My pinned decorations come out exactly as I drew them.
 5. The outlines that I cut are those of the maze that the solution solves.
 6. A folder that has no parent to go in is refused without any search, and leaves nothing on my disk.
+7. The cuts are at exactly the pitch and the thickness that I typed.
+8. A run that succeeded with the last version gives the same output and files, byte for byte.
 
 ## Other rules that a user would notice
 - The size counts the squares along one side of a plate, frame included.
@@ -35,6 +37,10 @@ There are none.
 - Bad options or pins are reported first. Next comes a folder whose name is taken, or whose parent is
   missing, isn't a folder or can't be opened, and then finding no way for the rod to move. A failure
   that only shows on writing, such as a full disk, is reported after the search.
-- The pitch and the thickness have at most two decimal places, and are at most 1,000 mm.
+- The pitch and the thickness are more than 0 and at most 1,000 mm. A number that needs a fifth decimal
+  place is refused, and never rounded. Zeros at the end don't count.
+- The sheet's size and the printed sizes are exact. Printed sizes have no trailing zeros, and numbers in
+  panels.svg have two decimal places, or three or four where they need them.
+- Only the engraved marks are rounded, to the nearest 0.01 mm from the corner of their square.
 - The summary is printed after the files are saved. If that fails, they stay, and the exit code is
   101, or 141 for a closed pipe.

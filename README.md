@@ -19,6 +19,8 @@ gets **panels.svg**, the cutting outlines, and **solution.txt**, the moves and a
 | `--pitch MM` | 4 | The width of a square, and so of a slot or a wall |
 | `--thickness MM` | 3 | The thickness of the material |
 
+The pitch and the thickness may have four decimal places, so 1/8 inch is 3.175 and 3/16 is 4.7625.
+
 With the defaults, on four cores with AVX-512:
 
 | Size | Time | Steps | Dead ends |
@@ -85,9 +87,10 @@ These are **proved**, with no further check:
 - Nothing is searched for or written until the new folder's parent has been opened.
 - The maze that's saved has the size that you asked for, and both files are about that one maze.
 - Apart from `--help`, it exits with 0 only after a save of both files to your folder has succeeded.
-- panels.svg has that maze's checked outlines for all six panels, at your pitch and thickness, with
-  the lower row mirrored. No panel's cuts stray into another's. Each panel's marks are on the
-  columns and rows of the start and the goal.
+- panels.svg has that maze's checked outlines for all six panels, at exactly your pitch and
+  thickness, with the lower row mirrored. No corner of a cut is rounded, and nor is the sheet's size.
+  No panel's cuts stray into another's. Each panel's marks are on the columns and rows of the start
+  and the goal, to within 0.01 mm.
 - Every finger joins its plate's frame, and the fingers fill the cube's edges without overlapping.
 - The moves in solution.txt make each step of the checked route, toward the side that they name. Its
   start, goal and drawings are that maze's, and so are the length and the count of dead ends, both
@@ -102,6 +105,7 @@ ones to review.
 
 ### Only tested
 - That a good pins file is accepted, and the message for a bad one.
+- That a pitch or a thickness is read just as you typed it, and refused if it needs a fifth place.
 - That each file's text reaches the disk whole, that a failure leaves both files or neither, and that
   nothing is replaced.
 - That a folder is refused for its parent just when that's missing or isn't a folder, with the message

@@ -23,13 +23,17 @@ data Options {
   pins: cli.File?,          // decorations to keep as they're drawn
   tries: Size = 1_000_000,  // how many slot changes to test
   seed: Int = 1,            // another seed gives another maze
-  pitch: Length = 4,        // the width of a square
-  thickness: Length = 3,    // the thickness of the material
+  pitch: Length?,           // the width of a square (4.00 by default)
+  thickness: Length?,       // the thickness of the material (3.00 by default)
 }
 
 Options is cli.Cli {
   size as "SIZE", out as "-o --out FOLDER", pitch as "--pitch MM", thickness as "--thickness MM"
 }
+
+// As the options' own defaults, these would have four decimal places in the help.
+const default_pitch: Length = 4
+const default_thickness: Length = 3
 
 const no_maze: u8 = 1
 const bad_input: u8 = 2
@@ -125,8 +129,8 @@ fn main() -> u8 {
   claim before save(_, saved, dimensions) {
     any cli.read<Options>(_, _, _, _, _) returned options {
       saved.cube.size == options.size
-        and dimensions.pitch == options.pitch
-        and dimensions.thickness == options.thickness
+        and dimensions.pitch == (options.pitch else default_pitch)
+        and dimensions.thickness == (options.thickness else default_thickness)
         and if options.pins is some(file) {
           any io.read_text(path) returned text {
             path == file.path()
@@ -179,7 +183,11 @@ fn main() -> u8 {
     pin_rules.maze_keeps_drawings(maze, pin_rules.written_lines(pin_rules.lines_of(text)))
   }
 
-  dimensions = Dimensions { pitch: options.pitch, thickness: options.thickness }
+  dimensions = Dimensions {
+    pitch: options.pitch else default_pitch,
+    thickness: options.thickness else default_thickness,
+  }
+
   save(folder, maze, dimensions) catch e {
     return io.report(not_saved, "mazecut: couldn't save {options.out}: {e}")
   }

@@ -6,7 +6,8 @@ import ./maze { Maze }
 import ./panel { Outline, Panel }
 import ./sheet_rules { Spot }
 
-pub type Millimeters = Decimal(2)
+// Every sixteenth of an inch is exact in four places.
+pub type Millimeters = Decimal(4)
 pub type Length = Millimeters where 0 < it <= 1000, "has to be more than 0 and at most 1000 mm"
 
 // The pitch is the width of a square, and the thickness is the material's.
@@ -43,6 +44,24 @@ spec fn Placement.spot(self) -> Spot {
   Spot { size: @size, dimensions: @dimensions, face: @face, is_mirrored: @is_mirrored }
 }
 
+type Hundredths = Decimal(2)
+type Thousandths = Decimal(3)
+
+// Writes two decimal places, or as many more as it takes to be exact.
+fn number(length: Millimeters) -> Text {
+  claim result == sheet_rules.number(length)
+
+  // Nothing is rounded away.
+  claim any places in 2..=4 {
+    length.units % pow10(4 - places) == 0
+      and result == fixed_point_text(length.units / pow10(4 - places), places)
+  }
+
+  if length.units % 100 == 0 { return Hundredths.units(length.units / 100).text() }
+  if length.units % 10 == 0 { return Thousandths.units(length.units / 10).text() }
+  length.text()
+}
+
 // Takes a point's distances from the panel's own edges.
 fn Placement.point(self, across: Millimeters, down: Millimeters) -> Text {
   claim result == @spot().point(across, down)
@@ -50,7 +69,7 @@ fn Placement.point(self, across: Millimeters, down: Millimeters) -> Text {
   width = @dimensions.cube_width(@size)
   (left, top) =
     (spacing + (width + spacing) * Int(@face), spacing + (width + spacing) * Int(@is_mirrored))
-  "{left + (if @is_mirrored { width - across } else { across })},{top + down}"
+  "{number(left + (if @is_mirrored { width - across } else { across }))},{number(top + down)}"
 }
 
 // The file has only numbers and fixed words, so nothing needs escaping. It's built as Text, since a
@@ -65,7 +84,7 @@ pub fn svg(maze: Maze, dimensions: Dimensions) -> Text {
     Panel(cube, :left).outlines(),
   ]
   stride = dimensions.cube_width(cube.size) + spacing
-  (across, down) = (spacing + stride * 3, spacing + stride * 2)
+  (across, down) = (number(spacing + stride * 3), number(spacing + stride * 2))
   text = """
     <svg xmlns="http://www.w3.org/2000/svg" width="{across}mm" height="{down}mm"
       viewBox="0 0 {across} {down}" fill="none" stroke-width="0.1">
@@ -143,5 +162,7 @@ fn Placement.line(self, index: Int) -> Millimeters {
 fn Placement.past(self, index: Int, tenths: u8) -> Millimeters {
   claim result == @spot().past(index, tenths)
 
-  @line(index) + (@dimensions.pitch * tenths).div(10, :half_up)
+  offset = (@dimensions.pitch * tenths).div_to_places(10, 2, :half_up)
+    else panic("a pitch is at most 1000 mm")
+  @line(index) + offset
 }

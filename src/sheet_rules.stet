@@ -51,7 +51,11 @@ pub spec fn Spot.y(self, down: Millimeters) -> Millimeters {
   margin(@size, @dimensions, Int(@is_mirrored)) + down
 }
 
-pub spec fn number(length: Millimeters) -> [u8] { fixed_point_text(length.units, 2) }
+// A number has the fewest decimal places that are exact, but at least two.
+pub spec fn number(length: Millimeters) -> [u8] {
+  places = if length.units % 100 == 0 { 2 } else if length.units % 10 == 0 { 3 } else { 4 }
+  fixed_point_text(length.units / pow10(4 - places), places)
+}
 
 pub spec fn Spot.point(self, across: Millimeters, down: Millimeters) -> [u8] {
   number(@x(across)) + "," + number(@y(down))
@@ -62,9 +66,10 @@ pub spec fn Spot.cut(self, outline: [Corner]) -> [u8] {
   `<polygon stroke="red" points="` + points.join(" ") + "\"/>\n"
 }
 
-// Returns the place that's some tenths of a square past a line of the grid, to the nearest 0.01 mm.
+// Returns the place that's some tenths of a square past a line of the grid. Its distance from the
+// line is rounded to the nearest 0.01 mm.
 pub spec fn Spot.past(self, index: Int, tenths: Int) -> Millimeters {
-  @line(index) + Millimeters.units((@dimensions.pitch.units * tenths + 5) / 10)
+  @line(index) + Millimeters.units((@dimensions.pitch.units * tenths + 500) / 1000 * 100)
 }
 
 pub spec fn Spot.mark(self, mark: Mark, column: Int, row: Int) -> [u8] {

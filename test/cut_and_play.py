@@ -208,3 +208,7 @@ design(63, 20_000, [("front", 55, 57, heart), ("left", 58, 58, slash)])
 # Random slots give a route of about 90 steps, so this fails if the search stops working.
 length, dead_ends = design(15, 1_000_000)
 assert length >= 240 and dead_ends >= 110, (length, dead_ends)
+
+# Stock that's sold in inches.
+PITCH, THICKNESS = "4.7625", "1.5875"
+design(17, 1000, [("front", 5, 6, heart)])

@@ -52,3 +52,12 @@ for number, (arguments, digest) in enumerate(DIGESTS.items()):
     subprocess.run([os.environ["PROGRAM"], *arguments.split(), "-o", folder], check=True)
     saved = (folder / "panels.svg").read_bytes() + (folder / "solution.txt").read_bytes()
     assert hashlib.sha256(saved).hexdigest().startswith(digest), arguments
+
+# Sizes in inches leave the maze as it is.
+inches = "15 -o inches --pitch 4.7625 --thickness 1.5875"
+assert subprocess.check_output([os.environ["PROGRAM"], *inches.split()], text=True) == (
+    "The shortest route takes 276 steps, and the maze has 136 dead ends.\n"
+    "The cube is 74.6125 mm wide. Its rods have to be under 4.7625 mm thick"
+    " and over 136.525 mm long.\n"
+)
+assert Path("inches/solution.txt").read_bytes() == Path("maze-0/solution.txt").read_bytes()

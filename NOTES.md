@@ -1,7 +1,10 @@
 # Notes
 
 ## Open questions about the spec
-There are none.
+- **Should a byte order mark within a comment be refused?** If a pins file ends in a comment with no
+  line break, and another is joined to it, that one's first line becomes part of the comment. If it
+  was a heading, its rows are read as more of the drawing above. Refusing the mark would catch that
+  for Windows files, but such a run has always succeeded, so rule 8 keeps it.
 
 ## Rules that must always hold
 1. Every plate stays in one piece, so nothing falls out when I cut it.

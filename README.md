@@ -108,8 +108,8 @@ ones to review.
 - That a pitch or a thickness is read just as you typed it, and refused if it needs a fifth place.
 - That each file's text reaches the disk whole, that a failure leaves both files or neither, and that
   nothing is replaced.
-- That a folder is refused for its parent just when that's missing or isn't a folder, with the message
-  and exit code 3. test/any_folder.py tries paths with links, dots and extra slashes on a real disk.
+- That a parent that's missing or isn't a folder gets its message and exit code 3, and that a good one
+  is accepted. test/any_folder.py tries paths with links, dots and extra slashes on a real disk.
 - The shapes of the marks and letters, that the outer outline is cut last, and the printed sizes of the
   cube and its rods.
 - That the files mean to a reader what the proofs take them to. test/cut_and_play.py cuts the six panels

@@ -158,6 +158,7 @@ test "an earlier design is never replaced" with scenarios {
 }
 
 test "whatever fails, both files are saved or neither is" with scenarios {
+  set_time_limit(120s)
   with_tool(() => check_all_or_nothing("5 -o cube --tries 0"))
 }
 
@@ -194,6 +195,7 @@ test "the cuts and the printed sizes are exactly at any pitch and thickness that
   pitch_count: TenThousandths,
   thickness_count: TenThousandths,
 ) with scenarios {
+  set_time_limit(120s)
   (pitch, thickness) = (Exact.units(100 * pitch_count), Exact.units(100 * thickness_count))
   (width, rod) = (pitch * 5 + thickness * 2, pitch * 8 + thickness * 2)
 

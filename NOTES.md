@@ -1,10 +1,7 @@
 # Notes
 
 ## Open questions about the spec
-- **Should a byte order mark within a comment be refused?** If a pins file ends in a comment with no
-  line break, and another is joined to it, that one's first line becomes part of the comment. If it
-  was a heading, its rows are read as more of the drawing above. Refusing the mark would catch that
-  for Windows files, but such a run has always succeeded, so rule 8 keeps it.
+None.
 
 ## Rules that must always hold
 1. Every plate stays in one piece, so nothing falls out when I cut it.
@@ -14,7 +11,9 @@
 5. The outlines that I cut are those of the maze that the solution solves.
 6. A folder that has no parent to go in is refused without any search, and leaves nothing on my disk.
 7. The cuts are at exactly the pitch and the thickness that I typed.
-8. A run that succeeded with the last version gives the same output and files, byte for byte.
+8. Without `--max-wall`, every run gives the same output and files as before, byte for byte.
+9. No wall that I cut is longer than my limit, and the three lengths that I'm told are exact.
+10. Keeping the limit never alters a decoration, and never lets a piece fall out.
 
 ## Other rules that a user would notice
 - The size counts the squares along one side of a plate, frame included.
@@ -22,6 +21,21 @@
 - The search raises the product of the route's length and the number of dead ends, and deeper dead
   ends earn something too.
 - By default, walls have no length limit.
+- A solid square's distance is the fewest steps to it from the frame, through solid squares that share
+  a side. The frame is at 0, pinned squares count and the fingers don't. A plate's longest wall is its
+  greatest distance times the pitch, and may equal `--max-wall`.
+- The search never cuts a `#`, nor an unpinned square whose column and row are both even. A limit is
+  refused with 2 just when one of those is over it with nothing cut but the `o`s. The message names the
+  plate that needs the most, and how much. Ties go to the front, then the top.
+- If the maze that I'd get without a limit keeps it, I get that very maze. Otherwise I get the best that
+  the search finds within it, which may leave a junction solid or split a plate's slots.
+- If the search finds no way for the rod to move within a limit, the message also suggests a longer
+  one. With no pins that never happens, even with no tries.
+- With the default pitch, seed and tries, size 15 within 32 mm takes at least 240 steps, size 21 with
+  the heart within 64 mm at least 250, and size 31 within 80 mm at least 1,500. That last is made in
+  under 5 seconds, and size 63 within 160 mm in under a minute.
+- With a limit, the three plates' longest walls are the third line that's printed, and the second line
+  of solution.txt.
 - A step is one square, so the way from one junction to the next takes at least two.
 - A dead end is a position that the rod can reach and can leave in only one direction, other than
   the start and the goal.
@@ -35,13 +49,14 @@
 - A pins file is UTF-8, and its lines end with LF or CR LF. It's refused if there's another kind of
   line break within a line's text, even in a comment.
 - A byte order mark is ignored if it's the first character of any line. Anywhere else in a heading or
-  a row it's refused, even just after an indent or another mark.
+  a row it's refused, even just after an indent or another mark. Within a comment it's accepted.
 - An existing file or folder is never replaced.
-- Bad options or pins are reported first. Next comes a folder whose name is taken, or whose parent is
-  missing, isn't a folder or can't be opened, and then finding no way for the rod to move. A failure
-  that only shows on writing, such as a full disk, is reported after the search.
-- The pitch and the thickness are more than 0 and at most 1,000 mm. A number that needs a fifth decimal
-  place is refused, and never rounded. Zeros at the end don't count.
+- Bad options or pins are reported first, and then a limit that can't be kept. Next comes a folder whose
+  name is taken, or whose parent is missing, isn't a folder or can't be opened, and then finding no way
+  for the rod to move. A failure that only shows on writing, such as a full disk, is reported after the
+  search.
+- The pitch, the thickness and the limit on walls are more than 0 and at most 1,000 mm. A number that
+  needs a fifth decimal place is refused, and never rounded. Zeros at the end don't count.
 - The sheet's size and the printed sizes are exact. Printed sizes have no trailing zeros, and numbers in
   panels.svg have two decimal places, or three or four where they need them.
 - Only the engraved marks are rounded, to the nearest 0.01 mm from the corner of their square.

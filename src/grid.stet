@@ -47,6 +47,56 @@ pub fn Squares.flip(edit self, square: Square) { @rows[square.row] ^= u64(1) << 
 
 pub fn Squares.is_empty(self) -> Bool { @rows.all(bits => bits == 0) }
 
+pub fn Squares.has_all(self, others: Squares) -> Bool {
+  claim result == every row in 0..64 {
+    every column in 0..64 {
+      if rules.is_in(others, column, row) { rules.is_in(self, column, row) }
+    }
+  }
+
+  for row in 0..64 {
+    if others.rows[row] & ~@rows[row] != 0 { return false }
+  }
+
+  true
+}
+
+// Returns the squares of a plate that pass the test.
+pub fn squares_where(size: GridSize, is_wanted: pure fn(Square) -> Bool) -> Squares {
+  claim is_filled_up_to(size, result, 0, size, is_wanted)
+
+  var squares = Squares {}
+  for row in 0..size {
+    invariant is_filled_up_to(size, squares, 0, row, is_wanted)
+
+    for column in 0..size {
+      invariant is_filled_up_to(size, squares, column, row, is_wanted)
+
+      if is_wanted(Square { column, row }) { squares.add(Square { column, row }) }
+    }
+  }
+
+  squares
+}
+
+// True if it has just the wanted squares that come before this one in reading order.
+spec fn is_filled_up_to(
+  size: Int,
+  squares: Squares,
+  end_column: Int,
+  end_row: Int,
+  is_wanted: fn(Square) -> Bool,
+) -> Bool {
+  every row in 0..64 {
+    every column in 0..64 {
+      rules.is_in(squares, column, row)
+        == (column < size
+          and (row < end_row or (row == end_row and column < end_column))
+          and is_wanted(Square { column, row }))
+    }
+  }
+}
+
 // Returns the squares in reading order.
 pub fn Squares.list(self) -> List<Square> {
   var squares = List<Square>()

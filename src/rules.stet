@@ -66,6 +66,45 @@ pub spec fn is_sound_plate(size: Int, decoration: Decoration, slots: Squares) ->
   is_one_piece(size, slots) and keeps_frame(size, slots) and keeps_decoration(decoration, slots)
 }
 
+// True if this many steps or fewer lead to the square from the frame, edge to edge and all on solid
+// material.
+pub spec fn is_near_frame(size: Int, slots: Squares, column: Int, row: Int, steps: Int) -> Bool {
+  if steps < 0 or not is_solid(size, slots, column, row) { return false }
+  if column == 0 or row == 0 or column == size - 1 or row == size - 1 { return true }
+  is_near_frame(size, slots, column - 1, row, steps - 1)
+    or is_near_frame(size, slots, column + 1, row, steps - 1)
+    or is_near_frame(size, slots, column, row - 1, steps - 1)
+    or is_near_frame(size, slots, column, row + 1, steps - 1)
+}
+
+pub spec fn are_all_near(
+  size: Int,
+  slots: Squares,
+  steps: Int,
+  counts: fn(Int, Int) -> Bool,
+) -> Bool {
+  every row in 0..size {
+    every column in 0..size {
+      if counts(column, row) { is_near_frame(size, slots, column, row, steps) }
+    }
+  }
+}
+
+// True if this many steps from the frame reach every square that counts, and no fewer do.
+pub spec fn is_greatest_distance(
+  size: Int,
+  slots: Squares,
+  steps: Int,
+  counts: fn(Int, Int) -> Bool,
+) -> Bool {
+  are_all_near(size, slots, steps, counts)
+    and every fewer in 0..steps { not are_all_near(size, slots, fewer, counts) }
+}
+
+pub spec fn is_longest_wall(size: Int, slots: Squares, steps: Int) -> Bool {
+  is_greatest_distance(size, slots, steps, (column, row) => is_solid(size, slots, column, row))
+}
+
 pub spec fn is_possible(cube: Cube, at: Position) -> Bool {
   is_in(cube.plates[0], at.x, at.y)
     and is_in(cube.plates[1], at.x, at.z)

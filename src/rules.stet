@@ -105,6 +105,12 @@ pub spec fn is_longest_wall(size: Int, slots: Squares, steps: Int) -> Bool {
   is_greatest_distance(size, slots, steps, (column, row) => is_solid(size, slots, column, row))
 }
 
+// True for a square that's pinned solid, and for an unpinned one in an even column and row.
+pub spec fn is_never_cut(decoration: Decoration, column: Int, row: Int) -> Bool {
+  is_in(decoration.solid, column, row)
+    or (column % 2 == 0 and row % 2 == 0 and not is_in(decoration.cut, column, row))
+}
+
 pub spec fn is_possible(cube: Cube, at: Position) -> Bool {
   is_in(cube.plates[0], at.x, at.y)
     and is_in(cube.plates[1], at.x, at.z)

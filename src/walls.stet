@@ -1,6 +1,57 @@
 // The last word on how long a plate's walls are. It runs once, so it's plain, and it's proved.
+import ./cube { Face }
 import ./grid { GridSize, Square, Squares }
+import ./pins { Decoration, Pins }
 import ./rules
+import ./sheet { Length, Millimeters }
+
+// No way through a plate takes more steps than it has squares.
+pub type Steps = Int where 0 <= it <= 63 * 63
+
+// How long a wall may be, and how long each of its steps is.
+pub data WallLimit { length: Length, pitch: Length }
+
+pub fn WallLimit.most_steps(self) -> Size {
+  claim every steps: Steps { (steps <= result) == (@pitch * steps <= @length) }
+
+  @length.units / @pitch.units
+}
+
+pub data Need { face: Face, length: Millimeters }
+
+// Returns the plate that needs the longest wall, unless the limit allows that.
+pub fn WallLimit.unmet_need(self, pins: Pins) -> Need? {
+  claim (result is none) == every face in 0..3 {
+    @pitch * needed(pins.size, pins.decorations[face]) <= @length
+  }
+
+  // No plate needs more, and none that comes before it needs as much.
+  claim if result is some(need) {
+    need.length == @pitch * needed(pins.size, pins.on(need.face)) and every other in 0..3 {
+      length = @pitch * needed(pins.size, pins.decorations[other])
+      if other < Int(need.face) { length < need.length } else { length <= need.length }
+    }
+  }
+
+  needs = Face.all.map(face => Need { face, length: @pitch * needed(pins.size, pins.on(face)) })
+  needs.filter(need => need.length > @length).max_by(need => need.length)
+}
+
+// Returns the least that the longest wall can be, whatever the search cuts around this decoration.
+fn needed(size: GridSize, decoration: Decoration) -> Steps {
+  claim rules.is_greatest_distance(
+    size,
+    decoration.cut,
+    result,
+    (column, row) => rules.is_never_cut(decoration, column, row),
+  )
+
+  never_cut = grid.squares_where(size, square => {
+    decoration.solid.has(square) or (square.is_post() and not decoration.cut.has(square))
+  })
+
+  greatest_distance(size, decoration.cut, never_cut)
+}
 
 // Returns the greatest distance of any solid square. The plate has to be in one piece.
 pub fn longest(size: GridSize, slots: Squares) -> Steps {
@@ -8,9 +59,6 @@ pub fn longest(size: GridSize, slots: Squares) -> Steps {
 
   greatest_distance(size, slots, grid.squares_where(size, square => not slots.has(square)))
 }
-
-// No way through a plate takes more steps than it has squares.
-pub type Steps = Int where 0 <= it <= 63 * 63
 
 fn greatest_distance(size: GridSize, slots: Squares, measured: Squares) -> Steps {
   proved require every row in 0..64 {

@@ -18,3 +18,26 @@ test "it measures what the plain walk does" (size: SmallSize, density: Percent, 
   for square in plain.loose_squares(size, slots).list() { slots.add(square) }
   expect plain_walls.distances(size, slots).values().max() == longest(size, slots)
 }
+
+fn need(size: GridSize, pins: Str, length: Length) -> Need? {
+  WallLimit { length, pitch: 4 }.unmet_need(Pins.parse(size, pins))
+}
+
+test "a blank plate needs enough for its middle posts, and not for the junction between them" {
+  expect need(15, "", 23.9999) == Need { face: :front, length: 24 }
+  expect need(15, "", 24) is none
+}
+
+test "a square that's pinned solid counts, and a post that's pinned as cut doesn't" {
+  expect need(15, "left\n#", 24) == Need { face: :left, length: 28 }
+  expect need(5, "front\no\ntop\no\nleft\no", 0.0001) is none
+}
+
+test "the way to a square goes around the pinned cuts" {
+  expect need(7, "top 1 1\nooo\no#o\no.o", 4) == Need { face: :top, length: 16 }
+}
+
+test "the plate that needs the most is named, and ties go to the front and then the top" {
+  expect need(15, "left\n#\ntop\n#", 4) == Need { face: :top, length: 28 }
+  expect need(15, "left\n#\ntop\n#\nfront\n#", 4) == Need { face: :front, length: 28 }
+}

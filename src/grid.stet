@@ -23,6 +23,9 @@ pub fn Square.is_inside_frame(self, size: GridSize) -> Bool {
   0 < @column < size - 1 and 0 < @row < size - 1
 }
 
+// A cell is a junction, where an odd column crosses an odd row.
+pub fn Square.is_cell(self) -> Bool { @column % 2 == 1 and @row % 2 == 1 }
+
 // A post is off both the odd columns and the odd rows, so only a decoration can cut it.
 pub fn Square.is_post(self) -> Bool { @column % 2 == 0 and @row % 2 == 0 }
 

@@ -1,4 +1,5 @@
-// Finds the material that would fall out of a plate, by flooding inward from its frame.
+// Finds the material that would fall out of a plate, or is too far from its frame, by flooding
+// inward from that.
 import ./grid { GridSize, Squares }
 
 // Returns the solid squares that aren't joined to the frame. Touching at a corner isn't a join.
@@ -27,6 +28,32 @@ pub fn find(size: GridSize, slots: Squares) -> Squares {
   }
 
   loose
+}
+
+// Returns the solid squares that this many steps from the frame don't reach, loose ones included.
+// The slots have to be inside the frame.
+pub simd fn find_beyond(size: GridSize, slots: Squares, most_steps: Size) -> Squares {
+  whole_row = (u64(1) << size) - 1
+  row_ends = 1 | (u64(1) << (size - 1))
+  var near = [whole_row; 64], beyond = Squares {}
+  for row in 1..size - 1 {
+    near[row] = row_ends
+    beyond.rows[row] = whole_row & ~row_ends & ~slots.rows[row]
+  }
+
+  for _ in 0..most_steps {
+    var gained: u64 = 0
+    for row in 1..size - 1 {
+      touching = (near[row] <<% 1) | (near[row] >> 1) | near[row - 1] | near[row + 1]
+      gained |= beyond.rows[row] & touching
+      beyond.rows[row] &= ~touching
+    }
+
+    if gained == 0 { break }
+    for row in 1..size - 1 { near[row] = whole_row & ~slots.rows[row] & ~beyond.rows[row] }
+  }
+
+  beyond
 }
 
 // Returns each run of bits in `solid` that has a seed. The seeds have to be solid.

@@ -1,5 +1,6 @@
 import ./grid { Square }
 import ./plain
+import ./plain_walls
 import ./samples { Percent, drawn, scattered }
 
 const middle = Square { column: 2, row: 2 }
@@ -25,4 +26,17 @@ test "a finger as wide as the largest plate is held from either end" {
 test "it finds the same islands as the plain flood" (size: GridSize, density: Percent, seed: u32) {
   slots = scattered(size, density, seed)
   expect find(size, slots) == plain.loose_squares(size, slots)
+}
+
+test "it finds the squares that the plain walk takes too many steps to" (
+  size: GridSize,
+  density: Percent,
+  most_steps: u8,
+  seed: u32,
+) {
+  slots = scattered(size, density, seed)
+  distances = plain_walls.distances(size, slots)
+  expect find_beyond(size, slots, most_steps) == plain.squares_where(size, square => {
+    not slots.has(square) and not (distances.get(square) is some(steps) and steps <= most_steps)
+  })
 }

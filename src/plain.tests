@@ -2,6 +2,7 @@
 import ./cube { Cube, Position }
 import ./grid { GridSize, Square, Squares }
 import ./pins { Decoration }
+import ./plain_walls
 
 // Returns the squares of a plate that pass the test.
 pub fn squares_where(size: Int, is_wanted: fn(Square) -> Bool) -> Squares {
@@ -26,6 +27,18 @@ pub fn loose_squares(size: Int, slots: Squares) -> Squares {
   }
 
   loose
+}
+
+// Returns the greatest distance of a square that's never cut, with nothing cut but the pins.
+pub fn needed_steps(size: GridSize, decoration: Decoration) -> Int {
+  var most = 0
+  for at, steps in plain_walls.distances(size, decoration.cut) {
+    if decoration.solid.has(at) or (at.column % 2 == 0 and at.row % 2 == 0) {
+      most = max(most, steps)
+    }
+  }
+
+  most
 }
 
 pub fn is_possible(cube: Cube, position: Position) -> Bool {

@@ -12,10 +12,18 @@ import ./space { Survey }
 pub type Percent = Int where 0 <= it <= 100
 pub type SmallSize = GridSize where it <= 13
 
+// How many more steps a limit on walls allows than the pins need.
+pub type Slack = Int where 0 <= it <= 6
+
 // Reads the rows of a whole plate, with spaces between them. An o is a slot.
 pub fn drawn(drawing: Str) -> Squares {
   rows = drawing.words().list()
   plain.squares_where(rows.size, square => rows[square.row][square.column] == 'o')
+}
+
+// Reads the rows of a centered decoration, with spaces between them.
+pub fn pinned(size: GridSize, drawing: Str) -> Decoration {
+  Pins.parse(size, "front\n{drawing.replace(" ", "\n")}").on(:front)
 }
 
 // Cuts squares inside the frame at random, with no care for what falls out.

@@ -71,7 +71,7 @@ fn touches(slots: Squares, square: Square) -> Bool {
   (around >> (column - 1)) & 0b111 != 0
 }
 
-fn cells(gate: Square) -> [Square; 2] {
+pub fn cells(gate: Square) -> [Square; 2] {
   [left, right, above, below] = gate.neighbors()
   if gate.row % 2 == 1 { [left, right] } else { [above, below] }
 }

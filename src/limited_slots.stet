@@ -1,0 +1,66 @@
+// Lays out a plate's slots within a limit on its walls.
+//
+// A decoration may then need several bridges to the frame, which split the slots, or one that
+// crosses a cell. So unlike in slots.stet, any cell may be left solid and any gate closed.
+import random { Rng }
+import ./grid { GridSize, Square, Squares, squares_where }
+import ./islands
+import ./pins { Decoration }
+import ./slots { Lattice, cells }
+
+// A tidy plate has every cell cut that can be, and a slot ends between cells only where the limit
+// leaves no choice, so a Gauge can nearly always measure it. A ragged one may be any plate in which
+// nothing more could be cut.
+pub type Style = tidy | ragged
+
+// The gates that a plate's layout has left free to open and close.
+pub type Gates { size: GridSize, most_steps: Size, squares: Squares }
+
+// The limit has to be one that the decoration can keep.
+pub fn random_slots(
+  size: GridSize,
+  decoration: Decoration,
+  most_steps: Size,
+  style: Style,
+  edit rng: Rng,
+) -> (Squares, Gates) {
+  free = squares_where(size, square => {
+    square.is_inside_frame(size) and not square.is_post() and not decoration.has(square)
+  })
+
+  var slots = decoration.cut
+  first = free.list().filter(square => style is :ragged or square.is_cell())
+  cut_in_random_order(size, most_steps, edit slots, first, free, edit rng)
+  for square in islands.find_beyond(size, slots, most_steps).list() { slots.add(square) }
+
+  gates = squares_where(size, square => {
+    free.has(square) and not square.is_cell() and cells(square).all(cell => slots.has(cell))
+  })
+
+  cut_in_random_order(size, most_steps, edit slots, gates.list(), gates, edit rng)
+  (slots, Gates { size, most_steps, squares: gates })
+}
+
+// Cuts each square, unless that would put one beyond the limit that isn't free to be cut too.
+fn cut_in_random_order(
+  size: GridSize,
+  most_steps: Size,
+  edit slots: Squares,
+  take order: List<Square>,
+  free: Squares,
+  edit rng: Rng,
+) {
+  rng.shuffle(edit order)
+  for square in order {
+    slots.add(square)
+    if not free.has_all(islands.find_beyond(size, slots, most_steps)) { slots.remove(square) }
+  }
+}
+
+// Returns the lattice in which all but these gates stay as they are.
+pub fn Gates.lattice(self, slots: Squares) -> Lattice {
+  Lattice(@size, Decoration {
+    solid: squares_where(@size, square => not @squares.has(square) and not slots.has(square)),
+    cut: squares_where(@size, square => not @squares.has(square) and slots.has(square)),
+  })
+}

@@ -1,4 +1,4 @@
-// Lays out a plate's slots within a limit on its walls.
+// Lays out a plate's slots within a limit on its walls, and makes small changes that keep it.
 //
 // A decoration may then need several bridges to the frame, which split the slots, or one that
 // crosses a cell. So unlike in slots.stet, any cell may be left solid and any gate closed.
@@ -6,7 +6,7 @@ import random { Rng }
 import ./grid { GridSize, Square, Squares, squares_where }
 import ./islands
 import ./pins { Decoration }
-import ./slots { Lattice, cells }
+import ./slots { Change, Lattice, cells }
 
 // A tidy plate has every cell cut that can be, and a slot ends between cells only where the limit
 // leaves no choice, so a Gauge can nearly always measure it. A ragged one may be any plate in which
@@ -63,4 +63,53 @@ pub fn Gates.lattice(self, slots: Squares) -> Lattice {
     solid: squares_where(@size, square => not @squares.has(square) and not slots.has(square)),
     cut: squares_where(@size, square => not @squares.has(square) and slots.has(square)),
   })
+}
+
+// Opens a closed gate, and closes another as a bridge to whatever that puts beyond the limit. If it
+// puts nothing there, the gate was a spare bridge, which may go anywhere. Returns none if there's
+// no gate to open or to close, or if the new bridge isn't enough.
+pub simd fn Gates.random_change(self, slots: Squares, edit rng: Rng) -> Change? {
+  opened = try @choose(edit rng, row => ~slots.rows[row])
+  var changed = slots
+  changed.add(opened)
+  beyond = islands.find_beyond(@size, changed, @most_steps)
+  is_spare = beyond.is_empty()
+  closed = try @choose(edit rng, row => {
+    slots.rows[row] & if is_spare { u64.max_value() } else { bridges(slots, beyond, row) }
+  })
+
+  changed.remove(closed)
+  if islands.find_beyond(@size, changed, @most_steps).is_empty() {
+    Change(opened, closed)
+  } else {
+    none
+  }
+}
+
+// A bridge has a post on each side, and just one of them is beyond the limit.
+inline fn bridges(slots: Squares, beyond: Squares, row: Int) -> u64 {
+  (cut, far) = (slots.rows, beyond.rows)
+  if row % 2 == 1 {
+    return (far[row - 1] ^ far[row + 1]) & ~(cut[row - 1] | cut[row + 1])
+  }
+
+  ((far[row] <<% 1) ^ (far[row] >> 1)) & ~((cut[row] <<% 1) | (cut[row] >> 1))
+}
+
+// Chooses evenly among the gates that `choices` gives for the rows inside the frame.
+inline fn Gates.choose(self, edit rng: Rng, choices: fn(Int) -> u64) -> Square? {
+  var chosen = [u64(0); 64], count = 0
+  for row in 1..@size - 1 {
+    chosen[row] = @squares.rows[row] & choices(row)
+    count += chosen[row].count_ones()
+  }
+
+  if count == 0 { return none }
+  var skipped = rng.below(count), row = 1
+  while skipped >= chosen[row].count_ones() {
+    skipped -= chosen[row].count_ones()
+    row += 1
+  }
+
+  Square { column: grid.nth_bit(chosen[row], skipped), row }
 }

@@ -1,6 +1,7 @@
 import ./plain
+import ./plain_limited_slots
 import ./plain_walls
-import ./samples { Percent, Slack, SmallSize, drawn, pinned, random_pins }
+import ./samples { Percent, Slack, SmallSize, TinySize, drawn, pinned, random_pins }
 
 fn expect_within(size: GridSize, decoration: Decoration, most_steps: Size, slots: Squares) {
   plain.expect_sound_plate(size, decoration, slots)
@@ -8,7 +9,13 @@ fn expect_within(size: GridSize, decoration: Decoration, most_steps: Size, slots
   expect slots.list().all(at => decoration.cut.has(at) or at.column % 2 == 1 or at.row % 2 == 1)
 }
 
-test "any limit that isn't refused is kept" (
+fn reroute(edit slots: Squares, gates: Gates, edit rng: Rng) {
+  change = gates.random_change(slots, edit rng) else return
+  slots.flip(change.opened)
+  slots.flip(change.closed)
+}
+
+test "any limit that isn't refused is kept, and no change breaks it" (
   size: SmallSize,
   density: Percent,
   slack: Slack,
@@ -18,8 +25,46 @@ test "any limit that isn't refused is kept" (
   decoration = copy random_pins(size, density, seed).on(:front)
   most_steps = plain.needed_steps(size, decoration) + slack
   var rng = random.new(seed)
-  (slots, _) = random_slots(size, decoration, most_steps, style, edit rng)
-  expect_within(size, decoration, most_steps, slots)
+  var (slots, gates) = random_slots(size, decoration, most_steps, style, edit rng)
+  for _ in 0..8 {
+    expect_within(size, decoration, most_steps, slots)
+    reroute(edit slots, gates, edit rng)
+  }
+}
+
+test "it lays out the slots and makes the changes that measuring every wall does" (
+  size: TinySize,
+  density: Percent,
+  slack: Slack,
+  style: Style,
+  seed: u32,
+) {
+  decoration = copy random_pins(size, density, seed).on(:front)
+  most_steps = plain.needed_steps(size, decoration) + slack
+  var rng = random.new(seed), model_rng = random.new(seed)
+  var (slots, gates) = random_slots(size, decoration, most_steps, style, edit rng)
+  (first, model) =
+    plain_limited_slots.random_slots(size, decoration, most_steps, style is :tidy, edit model_rng)
+  expect slots == first
+  for _ in 0..20 {
+    expected = model.rerouted(slots, edit model_rng) else slots
+    reroute(edit slots, gates, edit rng)
+    expect slots == expected
+  }
+}
+
+test "a bridge moves just to the gates that keep the limit" {
+  // Each of the two free posts hangs from the frame at 2, or from its neighbor at 4.
+  (most_steps, plate_count) = each((2, 4), (4, 8))
+  var rng = random.new(1), seen = Set<List<Square>>()
+  decoration = pinned(7, "..... ..... ooooo ooooo ooooo")
+  var (slots, gates) = random_slots(7, decoration, most_steps, :tidy, edit rng)
+  for _ in 0..300 {
+    reroute(edit slots, gates, edit rng)
+    seen.add(slots.list())
+  }
+
+  expect seen.size == plate_count
 }
 
 test "a tidy blank plate has all of its cells joined" (size: SmallSize, slack: Slack, seed: u32) {

@@ -11,6 +11,7 @@ import ./space { Survey }
 
 pub type Percent = Int where 0 <= it <= 100
 pub type SmallSize = GridSize where it <= 13
+pub type TinySize = GridSize where it <= 9
 
 // How many more steps a limit on walls allows than the pins need.
 pub type Slack = Int where 0 <= it <= 6

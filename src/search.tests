@@ -1,8 +1,6 @@
 import ./plain
 import ./plain_search
-import ./samples { Percent, random_pins }
-
-type TinySize = GridSize where it <= 9
+import ./samples { Percent, TinySize, random_pins }
 
 fn survey_after(pins: Pins, tries: Size) -> Survey {
   (best_maze(pins, tries, 1) else panic("there's room for a maze")).survey

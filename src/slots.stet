@@ -131,6 +131,11 @@ pub type Change {
   bridge: u16,
 }
 
+// This is for a plate that has no Loops to keep up to date.
+pub fn Change.new(opened: Square, closed: Square) -> Change {
+  Change { opened, closed, found: no_entry, bridge: 0 }
+}
+
 // Makes a loop around each piece that's loose while every gate is open.
 fn Loops.around_pieces(size: GridSize, slots: Squares, gates: [Square]) -> Loops {
   pieces = Parts(size, square => not slots.has(square))

@@ -6,7 +6,8 @@
 import random { Rng }
 import ./cube { Cube, Position }
 import ./gauge { Gauge }
-import ./grid { GridSize, Squares }
+import ./grid { Squares }
+import ./layout { Layout }
 import ./region { Flood, Region }
 import ./score { Bar }
 import ./slots { Change, Lattice, Loops }
@@ -29,34 +30,8 @@ pub type Climber<G> {
   flood: Flood,
 }
 
-// Starts from random slots. While the rod fits nowhere in them, it spends tries on random changes,
-// and returns none if those run out.
-pub fn Climber.new<G: Gauge>(
-  size: GridSize,
-  lattices: [Lattice],
-  take gauge: G,
-  edit tries: Int,
-  take rng: Rng,
-) -> Climber<G>? {
-  var cube = Cube { size, plates: [Squares {}; 3] }, loops = List<Loops>()
-  for face, lattice in lattices {
-    (plate, its_loops) = lattice.random_slots(edit rng)
-    cube.plates[face] = plate
-    loops.push(its_loops)
-  }
-
-  var space = Space(size), found = space.random_position(cube, edit rng)
-  while found is none and tries > 0 {
-    tries -= 1
-    face = rng.below(3)
-    gates = loops[face].random_change(edit rng) else continue
-    cube.plates[face].flip(gates.opened)
-    cube.plates[face].flip(gates.closed)
-    loops[face].make(gates)
-    found = space.random_position(cube, edit rng)
-  }
-
-  start = try found
+pub fn Climber.new<G: Gauge>(layout: Layout, take gauge: G, take rng: Rng) -> Climber<G> {
+  Layout { cube, start, lattices, loops } = layout
   var climber = Climber {
     gauge,
     cube,
@@ -67,8 +42,8 @@ pub fn Climber.new<G: Gauge>(
     shadows: [Squares {}; 3],
     rng,
     loops,
-    space,
-    flood: Flood(size),
+    space: Space(cube.size),
+    flood: Flood(cube.size),
   }
 
   _ = climber.try_far_end(lattices, start, Bar.lowest())

@@ -9,9 +9,9 @@ import ./cube { Cube, Face, Position }
 import ./forest { Forest }
 import ./gauge { Gauge }
 import ./grid { GridSize }
+import ./layout { Layout }
 import ./pins { Pins }
 import ./plain_search
-import ./slots { Lattice }
 import ./space { Space, Survey }
 
 // This doesn't depend on the number of cores, so neither does the maze that a seed gives.
@@ -25,10 +25,11 @@ data Peak { cube: Cube, start: Position, score: F64 }
 pub fn best_maze(pins: Pins, tries: Size, seed: Int) -> Candidate? {
   tested claim same as plain_search.best_maze
 
-  lattices = Face.all.map(face => Lattice(pins.size, pins.on(face)))
   peaks = parallel.filled_by(climber_count, index => {
-    share = tries / climber_count + Int(index < tries % climber_count)
-    climb_with_fastest_gauge(pins.size, lattices, share, random.stream(seed, index))
+    var share = tries / climber_count + Int(index < tries % climber_count)
+    var rng = random.stream(seed, index)
+    layout = Layout.unlimited(pins, edit share, edit rng)
+    layout.map(first => climb_with_fastest_gauge(first, share, rng))
   })
 
   playable = peaks.filter_map(peak => peak).filter(peak => peak.score > 0.0)
@@ -42,35 +43,26 @@ pub fn best_maze(pins: Pins, tries: Size, seed: Int) -> Candidate? {
 // runs from 0 to 1. One gate matters less on a larger plate. The numbers were found by trial.
 fn temperature(size: GridSize, progress: F64) -> F64 { (4.0 - 3.5 * progress) / F64(size * size) }
 
-fn climb_with_fastest_gauge(
-  size: GridSize,
-  lattices: [Lattice],
-  tries: Int,
-  take rng: Rng,
-) -> Peak? {
+fn climb_with_fastest_gauge(layout: Layout, tries: Int, take rng: Rng) -> Peak {
+  size = layout.cube.size
   if size / 2 <= board.width(1) {
-    climb(size, lattices, CellMaze.new<4, 1>(), tries, rng)
+    climb(layout, CellMaze.new<4, 1>(), tries, rng)
   } else if size / 2 <= board.width(2) {
-    climb(size, lattices, CellMaze.new<8, 2>(), tries, rng)
+    climb(layout, CellMaze.new<8, 2>(), tries, rng)
   } else if size / 2 <= board.width(4) {
-    climb(size, lattices, CellMaze.new<8, 4>(), tries, rng)
+    climb(layout, CellMaze.new<8, 4>(), tries, rng)
   } else {
-    climb(size, lattices, Forest(size), tries, rng)
+    climb(layout, Forest(size), tries, rng)
   }
 }
 
-simd fn climb<G: Gauge>(
-  size: GridSize,
-  lattices: [Lattice],
-  take gauge: G,
-  take tries: Int,
-  take rng: Rng,
-) -> Peak? {
+simd fn climb<G: Gauge>(layout: Layout, take gauge: G, tries: Int, take rng: Rng) -> Peak {
   simd512.enable()
-  var climber = try Climber(size, lattices, gauge, edit tries, rng)
+  size = layout.cube.size
+  var climber = Climber(layout, gauge, rng)
   var best = Peak { cube: climber.cube, start: climber.start, score: climber.score }
   for done in 0..tries {
-    climber.try_change(lattices, temperature(size, F64(done) / F64(tries)))
+    climber.try_change(layout.lattices, temperature(size, F64(done) / F64(tries)))
     if climber.score > best.score {
       best = Peak { cube: climber.cube, start: climber.start, score: climber.score }
     }

@@ -7,10 +7,10 @@ import random { Rng }
 import ./cube { Cube, Position }
 import ./gauge { Gauge }
 import ./grid { Squares }
-import ./layout { Layout }
+import ./layout { Layout, Router }
 import ./region { Flood, Region }
 import ./score { Bar }
-import ./slots { Change, Lattice, Loops }
+import ./slots { Change, Lattice }
 import ./space { Space }
 
 // `region` is the one that's loaded in the gauge, if that's up to date, and the start is then one
@@ -25,13 +25,13 @@ pub type Climber<G> {
   region: Region?,
   shadows: [Squares; 3],  // These are up to date while there's no region.
   rng: Rng,
-  loops: List<Loops>,
+  routers: List<Router>,
   space: Space,
   flood: Flood,
 }
 
 pub fn Climber.new<G: Gauge>(layout: Layout, take gauge: G, take rng: Rng) -> Climber<G> {
-  Layout { cube, start, lattices, loops } = layout
+  Layout { cube, start, lattices, routers } = layout
   var climber = Climber {
     gauge,
     cube,
@@ -41,7 +41,7 @@ pub fn Climber.new<G: Gauge>(layout: Layout, take gauge: G, take rng: Rng) -> Cl
     region: none,
     shadows: [Squares {}; 3],
     rng,
-    loops,
+    routers,
     space: Space(cube.size),
     flood: Flood(cube.size),
   }
@@ -64,7 +64,7 @@ pub inline fn Climber.try_change<G: Gauge>(edit self, lattices: [Lattice], tempe
   if verdict is not :refused {
     @flip(draw.face, gates)
     if verdict is :kept or @try_flood(lattices, @start, bar) {
-      return @loops[draw.face].make(gates)
+      return @routers[draw.face].make(gates)
     }
 
     @flip(draw.face, gates)
@@ -78,7 +78,7 @@ data Draw { face: Int, change: Change?, roll: Int }
 
 inline fn Climber.draw<G>(edit self) -> Draw {
   face = @rng.below(3)
-  change = @loops[face].random_change(edit @rng)
+  change = @routers[face].random_change(@cube.plates[face], edit @rng)
   Draw { face, change, roll: @rng.below(256) }
 }
 
@@ -100,7 +100,7 @@ fn Climber.try_unusual<G: Gauge>(edit self, lattices: [Lattice], draw: Draw, tem
   if is_unchanged { _ = @rng.float() }  // The same score meets any bar, but one is still drawn.
   is_kept = is_unchanged or @try_rolled_start(lattices, roll, temperature)
   gates = change else return
-  if is_kept { return @loops[face].make(gates) }
+  if is_kept { return @routers[face].make(gates) }
   @flip(face, gates)
   if @region is not none { @gauge.undo(face, gates.opened, gates.closed) }
 }

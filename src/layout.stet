@@ -1,13 +1,29 @@
-// The slots that a climber starts from.
+// The slots that a climber starts from, and how it may change them.
 import random { Rng }
 import ./cube { Cube, Face, Position }
 import ./grid { Squares }
+import ./limited_slots { Gates, Style }
 import ./pins { Pins }
-import ./slots { Lattice, Loops }
+import ./slots { Change, Lattice, Loops }
 import ./space { Space }
 
 // The rod fits at `start`. The lists are in the order of the faces.
-pub data Layout { cube: Cube, start: Position, lattices: List<Lattice>, loops: List<Loops> }
+pub data Layout { cube: Cube, start: Position, lattices: List<Lattice>, routers: List<Router> }
+
+// Chooses the changes to one plate.
+pub type Router = unlimited(Loops) | limited(Gates)
+
+pub inline fn Router.random_change(self, slots: Squares, edit rng: Rng) -> Change? {
+  match self {
+    :unlimited(loops) => loops.random_change(edit rng)
+    :limited(gates) => gates.random_change(slots, edit rng)
+  }
+}
+
+// The change has to have been chosen since the last one was made.
+pub inline fn Router.make(edit self, change: Change) {
+  if edit self is :unlimited(loops) { loops.make(change) }
+}
 
 // Starts from random slots. While the rod fits nowhere in them, it spends tries on random changes,
 // and returns none if those run out.
@@ -31,5 +47,51 @@ pub fn Layout.unlimited(pins: Pins, edit tries: Int, edit rng: Rng) -> Layout? {
     found = space.random_position(cube, edit rng)
   }
 
-  Layout { cube, start: try found, lattices, loops }
+  Layout {
+    cube,
+    start: try found,
+    lattices,
+    routers: loops.map(its_loops => Router.unlimited(its_loops)),
+  }
+}
+
+// A climber can't change which cells are solid, or how many gates are closed. So this spends a
+// sixteenth of the tries on more drafts, at one try for each square of a plate, and starts from the
+// best. While the rod can't move in any, it goes on, and returns none if the tries run out.
+pub fn Layout.limited(pins: Pins, most_steps: Size, edit tries: Int, edit rng: Rng) -> Layout? {
+  (all_tries, cost) = (tries, pins.size * pins.size)
+  var best = random_draft(pins, most_steps, :tidy, edit rng)
+  while tries - cost >= (if best is none { 0 } else { all_tries - all_tries / 16 }) {
+    tries -= cost
+    style: Style = if tries >= all_tries / 2 { :tidy } else { :ragged }
+    draft = random_draft(pins, most_steps, style, edit rng) else continue
+    if draft.score > (best?.score else 0.0) { best = draft }
+  }
+
+  Draft { cube, start, gates, .. } = try best
+  Layout {
+    cube,
+    start,
+    lattices: List.filled_by(3, face => gates[face].lattice(cube.plates[face])),
+    routers: gates.map(its_gates => Router.limited(its_gates)),
+  }
+}
+
+data Draft { cube: Cube, start: Position, score: F64, gates: List<Gates> }
+
+// Returns none if the rod can't move anywhere in it. That's never so of tidy blank plates, since
+// the front and the top each have an open gate between any two columns of cells.
+fn random_draft(pins: Pins, most_steps: Size, style: Style, edit rng: Rng) -> Draft? {
+  var cube = Cube { size: pins.size, plates: [Squares {}; 3] }, gates = List<Gates>()
+  for face, decoration in pins.decorations {
+    (plate, its_gates) =
+      limited_slots.random_slots(pins.size, decoration, most_steps, style, edit rng)
+    cube.plates[face] = plate
+    gates.push(its_gates)
+  }
+
+  var space = Space(pins.size)
+  start = try space.random_movable_position(cube, edit rng)
+  survey = space.survey(start) else panic("it's one of the possible positions")
+  Draft { cube, start, score: survey.score(), gates }
 }

@@ -112,7 +112,7 @@ fn print_summary(maze: Maze, dimensions: Dimensions) {
 
 fn main() -> u8 {
   // There's no search until the folder's parent has been found, and no save without a search.
-  claim before search.best_maze(_, _, _) {
+  claim before search.best_maze(_, _, _, _) {
     any cli.read<Options>(_, _, _, _, _) returned options {
       any FileInfo.open_parent(path, _) returned :ok(_) { path == options.out.path() }
     }

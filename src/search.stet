@@ -9,6 +9,7 @@ import ./cube { Cube, Face, Position }
 import ./forest { Forest }
 import ./gauge { Gauge }
 import ./grid { GridSize }
+import ./islands
 import ./layout { Layout }
 import ./pins { Pins }
 import ./plain_search
@@ -22,13 +23,31 @@ pub data Candidate { cube: Cube, start: Position, survey: Survey }
 data Peak { cube: Cube, start: Position, score: F64 }
 
 // Returns the best maze that it saw in this many tries, or none if the rod couldn't move in any.
-pub fn best_maze(pins: Pins, tries: Size, seed: Int) -> Candidate? {
+//
+// `most_steps` is a limit on the walls, which the pins have to be able to keep. It only searches
+// within that, with as many tries again, if it hasn't already found a maze that keeps it.
+pub fn best_maze(pins: Pins, tries: Size, seed: Int, most_steps: Size? = none) -> Candidate? {
   tested claim same as plain_search.best_maze
 
+  unlimited = best_of_climbers(pins, tries, seed, none)
+  limit = most_steps else return unlimited
+  if unlimited is some(found) and keeps_limit(found.cube, limit) { return unlimited }
+  best_of_climbers(pins, tries, seed, limit)
+}
+
+fn keeps_limit(cube: Cube, most_steps: Size) -> Bool {
+  cube.plates.all(slots => islands.find_beyond(cube.size, slots, most_steps).is_empty())
+}
+
+fn best_of_climbers(pins: Pins, tries: Size, seed: Int, most_steps: Size?) -> Candidate? {
   peaks = parallel.filled_by(climber_count, index => {
     var share = tries / climber_count + Int(index < tries % climber_count)
     var rng = random.stream(seed, index)
-    layout = Layout.unlimited(pins, edit share, edit rng)
+    layout = match most_steps {
+      some(limit) => Layout.limited(pins, limit, edit share, edit rng)
+      none => Layout.unlimited(pins, edit share, edit rng)
+    }
+
     layout.map(first => climb_with_fastest_gauge(first, share, rng))
   })
 

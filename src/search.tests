@@ -1,6 +1,7 @@
 import ./plain
 import ./plain_search
-import ./samples { Percent, TinySize, random_pins }
+import ./plain_walls
+import ./samples { Percent, Slack, TinySize, random_pins }
 
 fn survey_after(pins: Pins, tries: Size) -> Survey {
   (best_maze(pins, tries, 1) else panic("there's room for a maze")).survey
@@ -90,7 +91,7 @@ test "the maze that it returns is sound, and measured truly" (
 }
 
 fn expect_plain_maze(pins: Pins, tries: Size, seed: Int) {
-  expect best_maze(pins, tries, seed) == plain_search.best_maze(pins, tries, seed)
+  expect best_maze(pins, tries, seed) == plain_search.best_maze(pins, tries, seed, none)
 }
 
 test "it finds the plain search's maze on blank plates" (size: TinySize, seed: Int) {
@@ -131,4 +132,69 @@ test "it finds the plain search's maze where a regular maze may have a loop" {
 test "there's no maze if the rod fits only in a gate, which the search opens and closes" {
   set_time_limit(120s)
   expect best_maze(Pins.parse(5, "top\n#o#\n###\n###\nleft\no##\n###\n###"), 8000, 1) is none
+}
+
+fn needed_steps(pins: Pins) -> Size {
+  pins.decorations.map(pinned => plain.needed_steps(pins.size, pinned)).max() else 0
+}
+
+fn longest_wall(cube: Cube) -> Size {
+  cube.plates.flat_map(slots => plain_walls.distances(cube.size, slots).values()).max() else 0
+}
+
+test "a maze within a limit keeps it, is sound, and is the plain search's" (
+  size: TinySize,
+  density: Percent,
+  slack: Slack,
+  seed: u32,
+) {
+  set_time_limit(120s)
+  pins = random_pins(size, density, seed)
+  most_steps = needed_steps(pins) + slack / 2
+  found = best_maze(pins, 123, seed, most_steps)
+  expect found == plain_search.best_maze(pins, 123, seed, most_steps)
+  Candidate { cube, .. } = found else return
+  expect longest_wall(cube) <= most_steps
+  for face in Face.all {
+    plain.expect_sound_plate(size, pins.on(face), cube.slots(face))
+  }
+}
+
+test "a maze that just keeps the limit is left as it is, and one step less gives another" {
+  (pins, seed) = (Pins.blank(9), each(0..5))
+  unlimited = best_maze(pins, 40, seed) else panic("there's room for a maze")
+  longest = longest_wall(unlimited.cube)
+  expect best_maze(pins, 40, seed, longest) == unlimited
+  expect best_maze(pins, 40, seed, longest - 1) is some(other)
+    and longest_wall(other.cube) < longest
+}
+
+test "with no pins the rod can move within any limit, even with no tries" (
+  size: TinySize,
+  slack: Slack,
+  seed: Int,
+) {
+  pins = Pins.blank(size)
+  expect best_maze(pins, 0, seed, needed_steps(pins) + slack) is some(found)
+    and found.survey.length > 0
+}
+
+// The top's middle square can hang from the back or from the front, by the cell on that side. The
+// other plates only let the rod move in one of those cells.
+test "the cell that's left solid is one that the rod doesn't need" {
+  set_time_limit(120s)
+  row = each(1, 5)
+  step = [Position { x: 3, y: 1, z: row }, Position { x: 3, y: 2, z: row }]
+  top = "top\noo.oo\noo.oo\noo#oo\noo.oo\noo.oo\n"
+  pins = Pins.parse(7, top + drawing_around(7, :front, step) + drawing_around(7, :left, step))
+  expect best_maze(pins, 2000, each(0..10), 3)?.survey.length == 1
+}
+
+// The gate at column 3, row 2 of the top leads to a solid cell, so a tidy plate leaves it solid.
+test "as a last resort, a slot may end between two cells" {
+  set_time_limit(120s)
+  step = [Position { x: 3, y: 1, z: 1 }, Position { x: 3, y: 1, z: 2 }]
+  pins =
+    Pins.parse(7, "top\n#\n" + drawing_around(7, :front, step) + drawing_around(7, :left, step))
+  expect best_maze(pins, 2000, 1, 5)?.survey.length == 1
 }

@@ -58,6 +58,22 @@ pub simd fn Space.load(edit self, cube: Cube) {
 // Loads the cube, and chooses evenly among its possible positions.
 pub simd fn Space.random_position(edit self, cube: Cube, edit rng: Rng) -> Position? {
   @load(cube)
+  @choose(edit rng)
+}
+
+// Loads just the positions in which the rod can move, and chooses evenly among them.
+pub fn Space.random_movable_position(edit self, cube: Cube, edit rng: Rng) -> Position? {
+  @load(cube)
+  for row in @size..@possible.size - @size {
+    along_x = (@possible[row] <<% 1) | (@possible[row] >> 1)
+    along_y = @possible[row - 1] | @possible[row + 1]
+    @possible[row] &= along_x | along_y | @possible[row - @size] | @possible[row + @size]
+  }
+
+  @choose(edit rng)
+}
+
+inline fn Space.choose(self, edit rng: Rng) -> Position? {
   count = @possible.sum(bits => bits.count_ones())
   if count == 0 { return none }
   var skipped = rng.below(count), row = 0

@@ -41,7 +41,7 @@ fn compare(kind: Kind, size: GridSize, tries: Size) {
   }
 
   pins = Pins.parse(size, text) catch e { panic("{e}") }
-  if search.best_maze(pins, tries, seed) != plain_search.best_maze(pins, tries, seed) {
+  if search.best_maze(pins, tries, seed) != plain_search.best_maze(pins, tries, seed, none) {
     panic("the {kind.name} mazes differ at size {size}, with {tries} tries and seed {seed}")
   }
 }

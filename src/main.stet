@@ -11,7 +11,7 @@ import ./maze { Maze }
 import ./pin_rules
 import ./pins { Pins }
 import ./search
-import ./sheet { Dimensions, Length, Millimeters }
+import ./sheet { Dimensions, Length, in_millimeters }
 import ./sheet_rules
 import ./solution
 import ./solution_rules
@@ -95,8 +95,6 @@ fn parent_problem(reason: system.FsError) -> LogLine {
     else => "{reason}"
   }
 }
-
-fn in_millimeters(length: Millimeters) -> Text { "{length.text().without_trailing_zeros()} mm" }
 
 fn print_summary(maze: Maze, dimensions: Dimensions) {
   claim any Console.print(line) returned _ { line == solution_rules.summary(maze) }

@@ -5,6 +5,7 @@ import ./plate_check
 import ./rules
 import ./search { Candidate }
 import ./solver { Reach }
+import ./walls { WallLimit, Walls }
 
 pub type Maze {
   pub readonly pins: Pins,
@@ -13,6 +14,7 @@ pub type Maze {
   pub readonly goal: Position,
   pub readonly route: List<Position>,
   pub readonly dead_ends: Set<Position>,
+  pub readonly walls: Walls?,  // These are only measured if there's a limit on them.
 }
   claim @cube.size == @pins.size
   // Every plate is in one piece, with its frame and its decoration as they were.
@@ -29,12 +31,22 @@ pub type Maze {
   claim every at: Position {
     @dead_ends.has(at) == rules.is_dead_end(@cube, @start, @goal, at)
   }
+  // No wall is over the limit, and each plate's longest is known exactly.
+  claim if @walls is some(walls) { rules.are_walls_of(@cube, walls) }
 
 // Only a bug in the search could cause one of these.
-pub type Flaw = wrong_size | unsound_plate | no_route | wrong_length | near_goal | wrong_dead_ends
+pub type Flaw =
+  | wrong_size
+  | unsound_plate
+  | long_wall
+  | no_route
+  | wrong_length
+  | near_goal
+  | wrong_dead_ends
 
-pub fn Maze.new(pins: Pins, candidate: Candidate) -> Maze {
+pub fn Maze.new(pins: Pins, candidate: Candidate, limit: WallLimit? = none) -> Maze {
   claim if succeeds { result.pins == pins and result.cube == candidate.cube }
+  claim if succeeds { result.walls?.limit == limit }
 
   Candidate { cube, start, survey } = candidate
   if cube.size != pins.size { fail Flaw.wrong_size }
@@ -44,13 +56,16 @@ pub fn Maze.new(pins: Pins, candidate: Candidate) -> Maze {
     }
   }
 
+  var walls: Walls? = none
+  if limit is some(given) { walls = given.measure(cube) else fail Flaw.long_wall }
+
   if start == survey.goal { fail Flaw.no_route }
   route = solver.shortest_route(cube, start, survey.goal) else fail Flaw.no_route
   if route.size - 1 != survey.length { fail Flaw.wrong_length }
   Reach { depth, dead_ends } = solver.explore(cube, start, survey.goal)
   if depth > survey.length { fail Flaw.near_goal }
   if dead_ends.size != survey.dead_ends { fail Flaw.wrong_dead_ends }
-  Maze { pins, cube, start, goal: survey.goal, route, dead_ends }
+  Maze { pins, cube, start, goal: survey.goal, route, dead_ends, walls }
 }
 
 // Returns the number of steps in the route.

@@ -20,6 +20,15 @@ test "nor does one with an island" {
   expect Maze(Pins.blank(5), candidate) fails :unsound_plate
 }
 
+test "nor does one with a wall that's over the limit, by however little" {
+  limit = WallLimit { length: 6.35, pitch: 3.175 }
+  expect Maze(Pins.blank(5), small_candidate(), limit).walls == Walls { limit, longest: [2, 2, 2] }
+  expect Maze(Pins.blank(5), small_candidate(), WallLimit {
+    ..limit,
+    length: 6.3499,
+  }) fails :long_wall
+}
+
 test "nor does one with the wrong length" {
   var candidate = small_candidate()
   candidate.survey.length = each(5, 7)

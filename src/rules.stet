@@ -3,6 +3,7 @@
 import ./cube { Cube, Position }
 import ./grid { Squares }
 import ./pins { Decoration }
+import ./walls { Walls }
 
 pub spec fn is_in(squares: Squares, column: Int, row: Int) -> Bool {
   0 <= row < 64 and has_bit(squares.rows[row], column)
@@ -103,6 +104,14 @@ pub spec fn is_greatest_distance(
 
 pub spec fn is_longest_wall(size: Int, slots: Squares, steps: Int) -> Bool {
   is_greatest_distance(size, slots, steps, (column, row) => is_solid(size, slots, column, row))
+}
+
+// True if these are the plates' longest walls, and none is over their limit.
+pub spec fn are_walls_of(cube: Cube, walls: Walls) -> Bool {
+  every face in 0..3 {
+    is_longest_wall(cube.size, cube.plates[face], walls.longest[face])
+      and walls.longest[face] * walls.limit.pitch.units <= walls.limit.length.units
+  }
 }
 
 // True for a square that's pinned solid, and for an unpinned one in an even column and row.

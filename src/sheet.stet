@@ -10,6 +10,8 @@ import ./sheet_rules { Spot }
 pub type Millimeters = Decimal(4)
 pub type Length = Millimeters where 0 < it <= 1000, "has to be more than 0 and at most 1000 mm"
 
+pub fn in_millimeters(length: Millimeters) -> Text { "{length.text().without_trailing_zeros()} mm" }
+
 // The pitch is the width of a square, and the thickness is the material's.
 pub data Dimensions { pitch: Length, thickness: Length }
 

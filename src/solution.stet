@@ -2,7 +2,9 @@
 import ./cube { Direction, Face, Position }
 import ./grid { Square }
 import ./maze { Maze }
+import ./sheet { in_millimeters }
 import ./solution_rules
+import ./walls { Walls }
 
 // A slide in one direction, for a number of steps. `end` is how far along the route it stops.
 pub data Move { direction: Direction, steps: Size, end: Size }
@@ -19,10 +21,20 @@ pub fn summary(maze: Maze) -> Text {
     + "and the maze has {maze.dead_ends.size.with_noun("dead end", "dead ends")}."
 }
 
+pub fn longest_walls(walls: Walls) -> Text {
+  claim result == solution_rules.longest_walls(walls)
+
+  front = in_millimeters(walls.limit.pitch * walls.longest[0])
+  top = in_millimeters(walls.limit.pitch * walls.longest[1])
+  left = in_millimeters(walls.limit.pitch * walls.longest[2])
+  "The longest walls are {front} on the front plate, {top} on the top and {left} on the left."
+}
+
 pub fn page(maze: Maze) -> Text {
   claim solution_rules.is_solution(maze, result)
 
-  "{summary(maze)}\n\n{legend}\n\nStart at {coordinates(maze.start)}.\n"
+  wall_line = if maze.walls is some(walls) { "\n{longest_walls(walls)}" } else { "" }
+  "{summary(maze)}{wall_line}\n\n{legend}\n\nStart at {coordinates(maze.start)}.\n"
     + move_lines(maze.route, moves(maze.route))
     + "The goal is {coordinates(maze.goal)}.\n"
     + drawing(maze, :front)

@@ -38,6 +38,20 @@ test "the page for a maze that was solved by hand" {
     """
 }
 
+test "with a limit, the longest walls are the second line, and nothing else changes" {
+  limit = walls.WallLimit { length: 100, pitch: 3.175 }
+  var lines = page(Maze(Pins.blank(5), small_candidate(), limit)).lines()
+  expect lines.remove(1)
+    == "The longest walls are 6.35 mm on the front plate, 6.35 mm on the top and 6.35 mm on the left."
+  expect lines == page(Maze(Pins.blank(5), small_candidate())).lines()
+}
+
+test "each plate's wall is given exactly, with no trailing zeros" {
+  limit = walls.WallLimit { length: 1000, pitch: 1.5625 }
+  expect longest_walls(Walls { limit, longest: [640, 0, 3] })
+    == "The longest walls are 1000 mm on the front plate, 0 mm on the top and 4.6875 mm on the left."
+}
+
 test "the moves spell out the route's steps" (directions: List<Direction>) {
   var route: List<Position> = [Position { x: 0, y: 0, z: 0 }]
   for i, direction in directions { route.push(route[i].step(direction)) }

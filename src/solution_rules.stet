@@ -3,6 +3,7 @@ import ./cube { Position }
 import ./maze { Maze }
 import ./rules
 import ./solution { Move, legend }
+import ./walls { Walls }
 
 pub spec fn is_solution(maze: Maze, text: [u8]) -> Bool {
   any moves: List<Move> { follows(maze.route, moves) and text == page(maze, moves) }
@@ -39,6 +40,7 @@ pub spec fn side_toward(from: Position, to: Position) -> [u8] {
 
 pub spec fn page(maze: Maze, moves: [Move]) -> [u8] {
   summary(maze)
+    + (if maze.walls is some(walls) { "\n" + longest_walls(walls) } else { "" })
     + "\n\n"
     + legend
     + "\n\nStart at "
@@ -59,6 +61,22 @@ pub spec fn summary(maze: Maze) -> [u8] {
     + ", and the maze has "
     + counted(maze.dead_ends.size, "dead end")
     + "."
+}
+
+pub spec fn longest_walls(walls: Walls) -> [u8] {
+  "The longest walls are "
+    + wall_length(walls, 0)
+    + " on the front plate, "
+    + wall_length(walls, 1)
+    + " on the top and "
+    + wall_length(walls, 2)
+    + " on the left."
+}
+
+spec fn wall_length(walls: Walls, face: Int) -> [u8] {
+  require 0 <= face < 3
+
+  (walls.limit.pitch * walls.longest[face]).text().without_trailing_zeros().bytes + " mm"
 }
 
 spec fn counted(count: Int, noun: [u8]) -> [u8] {

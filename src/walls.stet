@@ -1,5 +1,6 @@
 // The last word on how long a plate's walls are. It runs once, so it's plain, and it's proved.
-import ./cube { Face }
+import arrays
+import ./cube { Cube, Face }
 import ./grid { GridSize, Square, Squares }
 import ./pins { Decoration, Pins }
 import ./rules
@@ -53,8 +54,20 @@ fn needed(size: GridSize, decoration: Decoration) -> Steps {
   greatest_distance(size, decoration.cut, never_cut)
 }
 
-// Returns the greatest distance of any solid square. The plate has to be in one piece.
-pub fn longest(size: GridSize, slots: Squares) -> Steps {
+// The longest wall of each plate, in the order of the faces.
+pub data Walls { limit: WallLimit, longest: [Steps; 3] }
+
+// Returns none if a wall is over the limit. The plates have to be in one piece.
+pub fn WallLimit.measure(self, cube: Cube) -> Walls? {
+  claim if result is some(walls) { walls.limit == self and rules.are_walls_of(cube, walls) }
+
+  steps = arrays.map(cube.plates, slots => longest(cube.size, slots))
+  if steps.any(its_steps => @pitch * its_steps > @length) { return none }
+  Walls { limit: self, longest: steps }
+}
+
+// Returns the greatest distance of any solid square.
+fn longest(size: GridSize, slots: Squares) -> Steps {
   claim rules.is_longest_wall(size, slots, result)
 
   greatest_distance(size, slots, grid.squares_where(size, square => not slots.has(square)))

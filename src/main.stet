@@ -15,6 +15,7 @@ import ./sheet { Dimensions, Length, in_millimeters }
 import ./sheet_rules
 import ./solution
 import ./solution_rules
+import ./walls { WallLimit }
 
 // Designs a cube maze of three slotted plates, each SIZE squares wide. SIZE is odd, from 5 to 63.
 data Options {
@@ -25,10 +26,15 @@ data Options {
   seed: Int = 1,            // another seed gives another maze
   pitch: Length?,           // the width of a square (4.00 by default)
   thickness: Length?,       // the thickness of the material (3.00 by default)
+  max_wall: Length?,        // the longest that a wall may be (no limit by default)
 }
 
 Options is cli.Cli {
-  size as "SIZE", out as "-o --out FOLDER", pitch as "--pitch MM", thickness as "--thickness MM"
+  size as "SIZE",
+  out as "-o --out FOLDER",
+  pitch as "--pitch MM",
+  thickness as "--thickness MM",
+  max_wall as "--max-wall MM"
 }
 
 // As the options' own defaults, these would have four decimal places in the help.
@@ -98,6 +104,9 @@ fn parent_problem(reason: system.FsError) -> LogLine {
 
 fn print_summary(maze: Maze, dimensions: Dimensions) {
   claim any Console.print(line) returned _ { line == solution_rules.summary(maze) }
+  claim if maze.walls is some(walls) {
+    any Console.print(line) returned _ { line == solution_rules.longest_walls(walls) }
+  }
 
   width = in_millimeters(dimensions.cube_width(maze.cube.size))
   slot = in_millimeters(dimensions.pitch)
@@ -106,6 +115,8 @@ fn print_summary(maze: Maze, dimensions: Dimensions) {
   Console.print(
     "The cube is {width} wide. Its rods have to be under {slot} thick and over {rod} long."
   )
+
+  if maze.walls is some(walls) { Console.print(solution.longest_walls(walls)) }
 }
 
 fn main() -> u8 {
@@ -141,7 +152,15 @@ fn main() -> u8 {
     }
   }
 
-  // The counts that are printed are the saved maze's.
+  // Its walls were measured just if there's a limit, against that and at the pitch that's cut.
+  claim before save(_, saved, dimensions) {
+    any cli.read<Options>(_, _, _, _, _) returned options {
+      saved.walls?.limit.length == options.max_wall
+        and if saved.walls is some(walls) { walls.limit.pitch == dimensions.pitch }
+    }
+  }
+
+  // The counts and the walls that are printed are the saved maze's.
   claim before print_summary(shown, _) {
     any save(_, saved, _) returned _ { identical(saved, shown) }
   }
@@ -155,6 +174,19 @@ fn main() -> u8 {
 
   options = cli.read<Options>("mazecut") catch e { return cli.report(e) }
   pins = read_pins(options) catch e { return io.report(bad_input, "mazecut: --pins: {e}") }
+  dimensions = Dimensions {
+    pitch: options.pitch else default_pitch,
+    thickness: options.thickness else default_thickness,
+  }
+
+  limit = options.max_wall.map(length => WallLimit { length, pitch: dimensions.pitch })
+  if limit?.unmet_need(pins) is some(need) {
+    least = system.unquoted_line(in_millimeters(need.length))
+    return io.report(
+      bad_input,
+      "mazecut: --max-wall: the {need.face.name} plate needs at least {least}",
+    )
+  }
 
   // Saving would refuse these too, but only after the search.
   folder = options.out.path()
@@ -168,22 +200,21 @@ fn main() -> u8 {
     return io.report(not_saved, "mazecut: can't make {options.out}: {parent_problem(reason)}")
   }
 
-  best = search.best_maze(pins, options.tries, options.seed) else return io.report(
-    no_maze,
-    "mazecut: found no way for the rod to move, so pin fewer squares",
-  )
-  maze = Maze(pins, best) catch flaw { panic("the search proposed a bad maze: {flaw}") }
+  best = search.best_maze(pins, options.tries, options.seed, limit?.most_steps()) else {
+    or_else: LogLine = if limit is none { "" } else { " or give a longer --max-wall" }
+    return io.report(
+      no_maze,
+      "mazecut: found no way for the rod to move, so pin fewer squares{or_else}",
+    )
+  }
+
+  maze = Maze(pins, best, limit) catch flaw { panic("the search proposed a bad maze: {flaw}") }
   prove every text: Text {
     if pin_rules.is_reading_of(pins, pin_rules.written_lines(pin_rules.lines_of(text))) {
       pin_rules.keeps_drawings(maze.cube, pin_rules.written_lines(pin_rules.lines_of(text)))
     }
   } by {
     pin_rules.maze_keeps_drawings(maze, pin_rules.written_lines(pin_rules.lines_of(text)))
-  }
-
-  dimensions = Dimensions {
-    pitch: options.pitch else default_pitch,
-    thickness: options.thickness else default_thickness,
   }
 
   save(folder, maze, dimensions) catch e {

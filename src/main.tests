@@ -8,6 +8,16 @@ const whole_cube = "front\nooo\no#o\no#o\ntop\nooo\n##o\n##o\nleft\no##\no##\noo
 // The same pins, from several Windows files.
 const joined_cube = "\u{feff}front\r\nooo\r\no#o\r\no#o\r\n\u{feff}top\r\nooo\r\n\u{feff}##o\r\n##o\r\n\u{feff}\r\n\u{feff}// The last plate.\r\nleft\r\no##\r\no##\r\nooo\r\n"
 
+// The one free square is a gate on the top, which the wall beside it needs if the limit is tight.
+const gate_cube = "front\no#ooo\no#o##\nooooo\no#o##\no#ooo\n"
+  + "top\no#o.o\no###o\nooooo\no#o##\no#ooo\n"
+  + "left\nooo#o\n##o#o\nooooo\no#o##\no#ooo\n"
+
+// The top's middle square is nearest to the frame by way of a junction.
+const post_cube = "front\no#o#o\no#o#o\nooooo\no#o#o\no#o#o\n"
+  + "top\no#.#o\no#.#o\noo#oo\nooo##\nooooo\n"
+  + "left\nooo#o\n##o#o\nooooo\no#o#o\no#o#o\n"
+
 fn with_tool(scene: fn()) {
   scenarios.run(
     main,
@@ -15,6 +25,8 @@ fn with_tool(scene: fn()) {
     files: [
       ("whole", whole_cube),
       ("joined", joined_cube),
+      ("gate", gate_cube),
+      ("post", post_cube),
       ("ring", "top\nooo\no#o\nooo"),
       ("wall", "top\n###\n###\n###"),
       ("typo", "\nfrnt\no"),
@@ -72,7 +84,7 @@ test "sixteenths of an inch are exact" with scenarios {
 
 test "a size that needs a fifth place, or is out of range, is refused" with scenarios {
   with_tool(() => {
-    for option in ["--pitch", "--thickness"] {
+    for option in ["--pitch", "--thickness", "--max-wall"] {
       for number in ["3.17501", "0.00001", "999.99999"] {
         expect_refusal(
           "5 {option} {number}",
@@ -145,6 +157,78 @@ test "bad options or pins are reported before a missing parent" with scenarios {
       stderr: "mazecut: --pins: line 2: {pins.Mistake.bad_heading.message}\n",
     }
   })
+}
+
+test "the help lists the limit on walls" with scenarios {
+  with_tool(() => {
+    expect run_command("--help").stdout
+      .contains("  --max-wall MM     the longest that a wall may be (no limit by default)\n")
+  })
+}
+
+test "a wall may equal the limit, which adds one line and changes nothing else" with scenarios {
+  with_tool(() => {
+    options = "5 --pins whole --tries 800 --pitch 3.175"
+    summary = "The shortest route takes 8 steps, and the maze has 0 dead ends.\n"
+    sizes = "The cube is 21.875 mm wide. Its rods have to be under 3.175 mm thick and over 31.4 mm long.\n"
+    walls = "The longest walls are 6.35 mm on the front plate, 6.35 mm on the top and 6.35 mm on the left.\n"
+    expect run_command("{options} -o cube --max-wall 6.35")
+      == CommandResult { stdout: summary + sizes + walls }
+    expect run_command("{options} -o same") == CommandResult { stdout: summary + sizes }
+    expect saved("cube/panels.svg") == saved("same/panels.svg")
+    expect saved("cube/solution.txt")
+      == saved("same/solution.txt").replace(summary, summary + walls)
+  })
+}
+
+test "a gate or a junction is left solid if the limit needs it" with scenarios {
+  set_time_limit(120s)
+  (options, steps, dead_ends, top) = each(
+    ("--pins gate --max-wall 16", 18, 8, 16),
+    ("--pins gate --max-wall 15.9999", 12, 8, 12),
+    ("--pins post --max-wall 12", 12, 7, 12),
+  )
+
+  with_tool(() => {
+    expect run_command("7 -o cube --tries 4000 {options}") == CommandResult {
+      stdout: "The shortest route takes {steps} steps, and the maze has {dead_ends} dead ends.\n"
+        + "The cube is 34 mm wide. Its rods have to be under 4 mm thick and over 54 mm long.\n"
+        + "The longest walls are 8 mm on the front plate, {top} mm on the top and 8 mm on the left.\n",
+    }
+  })
+}
+
+test "a limit that can't be kept is refused after bad pins, and before a bad folder"
+    with scenarios {
+  with_tool(() => {
+    expect_refusal(
+      "7 --pins gate --max-wall 8",
+      2,
+      "--max-wall: the top plate needs at least 12 mm",
+    )
+    expect_refusal(
+      "5 --pins typo --max-wall 1",
+      2,
+      "--pins: line 2: {pins.Mistake.bad_heading.message}",
+    )
+
+    for folder in ["no/such", "whole"] {
+      expect run_command("15 -o {folder} --max-wall 23.9999") == CommandResult {
+        exit_code: 2,
+        stderr: "mazecut: --max-wall: the front plate needs at least 24 mm\n",
+      }
+    }
+  })
+}
+
+test "if the rod can't move within a limit, a longer one is suggested" with scenarios {
+  with_tool(
+    () => expect_refusal(
+      "5 --pins wall --max-wall 8",
+      1,
+      "found no way for the rod to move, so pin fewer squares or give a longer --max-wall",
+    )
+  )
 }
 
 test "an earlier design is never replaced" with scenarios {

@@ -27,6 +27,10 @@ test "a byte order mark is refused if it isn't its line's first character" {
   expect Pins.parse(7, "front\no\n\u{feff}top\no\u{feff}o\n") fails :on_line(4, :unknown_symbol)
 }
 
+test "a byte order mark within a comment is accepted" {
+  expect Pins.parse(5, "top // The end.\u{feff}left\no") == Pins.parse(5, "top\no")
+}
+
 test "a comment doesn't swallow the drawings of a file that has other line breaks" {
   end = each("\r", "\u{b}", "\u{c}", "\u{85}", "\u{2028}", "\u{2029}")
   expect Pins.parse(5, "// A dot{end}top{end}o{end}") fails :on_line(1, :odd_line_break)

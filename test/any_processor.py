@@ -16,6 +16,10 @@ CASES = [
     "35 --tries 100000 --pins heart.txt",
     "63 --tries 50000",
     "15 --tries 50000 --pins post.txt",
+    # These search again within their limits.
+    "15 --tries 100000 --max-wall 32",
+    "21 --tries 100000 --pins heart.txt --max-wall 44",
+    "63 --tries 20000 --max-wall 160",
 ]
 
 

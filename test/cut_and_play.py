@@ -80,6 +80,15 @@ def cut_out(group, size):
     return slots
 
 
+def longest_wall(slots, size):
+    """Returns the most millimeters that any material is from the frame."""
+    solid = {(column, row) for column in range(size) for row in range(size)} - slots
+    frame = {square for square in solid if {0, size - 1} & set(square)}
+    sides = [(-1, 0), (1, 0), (0, -1), (0, 1)]
+    found = distances(None, lambda at: {add(at, side) for side in sides} & solid if at else frame)
+    return (max(found.values()) - 1) * Fraction(PITCH)
+
+
 def read_mark(line):
     """Returns what an engraved line looks like, and the one square that it's in."""
     def has_ink(x, y):
@@ -170,13 +179,15 @@ def play(solution, panels):
     return length, dead_ends
 
 
-def design(size, tries, drawings=()):
-    folder = Path(f"cube-{size}")
+def design(size, tries, drawings=(), max_wall=None):
+    folder = Path(f"cube-{size}-{tries}-{max_wall}")
     Path("pins.txt").write_text("".join(
         f"{face} {left} {top}\n" + "\n".join(rows) + "\n" for face, left, top, rows in drawings
     ))
     options = f"--pins pins.txt --tries {tries} --pitch {PITCH} --thickness {THICKNESS}"
-    subprocess.run([os.environ["PROGRAM"], str(size), "-o", folder, *options.split()], check=True)
+    options += f" --max-wall {max_wall}" if max_wall else ""
+    command = [os.environ["PROGRAM"], str(size), "-o", folder, *options.split()]
+    printed = subprocess.check_output(command, text=True).splitlines()
 
     sheet = ElementTree.parse(folder / "panels.svg").getroot()
     panels = {group.get("id"): Panel(group, size) for group in sheet}
@@ -193,7 +204,14 @@ def design(size, tries, drawings=()):
             for column, symbol in enumerate(line, left):
                 assert symbol in (".", "o" if (column, row) in panels[face].slots else "#")
 
-    return play((folder / "solution.txt").read_text(), panels.values())
+    solution = (folder / "solution.txt").read_text()
+    if max_wall:
+        walls = [longest_wall(panels[face].slots, size) for face in ("front", "top", "left")]
+        assert max(walls) <= Fraction(max_wall), walls
+        assert [Fraction(told) for told in re.findall(r"([\d.]+) mm", printed[2])] == walls
+        assert solution.splitlines()[1] == printed[2]
+
+    return play(solution, panels.values())
 
 
 heart = [".oo#oo.", "ooooooo", ".ooooo.", "..ooo..", "...o..."]
@@ -212,3 +230,18 @@ assert length >= 240 and dead_ends >= 110, (length, dead_ends)
 # Stock that's sold in inches.
 PITCH, THICKNESS = "4.7625", "1.5875"
 design(17, 1000, [("front", 5, 6, heart)])
+design(17, 1000, [("front", 5, 6, heart)], max_wall="42.8625")
+
+# With no pins, there's a maze at the least limit that isn't refused, even with no tries.
+PITCH, THICKNESS = "4", "3"
+for size, least in [(5, 8), (13, 24), (15, 24), (61, 120), (63, 120)]:
+    design(size, 0, max_wall=least)
+
+# These are the drawings of examples/heart.txt.
+window = ".#######. ##oo#oo## #ooooooo# #ooooooo# ##ooooo## .##ooo##. ..##o##.. ...###...".split()
+letter = "####### ####### ##ooo## ##o#### ##ooo## ####o## ##ooo## ####### #######".split()
+drawings = [("front", 6, 6, window), ("top", 1, 1, letter)]
+assert design(15, 1_000_000, max_wall=32)[0] >= 240
+assert design(21, 1_000_000, drawings, max_wall=64)[0] >= 250
+assert design(31, 1_000_000, max_wall=80)[0] >= 1500
+design(63, 20_000, drawings, max_wall=120)

@@ -1,7 +1,8 @@
 // Compares the search with the plain one, in runs that are too long for unoptimized tests. Unlike
 // a digest, this outlives a change to what the search does: make that change in both.
 //
-// With the argument `full`, every run has the default million tries. slow/full_length.sh does that.
+// With the argument `full`, every run with no limit on its walls has the default million tries.
+// slow/full_length.sh does that.
 import parallel
 import random
 import /src/cube { Face }
@@ -30,7 +31,7 @@ fn sprinkled(size: GridSize, seed: Int) -> Text {
 
 type Kind = blank | heart | walled | sprinkled
 
-fn compare(kind: Kind, size: GridSize, tries: Size) {
+fn compare(kind: Kind, size: GridSize, tries: Size, most_steps: Size? = none) {
   seed = 4 * size + Int(kind)
   text = match kind {
     :blank => ""
@@ -41,8 +42,10 @@ fn compare(kind: Kind, size: GridSize, tries: Size) {
   }
 
   pins = Pins.parse(size, text) catch e { panic("{e}") }
-  if search.best_maze(pins, tries, seed) != plain_search.best_maze(pins, tries, seed, none) {
-    panic("the {kind.name} mazes differ at size {size}, with {tries} tries and seed {seed}")
+  found = search.best_maze(pins, tries, seed, most_steps)
+  if found != plain_search.best_maze(pins, tries, seed, most_steps) {
+    limit = if most_steps is some(steps) { ", within {steps} steps" } else { "" }
+    panic("the {kind.name} mazes differ at size {size}, with {tries} tries and seed {seed}{limit}")
   }
 }
 
@@ -58,10 +61,26 @@ const runs: List<(GridSize, Size)> = [
   (63, 12_000),
 ]
 
+// These have a limit on the walls, in steps, with a size for each gauge and layout. The plain
+// search is far slower within one, so `full` leaves them as they are.
+const limited_runs: List<(GridSize, Size, Size)> = [
+  (15, 20_000, 8),
+  (21, 10_000, 11),
+  (23, 6_000, 14),
+  (35, 3_000, 18),
+]
+
 fn main() {
   is_full = Env.args() is [_]
   for (size, short) in runs {
     tries = if is_full { 1_000_000 } else { short }
     _ = parallel.filled_by(Kind.all.size, index => compare(Kind.all[index], size, tries))
+  }
+
+  for (size, tries, most_steps) in limited_runs {
+    _ = parallel.filled_by(
+      Kind.all.size,
+      index => compare(Kind.all[index], size, tries, most_steps),
+    )
   }
 }

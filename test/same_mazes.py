@@ -61,3 +61,14 @@ assert subprocess.check_output([os.environ["PROGRAM"], *inches.split()], text=Tr
     " and over 136.525 mm long.\n"
 )
 assert Path("inches/solution.txt").read_bytes() == Path("maze-0/solution.txt").read_bytes()
+
+# So does a limit that the maze already keeps.
+walls = "The longest walls are 64 mm on the front plate, 56 mm on the top and 56 mm on the left.\n"
+limited = "15 -o limited --max-wall 64"
+assert subprocess.check_output([os.environ["PROGRAM"], *limited.split()], text=True) == (
+    "The shortest route takes 276 steps, and the maze has 136 dead ends.\n"
+    "The cube is 66 mm wide. Its rods have to be under 4 mm thick and over 118 mm long.\n" + walls
+)
+assert Path("limited/panels.svg").read_bytes() == Path("maze-0/panels.svg").read_bytes()
+first, *rest = Path("maze-0/solution.txt").read_text().splitlines(keepends=True)
+assert Path("limited/solution.txt").read_text() == "".join([first, walls, *rest])

@@ -29,6 +29,9 @@ None.
   plate that needs the most, and how much. Ties go to the front, then the top.
 - If the maze that I'd get without a limit keeps it, I get that very maze. Otherwise I get the best that
   the search finds within it, which may leave a junction solid or split a plate's slots.
+- A search within a limit has `--tries` tries of its own, after those of the search without one.
+- Within a limit, a slot ends between two junctions only if the square would otherwise be over the limit,
+  or as a last resort when the rod can't move. That last resort may leave any junctions solid.
 - If the search finds no way for the rod to move within a limit, the message also suggests a longer
   one. With no pins that never happens, even with no tries.
 - With the default pitch, seed and tries, size 15 within 32 mm takes at least 240 steps, size 21 with

@@ -7,6 +7,7 @@ small slot changes in search of a long route with many dead ends.
     stet build
     tmp/main 15 --out tmp/plain
     tmp/main 21 --out tmp/heart --pins examples/heart.txt --seed 7
+    tmp/main 31 --out tmp/short --max-wall 80
 
 The number is how many squares wide a plate is: odd, from 5 to 63. `--out` names a new folder, which
 gets **panels.svg**, the cutting outlines, and **solution.txt**, the moves and a drawing of each plate.
@@ -18,8 +19,9 @@ gets **panels.svg**, the cutting outlines, and **solution.txt**, the moves and a
 | `--tries N` | 1000000 | How many slot changes to test. Fewer tend to give an easier maze |
 | `--pitch MM` | 4 | The width of a square, and so of a slot or a wall |
 | `--thickness MM` | 3 | The thickness of the material |
+| `--max-wall MM` | none | The longest that a wall may be |
 
-The pitch and the thickness may have four decimal places, so 1/8 inch is 3.175 and 3/16 is 4.7625.
+Millimeters may have four decimal places, so 1/8 inch is 3.175 and 3/16 is 4.7625.
 
 With the defaults, on four cores with AVX-512:
 
@@ -29,8 +31,30 @@ With the defaults, on four cores with AVX-512:
 | 31 | 0.4 s | 2,694 | 1,349 |
 | 63 | 2 s | 16,810 | 10,975 |
 
-It exits with 1 if it finds no way for the rod to move, 2 for bad options or pins, and 3 if it can't save.
-The new folder's parent has to exist. If it doesn't, or isn't a folder, you're told before the search.
+It exits with 1 if it finds no way for the rod to move, 2 for bad options or pins or a limit that can't be
+kept, and 3 if it can't save. The new folder's parent has to exist. If it doesn't, or isn't a folder,
+you're told before the search.
+
+## Limiting the walls
+Walls hang from the frame, and players push the rod against them. `--max-wall` limits how far any solid
+square is from the frame, going a square at a time through the material. Each plate's longest wall is
+then printed, and is the second line of solution.txt.
+
+**It measures length, and doesn't promise strength.** A wall within the limit may still be one square
+wide and carry many branches or a whole decoration, so try a piece of your material first.
+
+If the maze that you'd get anyway keeps the limit, you get that one. Otherwise it searches again, within
+the limit. A tight limit costs steps:
+
+| Size | No limit | A loose limit | A tight one | The least allowed | Time |
+|-|-|-|-|-|-|
+| 15 | 276 | 274 at 48 mm | 276 at 32 mm | 120 at 24 mm | 0.3 s |
+| 31 | 2,694 | 2,552 at 120 mm | 2,428 at 80 mm | 948 at 56 mm | 1 s |
+| 63 | 16,810 | 13,700 at 320 mm | 4,016 at 160 mm | 2,318 at 120 mm | 5 s |
+
+The search never cuts a `#`, nor an unpinned square whose column and row are both even. If one of those
+has to be over the limit, you're told at once which plate needs the most, and how much. To keep any other
+limit, the search may leave a junction solid, or split a plate's slots.
 
 ## Decorations
 A pins file has any number of drawings. Each is headed by its plate: `front`, `top` or `left`. It's
@@ -50,7 +74,9 @@ You can join pins files, even ones that begin with a byte order mark, if each en
 
 Slots run along the odd columns and rows. If a drawing cuts a square that's off those lines, or leaves
 a slot ending between two junctions, give it a solid border. Without one, the search floods the whole
-maze on every try, which takes 1.3 s at size 15, 10 s at size 31 and 80 s at size 63.
+maze on every try, which takes 1.3 s at size 15, 10 s at size 31 and 80 s at size 63. A search within
+`--max-wall` can take as long again. It's also that slow if the limit is so tight that a slot has to end
+between two junctions, beside a `#`.
 
 ## Making the cube
 1. Engrave the blue lines and cut the red ones. They're at true size, so set any kerf offset in your
@@ -71,6 +97,7 @@ The search isn't proved, and nor is tracing the outlines. Instead, these rules a
 run** before anything is saved, and it's **proved** that nothing which breaks one can pass the checks:
 - Every plate is in one piece, and its frame is uncut.
 - Every square that your pins file draws as `o` is cut, and every one that it draws as `#` is solid.
+- With `--max-wall`, no solid square is farther from the frame than that, at the pitch that's cut.
 - The route goes from the start to the goal a square at a time, and all three plates allow each step.
 - The goal isn't the start, and no other route between them is shorter.
 - No position that the rod can reach is farther from the start than the goal is.
@@ -95,6 +122,11 @@ These are **proved**, with no further check:
 - The moves in solution.txt make each step of the checked route, toward the side that they name. Its
   start, goal and drawings are that maze's, and so are the length and the count of dead ends, both
   there and as they're printed.
+- With `--max-wall`, the three lengths that are printed and saved are those of that maze's longest walls,
+  exactly. Stet's library turns them into digits.
+- The length that a plate is found to need is exact, the plate that's chosen needs the most, and a limit is
+  found too short just when it's less than that. Reporting it, before any trouble with the folder, is only
+  tested.
 - A rod of the length that it works out passes through both of its panels, wherever the slots let it go,
   as long as it's square to them. Printing that length is only tested.
 
@@ -105,7 +137,7 @@ ones to review.
 
 ### Only tested
 - That a good pins file is accepted, and the message for a bad one.
-- That a pitch or a thickness is read just as you typed it, and refused if it needs a fifth place.
+- That a pitch, a thickness or a limit is read just as you typed it, and refused if it needs a fifth place.
 - That each file's text reaches the disk whole, that a failure leaves both files or neither, and that
   nothing is replaced.
 - That a parent that's missing or isn't a folder gets its message and exit code 3, and that a good one
@@ -114,31 +146,34 @@ ones to review.
   cube and its rods.
 - That the files mean to a reader what the proofs take them to. test/cut_and_play.py cuts the six panels
   from the SVG, assembles them by their letters and the steps above, reads the start and the goal from
-  each, and plays the solution.
+  each, measures the walls, and plays the solution.
 - That the search finds a maze where there is one. It can miss one if the pins let the rod move in only
   a few of thousands of places, and then more tries or another seed may help.
+- That the search can keep every limit that isn't refused, always finds a maze within one if there are no
+  pins, and leaves a maze alone that already keeps it. test/made_in_time.py times it.
 - That the search finds a good maze, and that its shortcuts don't change its answer. Only a few of its
   bit tricks are proved. It's compared with src/plain_search.stet, which floods the whole maze on every
   try. test/same_as_plain.stet does that at sizes 13 to 63, for 200,000 down to 12,000 tries, and
-  slow/full_length.sh, which you run by hand, for a million. test/same_mazes.py has digests of earlier
+  slow/full_length.sh, which you run by hand, for a million. Within a limit on the walls, they're
+  compared up to size 35, for 20,000 down to 3,000 tries. test/same_mazes.py has digests of earlier
   versions' files.
 - That the processor doesn't matter. test/any_processor.py compares builds with and without AVX-512, one
   with no vectors, and runs on one core or more. It can only run what its own machine has, and nothing
   has been run on ARM, or on an x86 chip without AVX2.
 
-No cube has been cut from real material yet, and nothing checks how strong a long wall is.
+No cube has been cut from real material yet, and nothing checks how strong a wall is.
 
 ## The code
 | In src/ | Job |
 |-|-|
 | grid, cube, pins | Plates as bitboards, positions, and decorations |
-| search, climber, score | The annealing, and what it keeps |
-| islands, slots | Slot changes that leave a plate in one piece |
+| search, layout, climber, score | The annealing, where it starts, and what it keeps |
+| islands, slots, limited_slots | Slot changes that leave a plate in one piece, and its walls within a limit |
 | space | Extrude, intersect and flood a whole maze of any shape |
 | region, gauge | Where a maze is regular, so that a gauge can measure it faster |
 | cell_maze, board, ways | The gauge up to size 33, which fills all dead ends at once in vectors |
 | forest, lines | The gauge for larger cubes, which floods only what a change disturbs |
-| plain_search, plain_slots, plain_space | The search with no shortcuts, which only tests run |
-| rules, plate_check, solver, maze | The rules, and the proved check of the search's answer |
+| plain_* | The search with no shortcuts, which only tests run |
+| rules, plate_check, walls, solver, maze | The rules, and the proved check of the search's answer |
 | panel, outline_check, sheet, solution, main | The outlines and their check, the files and the command |
 | pin_rules, panel_rules, sheet_rules, solution_rules | What the files mean, for the claims |

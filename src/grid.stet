@@ -73,8 +73,6 @@ pub fn squares_where(size: GridSize, is_wanted: pure fn(Square) -> Bool) -> Squa
 
   var squares = Squares {}
   for row in 0..size {
-    invariant is_filled_up_to(size, squares, 0, row, is_wanted)
-
     for column in 0..size {
       invariant is_filled_up_to(size, squares, column, row, is_wanted)
 

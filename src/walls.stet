@@ -1,5 +1,4 @@
 // The last word on how long a plate's walls are. It runs once, so it's plain, and it's proved.
-import arrays
 import ./cube { Cube, Face }
 import ./grid { GridSize, Square, Squares }
 import ./pins { Decoration, Pins }
@@ -61,7 +60,8 @@ pub data Walls { limit: WallLimit, longest: [Steps; 3] }
 pub fn WallLimit.measure(self, cube: Cube) -> Walls? {
   claim if result is some(walls) { walls.limit == self and rules.are_walls_of(cube, walls) }
 
-  steps = arrays.map(cube.plates, slots => longest(cube.size, slots))
+  [front, top, left] = cube.plates
+  steps = [longest(cube.size, front), longest(cube.size, top), longest(cube.size, left)]
   if steps.any(its_steps => @pitch * its_steps > @length) { return none }
   Walls { limit: self, longest: steps }
 }

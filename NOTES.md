@@ -11,9 +11,13 @@ None.
 5. The outlines that I cut are those of the maze that the solution solves.
 6. A folder that has no parent to go in is refused without any search, and leaves nothing on my disk.
 7. The cuts are at exactly the pitch and the thickness that I typed.
-8. Without `--max-wall`, every run gives the same output and files as before, byte for byte.
+8. Without `--max-wall` or `--trim`, every run gives the same output and files as before that option was
+   added, byte for byte.
 9. No wall that I cut is longer than my limit, and the three lengths that I'm told are exact.
 10. Keeping the limit never alters a decoration, and never lets a piece fall out.
+11. A trimmed maze plays just as the untrimmed one does. It has the same start, goal, moves and dead ends,
+    and the rod can reach the same positions.
+12. The count of spared squares is exact.
 
 ## Other rules that a user would notice
 - The size counts the squares along one side of a plate, frame included.
@@ -30,8 +34,8 @@ None.
 - If the maze that I'd get without a limit keeps it, I get that very maze. Otherwise I get the best that
   the search finds within it, which may leave a junction solid or split a plate's slots.
 - A search within a limit has `--tries` tries of its own, after those of the search without one.
-- Within a limit, a slot ends between two junctions only if the square would otherwise be over the limit,
-  or as a last resort when the rod can't move. That last resort may leave any junctions solid.
+- Within a limit, the search ends a slot between two junctions only if the square would otherwise be over
+  the limit, or as a last resort when the rod can't move. That last resort may leave any junctions solid.
 - If the search finds no way for the rod to move within a limit, the message also suggests a longer
   one. With no pins that never happens, even with no tries.
 - With the default pitch, seed and tries, size 15 within 32 mm takes at least 240 steps, size 21 with
@@ -39,6 +43,14 @@ None.
   under 5 seconds, and size 63 within 160 mm in under a minute.
 - With a limit, the three plates' longest walls are the third line that's printed, and the second line
   of solution.txt.
+- `--trim` finds the same maze as without it, and then leaves solid each square of a slot that the rod
+  doesn't pass through at any position that it can reach. A slot may then end on any square.
+- Rules 1, 4 and 9 outrank trimming. So a square stays cut if it's pinned as `o`, or if as a solid square
+  it would fall out or be over `--max-wall`. Every other square that the rod never gets to is spared.
+- With both options, the three longest walls are those of the trimmed plates.
+- The count of spared squares is over the front, top and left plates. It's the last line that's printed,
+  and isn't saved. If it's 0, both files are the same as without `--trim`.
+- A run that fails without `--trim` fails in the same way with it. Trimming adds under a second at size 63.
 - A step is one square, so the way from one junction to the next takes at least two.
 - A dead end is a position that the rod can reach and can leave in only one direction, other than
   the start and the goal.

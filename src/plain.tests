@@ -82,6 +82,18 @@ pub fn dead_ends(cube: Cube, start: Position, goal: Position) -> Int {
     .count((at, _) => at != start and at != goal and ways_out(cube, at).size == 1)
 }
 
+// Returns the squares of each plate that the rod passes through, anywhere that it can reach.
+pub fn visited(cube: Cube, start: Position) -> [Squares; 3] {
+  var plates = [Squares {}; 3]
+  for at, _ in distances(cube, start) {
+    plates[0].add(Square { column: at.x, row: at.y })
+    plates[1].add(Square { column: at.x, row: at.z })
+    plates[2].add(Square { column: at.z, row: at.y })
+  }
+
+  plates
+}
+
 pub fn expect_sound_plate(size: GridSize, decoration: Decoration, slots: Squares) {
   expect loose_squares(size, slots).is_empty()
   expect slots.list().all(square => 0 < square.column < size - 1 and 0 < square.row < size - 1)

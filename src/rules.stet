@@ -185,3 +185,10 @@ pub spec fn has_one_way_out(cube: Cube, at: Position) -> Bool {
 pub spec fn is_dead_end(cube: Cube, start: Position, goal: Position, at: Position) -> Bool {
   is_reachable(cube, start, at) and has_one_way_out(cube, at) and at != start and at != goal
 }
+
+// True if the rod passes through this square at some position that it can reach.
+pub spec fn is_visited(cube: Cube, start: Position, face: Int, column: Int, row: Int) -> Bool {
+  any at: Position {
+    is_reachable(cube, start, at) and crossing(face, at) == (column, row)
+  }
+}

@@ -38,16 +38,7 @@ pub fn explore(cube: Cube, start: Position, goal: Position) -> Reach {
     result.dead_ends.has(at) == rules.is_dead_end(cube, start, goal, at)
   }
 
-  found = steps_to(cube, start)
-  if not is_lower_bound(cube, start, found) { panic("the flood stopped too soon") }
-  prove every at: Position { found.has(at) == is_reachable(cube, start, at) } by {
-    prove every route: List<Position> {
-      if is_route(cube, start, at, route) { found.has(at) }
-    } by {
-      no_route_leaves(cube, start, at, found, route)
-    }
-  }
-
+  found = reachable(cube, start)
   var depth = 0, dead_ends = Set<Position>()
   for at, steps in found {
     invariant every done, its_steps in found { _rest.has(done) or its_steps <= depth }
@@ -60,6 +51,24 @@ pub fn explore(cube: Cube, start: Position, goal: Position) -> Reach {
   }
 
   Reach { depth, dead_ends }
+}
+
+// Returns the steps to each position that the rod can reach. The rod has to fit at the start.
+pub fn reachable(cube: Cube, start: Position) -> Map<Position, Size> {
+  claim every at: Position { result.has(at) == is_reachable(cube, start, at) }
+  claim every at, steps in result { is_within(cube, start, at, steps) }
+
+  found = steps_to(cube, start)
+  if not is_lower_bound(cube, start, found) { panic("the flood stopped too soon") }
+  prove every at: Position { found.has(at) == is_reachable(cube, start, at) } by {
+    prove every route: List<Position> {
+      if is_route(cube, start, at, route) { found.has(at) }
+    } by {
+      no_route_leaves(cube, start, at, found, route)
+    }
+  }
+
+  found
 }
 
 fn has_one_way_out(cube: Cube, at: Position) -> Bool {

@@ -3,10 +3,18 @@
 import ./cube { Cube, Position }
 import ./grid { Squares }
 import ./pins { Decoration }
-import ./walls { Walls }
+import ./walls { WallLimit, Walls }
 
 pub spec fn is_in(squares: Squares, column: Int, row: Int) -> Bool {
   0 <= row < 64 and has_bit(squares.rows[row], column)
+}
+
+pub spec fn is_subset(part: Squares, whole: Squares) -> Bool {
+  every row in 0..64 {
+    every column in 0..64 {
+      if is_in(part, column, row) { is_in(whole, column, row) }
+    }
+  }
 }
 
 pub spec fn is_solid(size: Int, slots: Squares, column: Int, row: Int) -> Bool {
@@ -111,6 +119,14 @@ pub spec fn are_walls_of(cube: Cube, walls: Walls) -> Bool {
   every face in 0..3 {
     is_longest_wall(cube.size, cube.plates[face], walls.longest[face])
       and walls.longest[face] * walls.limit.pitch.units <= walls.limit.length.units
+  }
+}
+
+// True for a solid square that's joined to the frame, within the limit if there is one.
+pub spec fn is_held(size: Int, slots: Squares, limit: WallLimit?, column: Int, row: Int) -> Bool {
+  any steps: Int {
+    is_near_frame(size, slots, column, row, steps)
+      and if limit is some(given) { steps * given.pitch.units <= given.length.units }
   }
 }
 

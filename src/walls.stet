@@ -104,13 +104,120 @@ fn greatest_distance(size: GridSize, slots: Squares, measured: Squares) -> Steps
       )
     }
 
-    near = grid.squares_where(size, square => {
-      not slots.has(square)
-        and (not square.is_inside_frame(size) or square.neighbors().any(next => near.has(next)))
-    })
-
+    near = one_step_farther(size, slots, near)
     if near.has_all(measured) { return steps }
   }
 
   panic("the plate is in one piece")
+}
+
+// Returns the solid squares that are joined to the frame, within the limit if there is one.
+pub fn held(size: GridSize, slots: Squares, limit: WallLimit?) -> Squares {
+  claim every row in 0..size {
+    every column in 0..size {
+      rules.is_in(result, column, row) == rules.is_held(size, slots, limit, column, row)
+    }
+  }
+
+  var near = Squares {}, steps = 0
+  while not (limit is some(given) and steps > given.most_steps()) {
+    invariant steps >= 0 and if limit is some(given) { steps - 1 <= given.most_steps() }
+    invariant every row in 0..size {
+      every column in 0..size {
+        rules.is_in(near, column, row) == rules.is_near_frame(size, slots, column, row, steps - 1)
+      }
+    }
+
+    farther = one_step_farther(size, slots, near)
+    if farther == near { break }
+    (near, steps) = (farther, steps + 1)
+  }
+
+  spec is_spent = rules.are_all_near(
+    size,
+    slots,
+    steps - 1,
+    (x, y) => rules.is_near_frame(size, slots, x, y, steps),
+  )
+  prove is_spent or (limit is some(given) and steps > given.most_steps())
+  prove every row in 0..size {
+    every column in 0..size {
+      every other: Int {
+        if rules.is_near_frame(size, slots, column, row, other) and (other < steps or is_spent) {
+          rules.is_in(near, column, row)
+        }
+      }
+    }
+  } by {
+    if other < steps {
+      stays_near(size, slots, slots, column, row, other, steps - 1)
+    } else {
+      no_step_helps(size, slots, steps - 1, column, row, other)
+    }
+  }
+
+  near
+}
+
+// A square is still near the frame if less is cut, or more steps are allowed.
+pub proof fn stays_near(
+  size: GridSize,
+  slots: Squares,
+  fewer_slots: Squares,
+  column: Int,
+  row: Int,
+  steps: Int,
+  more_steps: Int,
+) {
+  require rules.is_subset(fewer_slots, slots), steps <= more_steps
+  claim if rules.is_near_frame(size, slots, column, row, steps) {
+    rules.is_near_frame(size, fewer_slots, column, row, more_steps)
+  }
+
+  if steps > 0 {
+    stays_near(size, slots, fewer_slots, column - 1, row, steps - 1, more_steps - 1)
+    stays_near(size, slots, fewer_slots, column + 1, row, steps - 1, more_steps - 1)
+    stays_near(size, slots, fewer_slots, column, row - 1, steps - 1, more_steps - 1)
+    stays_near(size, slots, fewer_slots, column, row + 1, steps - 1, more_steps - 1)
+  }
+}
+
+// If one more step than `enough` reaches nothing new, then no number of steps does.
+proof fn no_step_helps(
+  size: GridSize,
+  slots: Squares,
+  enough: Int,
+  column: Int,
+  row: Int,
+  steps: Int,
+) {
+  require rules.are_all_near(
+    size,
+    slots,
+    enough,
+    (x, y) => rules.is_near_frame(size, slots, x, y, enough + 1),
+  )
+  require enough >= -1
+  claim if rules.is_near_frame(size, slots, column, row, steps) {
+    rules.is_near_frame(size, slots, column, row, enough)
+  }
+
+  if steps > 0 {
+    no_step_helps(size, slots, enough, column - 1, row, steps - 1)
+    no_step_helps(size, slots, enough, column + 1, row, steps - 1)
+    no_step_helps(size, slots, enough, column, row - 1, steps - 1)
+    no_step_helps(size, slots, enough, column, row + 1, steps - 1)
+  }
+
+  prove if rules.is_near_frame(size, slots, column, row, steps) {
+    rules.is_near_frame(size, slots, column, row, enough + 1)
+  }
+}
+
+// Returns the solid squares that are on the frame, or beside one of these.
+fn one_step_farther(size: GridSize, slots: Squares, near: Squares) -> Squares {
+  grid.squares_where(size, square => {
+    not slots.has(square)
+      and (not square.is_inside_frame(size) or square.neighbors().any(next => near.has(next)))
+  })
 }

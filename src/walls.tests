@@ -19,6 +19,21 @@ test "it measures what the plain walk does" (size: SmallSize, density: Percent, 
   expect plain_walls.distances(size, slots).values().max() == longest(size, slots)
 }
 
+test "a square is held if it's joined to the frame, and no farther than any limit" (
+  size: SmallSize,
+  density: Percent,
+  seed: u32,
+) {
+  slots = scattered(size, density, seed)
+  distances = plain_walls.distances(size, slots)
+  expect held(size, slots, none) == plain.squares_where(size, square => distances.has(square))
+
+  length: Length = each(3.9999, 4, 11.9999, 12, 1000)
+  expect held(size, slots, WallLimit { length, pitch: 4 }) == plain.squares_where(size, square => {
+    distances.get(square) is some(steps) and steps * 40_000 <= length.units
+  })
+}
+
 fn need(size: GridSize, pins: Str, length: Length) -> Need? {
   WallLimit { length, pitch: 4 }.unmet_need(Pins.parse(size, pins))
 }

@@ -5,6 +5,7 @@ import ./plate_check
 import ./rules
 import ./search { Candidate }
 import ./solver { Reach }
+import ./trim
 import ./walls { WallLimit, Walls }
 
 pub type Maze {
@@ -50,15 +51,7 @@ pub fn Maze.new(pins: Pins, candidate: Candidate, limit: WallLimit? = none) -> M
 
   Candidate { cube, start, survey } = candidate
   if cube.size != pins.size { fail Flaw.wrong_size }
-  for face in 0..3 {
-    if not plate_check.is_sound(cube.size, pins.decorations[face], cube.plates[face]) {
-      fail Flaw.unsound_plate
-    }
-  }
-
-  var walls: Walls? = none
-  if limit is some(given) { walls = given.measure(cube) else fail Flaw.long_wall }
-
+  walls = check_plates(pins, cube, limit)
   if start == survey.goal { fail Flaw.no_route }
   route = solver.shortest_route(cube, start, survey.goal) else fail Flaw.no_route
   if route.size - 1 != survey.length { fail Flaw.wrong_length }
@@ -66,6 +59,47 @@ pub fn Maze.new(pins: Pins, candidate: Candidate, limit: WallLimit? = none) -> M
   if depth > survey.length { fail Flaw.near_goal }
   if dead_ends.size != survey.dead_ends { fail Flaw.wrong_dead_ends }
   Maze { pins, cube, start, goal: survey.goal, route, dead_ends, walls }
+}
+
+// Returns the plates' longest walls, if there's a limit on them.
+fn check_plates(pins: Pins, cube: Cube, limit: WallLimit?) -> Walls? {
+  claim if succeeds {
+    every face in 0..3 {
+      rules.is_sound_plate(cube.size, pins.decorations[face], cube.plates[face])
+    }
+  }
+
+  claim if succeeds { result?.limit == limit }
+  claim if succeeds and result is some(walls) { rules.are_walls_of(cube, walls) }
+
+  for face in 0..3 {
+    if not plate_check.is_sound(cube.size, pins.decorations[face], cube.plates[face]) {
+      fail Flaw.unsound_plate
+    }
+  }
+
+  given = limit else return none
+  given.measure(cube) else fail Flaw.long_wall
+}
+
+// Returns the same maze, with the slots that the rod never gets to left solid where they can be.
+pub fn Maze.trimmed(self) -> Maze {
+  claim rules.is_trimming_of(result, self)
+
+  (size, limit) = (@cube.size, @walls?.limit)
+  used = trim.visited(@cube, @start)
+  cube = Cube {
+    size,
+    plates: [
+      trim.plate(size, @cube.plates[0], used[0], @pins.decorations[0], limit),
+      trim.plate(size, @cube.plates[1], used[1], @pins.decorations[1], limit),
+      trim.plate(size, @cube.plates[2], used[2], @pins.decorations[2], limit),
+    ],
+  }
+
+  walls = check_plates(@pins, cube, limit) catch flaw { panic("trimming spoiled a plate: {flaw}") }
+  proof trim.keeps_routes(@cube, cube, @start)
+  Maze { ..self, cube, walls }
 }
 
 // Returns the number of steps in the route.

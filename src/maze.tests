@@ -1,5 +1,7 @@
-import ./samples { drawn, small_candidate }
+import ./plain
+import ./samples { Percent, Slack, TinySize, drawn, random_pins, small_candidate }
 import ./space { Survey }
+import ./sheet { Length }
 
 test "a true candidate becomes a maze" {
   expect Maze(Pins.blank(5), small_candidate()).length() == 6
@@ -64,4 +66,29 @@ test "nor does one with the wrong count of dead ends" {
   var candidate = small_candidate()
   candidate.survey.dead_ends = each(0, 2)
   expect Maze(Pins.blank(5), candidate) fails :wrong_dead_ends
+}
+
+test "trimming leaves a maze alone if the rod gets to all of its slots" {
+  maze = Maze(Pins.blank(5), small_candidate())
+  expect maze.trimmed() == maze
+}
+
+test "a trimmed maze has the plain trimming's plates, plays the same, and is measured again" (
+  size: TinySize,
+  density: Percent,
+  slack: Slack?,
+  seed: u32,
+) {
+  set_time_limit(120s)
+  pins = random_pins(size, density / 2, seed)
+  needed = pins.decorations.map(pinned => plain.needed_steps(size, pinned)).max() else 0
+  most_steps = slack.map(more => needed + more / 2)
+  limit =
+    most_steps.map(steps => WallLimit { length: Length.units(10_000 * steps + 9999), pitch: 1 })
+  found = search.best_maze(pins, 8, seed, most_steps) else return
+  trimmed = Maze(pins, found, limit).trimmed()
+  expect trimmed.cube == plain.trimmed(found.cube, found.start, pins, most_steps)
+  expect plain.distances(trimmed.cube, found.start) == plain.distances(found.cube, found.start)
+  expect trimmed == Maze(pins, Candidate { ..found, cube: trimmed.cube }, limit)
+  expect trimmed.trimmed() == trimmed
 }

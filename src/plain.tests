@@ -1,7 +1,7 @@
 // Slow and obvious versions of the spec's rules, which the tests compare the real code with.
 import ./cube { Cube, Position }
 import ./grid { GridSize, Square, Squares }
-import ./pins { Decoration }
+import ./pins { Decoration, Pins }
 import ./plain_walls
 
 // Returns the squares of a plate that pass the test.
@@ -92,6 +92,29 @@ pub fn visited(cube: Cube, start: Position) -> [Squares; 3] {
   }
 
   plates
+}
+
+// Makes one unused square solid at a time, for as long as any can be without breaking a rule.
+pub fn trimmed(cube: Cube, start: Position, pins: Pins, most_steps: Size?) -> Cube {
+  var smaller = cube
+  for face, used in visited(cube, start) {
+    edit slots = smaller.plates[face]
+    while slots.list().first_where(square => {
+      not used.has(square)
+        and not pins.decorations[face].cut.has(square)
+        and can_be_solid(cube.size, slots, square, most_steps)
+    }) is some(square) {
+      slots.remove(square)
+    }
+  }
+
+  smaller
+}
+
+fn can_be_solid(size: GridSize, take slots: Squares, square: Square, most_steps: Size?) -> Bool {
+  slots.remove(square)
+  steps = plain_walls.distances(size, slots).get(square) else return false
+  not (most_steps is some(most) and steps > most)
 }
 
 pub fn expect_sound_plate(size: GridSize, decoration: Decoration, slots: Squares) {

@@ -2,6 +2,7 @@
 // with the program, so a slip in the program can't change them too.
 import ./cube { Cube, Position }
 import ./grid { Squares }
+import ./maze { Maze }
 import ./pins { Decoration }
 import ./walls { WallLimit, Walls }
 
@@ -207,4 +208,57 @@ pub spec fn is_visited(cube: Cube, start: Position, face: Int, column: Int, row:
   any at: Position {
     is_reachable(cube, start, at) and crossing(face, at) == (column, row)
   }
+}
+
+// True if the rod can make just the same journeys from the start in both cubes.
+pub spec fn plays_alike(a: Cube, b: Cube, start: Position) -> Bool {
+  every end: Position {
+    every route: List<Position> {
+      is_route(a, start, end, route) == is_route(b, start, end, route)
+    }
+  }
+}
+
+// True if no square is cut that could be held in some plate, as long as that cuts the needed ones.
+pub spec fn spares_all_it_can(
+  size: Int,
+  slots: Squares,
+  limit: WallLimit?,
+  is_needed: fn(Int, Int) -> Bool,
+) -> Bool {
+  every other: Squares {
+    if every row in 0..size {
+      every column in 0..size {
+        if is_needed(column, row) { is_in(other, column, row) }
+      }
+    } {
+      every row in 0..size {
+        every column in 0..size {
+          if is_held(size, other, limit, column, row) { not is_in(slots, column, row) }
+        }
+      }
+    }
+  }
+}
+
+pub spec fn is_trimming_of(trimmed: Maze, whole: Maze) -> Bool {
+  plays_alike(whole.cube, trimmed.cube, whole.start)
+    and trimmed.start == whole.start
+    and trimmed.goal == whole.goal
+    and trimmed.route == whole.route
+    and trimmed.dead_ends == whole.dead_ends
+    and trimmed.pins == whole.pins
+    and trimmed.walls?.limit == whole.walls?.limit
+    and every face in 0..3 {
+      is_subset(trimmed.cube.plates[face], whole.cube.plates[face])
+        and spares_all_it_can(
+          whole.cube.size,
+          trimmed.cube.plates[face],
+          whole.walls?.limit,
+          (column, row) => {
+            is_visited(whole.cube, whole.start, face, column, row)
+              or is_in(whole.pins.decorations[face].cut, column, row)
+          },
+        )
+    }
 }

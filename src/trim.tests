@@ -1,5 +1,5 @@
 import ./plain
-import ./samples { Percent, SmallSize, drawn, gated_cube, small_cube }
+import ./samples { Percent, SmallSize, drawn, gated_cube, pinned, small_cube }
 
 const corner = Position { x: 1, y: 1, z: 1 }
 
@@ -20,4 +20,25 @@ test "it gets to the squares that the plain flood does" (
 ) {
   cube = gated_cube(size, density, seed)
   expect visited(cube, corner) == plain.visited(cube, corner)
+}
+
+const cross = drawn("####### ###o### ###o### #ooooo# ###o### ###o### #######")
+
+test "a slot that the rod doesn't use is left solid, unless it's pinned" {
+  used = drawn("####### ####### ####### #ooo### ####### ####### #######")
+  expect plate(7, cross, used, Decoration {}, none) == used
+  expect plate(7, cross, used, pinned(7, "..o.. ..... ..... ..... ....."), none)
+    == drawn("####### ###o### ####### #ooo### ####### ####### #######")
+}
+
+test "an unused square stays cut if it would fall out" {
+  used = drawn("####### ####### ####### #oo#### ####### ####### #######")
+  expect plate(7, cross, used, pinned(7, ".o. ..o .o."), none)
+    == drawn("####### ####### ###o### #oooo## ###o### ####### #######")
+}
+
+test "an unused square stays cut just if it would be over the limit" {
+  expect plate(7, cross, Squares {}, Decoration {}, WallLimit { length: 12, pitch: 4 }).is_empty()
+  expect plate(7, cross, Squares {}, Decoration {}, WallLimit { length: 11.9999, pitch: 4 })
+    == drawn("####### ####### ####### ###o### ####### ####### #######")
 }

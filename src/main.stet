@@ -10,6 +10,7 @@ import ./grid { GridSize }
 import ./maze { Maze }
 import ./pin_rules
 import ./pins { Pins }
+import ./rules
 import ./search
 import ./sheet { Dimensions, Length, in_millimeters }
 import ./sheet_rules
@@ -27,6 +28,7 @@ data Options {
   pitch: Length?,           // the width of a square (4.00 by default)
   thickness: Length?,       // the thickness of the material (3.00 by default)
   max_wall: Length?,        // the longest that a wall may be (no limit by default)
+  trim: Bool,               // don't cut slots that the rod never gets to
 }
 
 Options is cli.Cli {
@@ -165,6 +167,28 @@ fn main() -> u8 {
     any save(_, saved, _) returned _ { identical(saved, shown) }
   }
 
+  // With --trim, it's a trimming of the maze that was found, and otherwise it's that very maze.
+  claim before save(_, saved, _) {
+    any cli.read<Options>(_, _, _, _, _) returned options {
+      any Maze.new(_, _, _) returned found {
+        if options.trim { rules.is_trimming_of(saved, found) } else { identical(saved, found) }
+      }
+    }
+  }
+
+  // With --trim, it prints how many of that maze's cut squares are solid in the saved one.
+  claim if result == 0 {
+    after cli.read<Options>(_, _, _, _, _) returned options {
+      if options.trim {
+        any Maze.new(_, _, _) returned found {
+          any save(_, saved, _) returned _ {
+            any Console.print(line) returned _ { line == solution_rules.spared(found, saved) }
+          }
+        }
+      }
+    }
+  }
+
   // Apart from --help, exit code 0 means that a maze was saved where it was asked for.
   claim if result == 0 {
     after cli.read<Options>(_, _, _, _, _) returned options {
@@ -208,7 +232,8 @@ fn main() -> u8 {
     )
   }
 
-  maze = Maze(pins, best, limit) catch flaw { panic("the search proposed a bad maze: {flaw}") }
+  whole = Maze(pins, best, limit) catch flaw { panic("the search proposed a bad maze: {flaw}") }
+  maze = if options.trim { whole.trimmed() } else { copy whole }
   prove every text: Text {
     if pin_rules.is_reading_of(pins, pin_rules.written_lines(pin_rules.lines_of(text))) {
       pin_rules.keeps_drawings(maze.cube, pin_rules.written_lines(pin_rules.lines_of(text)))
@@ -222,5 +247,6 @@ fn main() -> u8 {
   }
 
   print_summary(maze, dimensions)
+  if options.trim { Console.print(solution.spared(whole, maze)) }
   0
 }

@@ -27,6 +27,8 @@ fn with_tool(scene: fn()) {
       ("joined", joined_cube),
       ("gate", gate_cube),
       ("post", post_cube),
+      ("corner", "top 1 2\n#\ntop 2 1\n#\n"),
+      ("bar", "front\n" + "..#..\n".repeat(5)),
       ("ring", "top\nooo\no#o\nooo"),
       ("wall", "top\n###\n###\n###"),
       ("typo", "\nfrnt\no"),
@@ -229,6 +231,73 @@ test "if the rod can't move within a limit, a longer one is suggested" with scen
       "found no way for the rod to move, so pin fewer squares or give a longer --max-wall",
     )
   )
+}
+
+test "the help lists trimming, which takes no value" with scenarios {
+  with_tool(() => {
+    expect run_command("--help").stdout
+      .contains("  --trim            don't cut slots that the rod never gets to\n")
+    expect run_command("--trim 5 -o cube --tries 0").exit_code == 0
+  })
+}
+
+test "trimming prints one more line, and only makes slots solid in the solution" with scenarios {
+  set_time_limit(120s)
+  (options, route, spared, count) = each(
+    ("31 --tries 1000", "246 steps, and the maze has 203 dead ends", "584 squares", 584),
+    ("31 --tries 0", "108 steps, and the maze has 53 dead ends", "1,026 squares", 1026),
+    ("5 --pins corner --tries 1000", "6 steps, and the maze has 1 dead end", "1 square", 1),
+    ("7 --pins bar --tries 1000", "8 steps, and the maze has 3 dead ends", "17 squares", 17),
+  )
+
+  with_tool(() => {
+    whole = run_command("{options} -o whole-cube").stdout
+    expect whole.starts_with("The shortest route takes {route}.\n")
+    expect run_command("{options} --trim -o cube")
+      == CommandResult { stdout: "{whole}Trimming spared {spared}.\n" }
+
+    (before, after) = (saved("whole-cube/solution.txt"), saved("cube/solution.txt"))
+    expect after.replace("#", " ") == before.replace("#", " ")
+    expect after.count("#") == before.count("#") + 2 * count
+  })
+}
+
+test "if trimming spares nothing, the files are as they'd be without it" with scenarios {
+  with_tool(() => {
+    whole = run_command("5 --pins whole --tries 800 -o same").stdout
+    expect run_command("5 --pins whole --tries 800 -o cube --trim")
+      == CommandResult { stdout: "{whole}Trimming spared 0 squares.\n" }
+    expect saved("cube/panels.svg") == saved("same/panels.svg")
+    expect saved("cube/solution.txt") == saved("same/solution.txt")
+  })
+}
+
+test "trimming keeps the limit on walls, and its line comes after theirs" with scenarios {
+  with_tool(() => {
+    expect run_command("15 -o cube --tries 0 --seed 2 --trim --max-wall 32") == CommandResult {
+      stdout: "The shortest route takes 68 steps, and the maze has 71 dead ends.\n"
+        + "The cube is 66 mm wide. Its rods have to be under 4 mm thick and over 118 mm long.\n"
+        + "The longest walls are 32 mm on the front plate, 32 mm on the top and 32 mm on the left.\n"
+        + "Trimming spared 12 squares.\n",
+    }
+  })
+}
+
+test "a run that fails without trimming fails in the same way with it" with scenarios {
+  (options, exit_code) = each(
+    ("5 -o cube --pins wall", 1),
+    ("5 -o cube --pins ring", 2),
+    ("7 -o cube --pins gate --max-wall 8", 2),
+    ("5 -o no/such", 3),
+    ("5 -o whole", 3),
+  )
+
+  with_tool(() => {
+    failed = run_command("{options} --tries 20")
+    expect failed.exit_code == exit_code
+    expect run_command("{options} --tries 20 --trim") == failed
+    expect read_file("cube/panels.svg") is none
+  })
 }
 
 test "an earlier design is never replaced" with scenarios {

@@ -262,3 +262,12 @@ pub spec fn is_trimming_of(trimmed: Maze, whole: Maze) -> Bool {
         )
     }
 }
+
+// Counts the squares of the three plates that are cut in the first cube and solid in the second.
+pub spec fn spared_count(whole: Cube, trimmed: Cube) -> Int {
+  range_list(0, 3).sum(face => range_list(0, whole.size).sum(row => {
+    range_list(0, whole.size).count(column => {
+      is_in(whole.plates[face], column, row) and not is_in(trimmed.plates[face], column, row)
+    })
+  }))
+}

@@ -4,6 +4,7 @@ import ./grid { Square }
 import ./maze { Maze }
 import ./sheet { in_millimeters }
 import ./solution_rules
+import ./trim
 import ./walls { Walls }
 
 // A slide in one direction, for a number of steps. `end` is how far along the route it stops.
@@ -28,6 +29,12 @@ pub fn longest_walls(walls: Walls) -> Text {
   top = in_millimeters(walls.limit.pitch * walls.longest[1])
   left = in_millimeters(walls.limit.pitch * walls.longest[2])
   "The longest walls are {front} on the front plate, {top} on the top and {left} on the left."
+}
+
+pub fn spared(whole: Maze, trimmed: Maze) -> Text {
+  claim result == solution_rules.spared(whole, trimmed)
+
+  "Trimming spared {trim.spared_count(whole.cube, trimmed.cube).with_noun("square", "squares")}."
 }
 
 pub fn page(maze: Maze) -> Text {

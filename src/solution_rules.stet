@@ -79,6 +79,11 @@ spec fn wall_length(walls: Walls, face: Int) -> [u8] {
   (walls.limit.pitch * walls.longest[face]).text().without_trailing_zeros().bytes + " mm"
 }
 
+// This is only printed.
+pub spec fn spared(whole: Maze, trimmed: Maze) -> [u8] {
+  "Trimming spared " + counted(rules.spared_count(whole.cube, trimmed.cube), "square") + "."
+}
+
 spec fn counted(count: Int, noun: [u8]) -> [u8] {
   decimal_with_commas(count) + " " + noun + (if count == 1 { "" } else { "s" })
 }

@@ -57,6 +57,7 @@ pub fn explore(cube: Cube, start: Position, goal: Position) -> Reach {
 pub fn reachable(cube: Cube, start: Position) -> Map<Position, Size> {
   claim every at: Position { result.has(at) == is_reachable(cube, start, at) }
   claim every at, steps in result { is_within(cube, start, at, steps) }
+  claim reaches_every_neighbor(cube, start)
 
   found = steps_to(cube, start)
   if not is_lower_bound(cube, start, found) { panic("the flood stopped too soon") }
@@ -69,6 +70,18 @@ pub fn reachable(cube: Cube, start: Position) -> Map<Position, Size> {
   }
 
   found
+}
+
+// This takes a flood to prove, since a route that's as long as a List can be has no room for a
+// step.
+pub spec fn reaches_every_neighbor(cube: Cube, start: Position) -> Bool {
+  every at: Position {
+    every next: Position {
+      if is_reachable(cube, start, at) and is_one_step(at, next) and is_possible(cube, next) {
+        is_reachable(cube, start, next)
+      }
+    }
+  }
 }
 
 fn has_one_way_out(cube: Cube, at: Position) -> Bool {

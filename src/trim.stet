@@ -1,7 +1,7 @@
 // Works out which squares of a maze's slots needn't be cut. It runs once, so it's plain, and it's
 // proved.
 import ./cube { Cube, Face, Position }
-import ./grid { GridSize, Squares }
+import ./grid { GridSize, Square, Squares }
 import ./pins { Decoration }
 import ./rules
 import ./solver
@@ -52,6 +52,7 @@ pub fn plate(
 
 // A route can only pass through positions that the rod can reach, so no other square matters.
 pub proof fn keeps_routes(cube: Cube, trimmed: Cube, start: Position) {
+  require solver.reaches_every_neighbor(cube, start)
   require every face in 0..3 { rules.is_subset(trimmed.plates[face], cube.plates[face]) }
   require every at: Position {
     if rules.is_reachable(cube, start, at) { rules.is_possible(trimmed, at) }
@@ -80,19 +81,12 @@ pub proof fn keeps_routes(cube: Cube, trimmed: Cube, start: Position) {
         rules.is_possible(cube, next) == rules.is_possible(trimmed, next)
       }
     }
-  } by {
-    prove every route: List<Position> {
-      if rules.is_route(cube, start, at, route) and rules.is_possible(cube, next) {
-        rules.is_reachable(cube, start, next)
-      }
-    } by {
-      prove rules.is_route(cube, start, next, route + [next])
-    }
   }
 }
 
 // Returns the squares of each plate that the rod gets to. The rod has to fit at the start.
 pub fn visited(cube: Cube, start: Position) -> [Squares; 3] {
+  claim solver.reaches_every_neighbor(cube, start)
   claim every face in 0..3 {
     every row in 0..64 {
       every column in 0..64 {
@@ -116,4 +110,20 @@ fn crossed(positions: [Position], face: Face) -> Squares {
   var squares = Squares {}
   for at in positions { squares.add(at.on(face)) }
   squares
+}
+
+pub fn spared_count(whole: Cube, trimmed: Cube) -> Int {
+  claim result == rules.spared_count(whole, trimmed)
+
+  var count = 0
+  for face in 0..3 {
+    for row in 0..whole.size {
+      for column in 0..whole.size {
+        square = Square { column, row }
+        if whole.plates[face].has(square) and not trimmed.plates[face].has(square) { count += 1 }
+      }
+    }
+  }
+
+  count
 }

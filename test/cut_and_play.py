@@ -6,12 +6,14 @@ This knows only what a user would: the two files, and how README.md says to asse
 import os
 import re
 import subprocess
-from collections import deque
+import tempfile
+from collections import deque, namedtuple
 from fractions import Fraction
 from pathlib import Path
 from xml.etree import ElementTree
 
 PITCH, THICKNESS = "2.5", "3.2"
+PLATES = ("front", "top", "left")
 MOVES = {
     "left": (-1, 0, 0), "right": (1, 0, 0),
     "up": (0, -1, 0), "down": (0, 1, 0),
@@ -32,6 +34,8 @@ LETTERS = {
     "L": ({"left", "right"}, "up", {"up", "back"}),
 }
 SIDES = {offset: name for name, offset in MOVES.items()}
+
+Cube = namedtuple("Cube", "printed solution panels length dead_ends reached")
 
 
 def add(point, offset):
@@ -80,13 +84,13 @@ def cut_out(group, size):
     return slots
 
 
-def longest_wall(slots, size):
-    """Returns the most millimeters that any material is from the frame."""
+def wall_lengths(slots, size):
+    """Returns how many millimeters each solid square is from the frame, if it's joined to that."""
     solid = {(column, row) for column in range(size) for row in range(size)} - slots
     frame = {square for square in solid if {0, size - 1} & set(square)}
     sides = [(-1, 0), (1, 0), (0, -1), (0, 1)]
     found = distances(None, lambda at: {add(at, side) for side in sides} & solid if at else frame)
-    return (max(found.values()) - 1) * Fraction(PITCH)
+    return {square: (steps - 1) * Fraction(PITCH) for square, steps in found.items() if square}
 
 
 def read_mark(line):
@@ -176,17 +180,17 @@ def play(solution, panels):
     reached = distances(start, ways_out)
     assert at == goal and steps == length == reached[goal] == max(reached.values())
     assert dead_ends == sum(len(ways_out(at)) == 1 for at in set(reached) - {start, goal})
-    return length, dead_ends
+    return length, dead_ends, reached
 
 
-def design(size, tries, drawings=(), max_wall=None):
-    folder = Path(f"cube-{size}-{tries}-{max_wall}")
+def make(size, tries, drawings, max_wall, *flags):
+    folder = Path(tempfile.mkdtemp(dir=".")) / "cube"
     Path("pins.txt").write_text("".join(
         f"{face} {left} {top}\n" + "\n".join(rows) + "\n" for face, left, top, rows in drawings
     ))
     options = f"--pins pins.txt --tries {tries} --pitch {PITCH} --thickness {THICKNESS}"
     options += f" --max-wall {max_wall}" if max_wall else ""
-    command = [os.environ["PROGRAM"], str(size), "-o", folder, *options.split()]
+    command = [os.environ["PROGRAM"], str(size), "-o", folder, *options.split(), *flags]
     printed = subprocess.check_output(command, text=True).splitlines()
 
     sheet = ElementTree.parse(folder / "panels.svg").getroot()
@@ -206,12 +210,52 @@ def design(size, tries, drawings=(), max_wall=None):
 
     solution = (folder / "solution.txt").read_text()
     if max_wall:
-        walls = [longest_wall(panels[face].slots, size) for face in ("front", "top", "left")]
+        walls = [max(wall_lengths(panels[face].slots, size).values()) for face in PLATES]
         assert max(walls) <= Fraction(max_wall), walls
         assert [Fraction(told) for told in re.findall(r"([\d.]+) mm", printed[2])] == walls
         assert solution.splitlines()[1] == printed[2]
 
-    return play(solution, panels.values())
+    return Cube(printed, solution, panels, *play(solution, panels.values()))
+
+
+def design(size, tries, drawings=(), max_wall=None):
+    cube = make(size, tries, drawings, max_wall)
+    return cube.length, cube.dead_ends
+
+
+def squares_with(symbols, left, top, rows):
+    return {
+        (column, row) for row, line in enumerate(rows, top)
+        for column, symbol in enumerate(line, left) if symbol in symbols
+    }
+
+
+def trim(size, tries, drawings=(), max_wall=None):
+    """Returns how many squares are spared, and how many unused ones stay cut without a pin."""
+    whole = make(size, tries, drawings, max_wall)
+    trimmed = make(size, tries, drawings, max_wall, "--trim")
+    assert trimmed.reached == whole.reached and trimmed.printed[:2] == whole.printed[:2]
+    moves = re.compile(r"Start at.*The goal is .*?\n", re.DOTALL)
+    assert moves.search(trimmed.solution)[0] == moves.search(whole.solution)[0]
+
+    spared = kept = 0
+    for face, drawn in zip(PLATES, trimmed.solution.split("plate from outside")[1:]):
+        panel = trimmed.panels[face]
+        rows = drawn.splitlines()[1:size + 1]
+        assert panel.slots == squares_with(" SG", 0, 0, [row[::2] for row in rows])
+        assert panel.slots <= whole.panels[face].slots
+        spared += len(whole.panels[face].slots - panel.slots)
+
+        pins = set().union(*(squares_with("o", *rest) for name, *rest in drawings if name == face))
+        for square in panel.slots - pins - set(map(panel.crossing, whole.reached)):
+            length = wall_lengths(panel.slots - {square}, size).get(square)
+            assert length is None or (max_wall and length > Fraction(max_wall)), (face, square)
+            kept += 1
+
+    assert trimmed.printed[len(whole.printed):] == [
+        f"Trimming spared {spared:,} square{'' if spared == 1 else 's'}."
+    ]
+    return spared, kept
 
 
 heart = [".oo#oo.", "ooooooo", ".ooooo.", "..ooo..", "...o..."]
@@ -245,3 +289,18 @@ assert design(15, 1_000_000, max_wall=32)[0] >= 240
 assert design(21, 1_000_000, drawings, max_wall=64)[0] >= 250
 assert design(31, 1_000_000, max_wall=80)[0] >= 1500
 design(63, 20_000, drawings, max_wall=120)
+
+assert trim(31, 1000) == (584, 0)
+assert trim(7, 1_000_000, [("front", 1, 1, ["..#.."] * 5)]) == (17, 0)
+
+# The rod gets to only some of these decorations.
+assert trim(21, 0, drawings)[0] > 0
+assert trim(63, 0, drawings, max_wall=160)[0] > 0
+
+# Three unused squares would be over this limit, and one would fall out from among these pins.
+assert trim(15, 0, max_wall=24) == (249, 3)
+assert trim(7, 500, [
+    ("front", 1, 1, ".oo.o .o.oo o..oo .o.o. ..#oo".split()),
+    ("top", 1, 1, "..oo. o.ooo o..oo .oooo .oo.o".split()),
+    ("left", 1, 1, ".o.o. o..o. oooo. ooo.o ooo..".split()),
+])[1] == 1

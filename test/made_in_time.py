@@ -1,7 +1,8 @@
 #!/usr/bin/env python3
-"""Checks that large mazes within a limit on their walls are made in time, on four cores.
+"""Checks that large mazes are made within a limit on their walls in time, and trimmed in time.
 
-It counts the processor's time, so that the other scripts don't add to it.
+It counts the processor's time, so that the other scripts don't add to it. The search has four
+cores, and trimming has one.
 """
 import resource
 import subprocess
@@ -14,8 +15,22 @@ program = Path("optimized").resolve()
 project = Path(__file__).resolve().parent.parent
 subprocess.run(["stet", "build", "-o", program], cwd=project, check=True)
 
-for size, max_wall, most_seconds in [("31", "80", 5), ("63", "160", 60)]:
+
+def seconds_for(arguments):
     before = resource.getrusage(resource.RUSAGE_CHILDREN).ru_utime
-    subprocess.run([program, size, "--max-wall", max_wall, "-o", size], check=True)
-    seconds = (resource.getrusage(resource.RUSAGE_CHILDREN).ru_utime - before) / CORES
+    subprocess.run([program, *arguments.split()], check=True)
+    return resource.getrusage(resource.RUSAGE_CHILDREN).ru_utime - before
+
+
+for size, max_wall, most_seconds in [("31", "80", 5), ("63", "160", 60)]:
+    seconds = seconds_for(f"{size} --max-wall {max_wall} -o {size}") / CORES
     assert seconds < most_seconds, (size, seconds)
+
+# With everything cut, the rod can reach the most positions, which is the most work for trimming.
+Path("open.txt").write_text("".join(
+    f"{face}\n" + ("o" * 61 + "\n") * 61 for face in ("front", "top", "left")
+))
+for name, options in [("easy", "--max-wall 160"), ("open", "--pins open.txt")]:
+    whole = seconds_for(f"63 --tries 0 {options} -o {name}")
+    trimmed = seconds_for(f"63 --tries 0 {options} --trim -o {name}-trimmed")
+    assert trimmed - whole < 1, (name, whole, trimmed)

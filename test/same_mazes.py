@@ -72,3 +72,13 @@ assert subprocess.check_output([os.environ["PROGRAM"], *limited.split()], text=T
 assert Path("limited/panels.svg").read_bytes() == Path("maze-0/panels.svg").read_bytes()
 first, *rest = Path("maze-0/solution.txt").read_text().splitlines(keepends=True)
 assert Path("limited/solution.txt").read_text() == "".join([first, walls, *rest])
+
+# Trimming leaves both files as they are if the rod gets to every slot.
+trimmed = "15 -o trimmed --trim"
+assert subprocess.check_output([os.environ["PROGRAM"], *trimmed.split()], text=True) == (
+    "The shortest route takes 276 steps, and the maze has 136 dead ends.\n"
+    "The cube is 66 mm wide. Its rods have to be under 4 mm thick and over 118 mm long.\n"
+    "Trimming spared 0 squares.\n"
+)
+for name in ("panels.svg", "solution.txt"):
+    assert Path("trimmed", name).read_bytes() == Path("maze-0", name).read_bytes()

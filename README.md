@@ -8,6 +8,7 @@ small slot changes in search of a long route with many dead ends.
     tmp/main 15 --out tmp/plain
     tmp/main 21 --out tmp/heart --pins examples/heart.txt --seed 7
     tmp/main 31 --out tmp/short --max-wall 80
+    tmp/main 31 --out tmp/easy --tries 1000 --trim
 
 The number is how many squares wide a plate is: odd, from 5 to 63. `--out` names a new folder, which
 gets **panels.svg**, the cutting outlines, and **solution.txt**, the moves and a drawing of each plate.
@@ -20,6 +21,7 @@ gets **panels.svg**, the cutting outlines, and **solution.txt**, the moves and a
 | `--pitch MM` | 4 | The width of a square, and so of a slot or a wall |
 | `--thickness MM` | 3 | The thickness of the material |
 | `--max-wall MM` | none | The longest that a wall may be |
+| `--trim` | off | Don't cut slots that the rod never gets to |
 
 Millimeters may have four decimal places, so 1/8 inch is 3.175 and 3/16 is 4.7625.
 
@@ -55,6 +57,18 @@ the limit. A tight limit costs steps:
 The search never cuts a `#`, nor an unpinned square whose column and row are both even. If one of those
 has to be over the limit, you're told at once which plate needs the most, and how much. To keep any other
 limit, the search may leave a junction solid, or split a plate's slots.
+
+## Trimming
+An easy maze has many slots that are never used, which cost laser time and weaken the plates. `--trim`
+finds the same maze, and then leaves solid each square that the rod doesn't pass through at any position
+that it can reach. Dead ends stay, so it plays just as before. Both files show the trimmed plates, and one
+more line is printed, which counts the squares of the front, top and left plates:
+
+    Trimming spared 584 squares.
+
+An unused square is still cut if it's pinned as `o`, or if as a solid square it would fall out or be over
+`--max-wall`. The longest walls that you're told are those of the trimmed plates. At size 63, trimming
+takes under 0.2 s.
 
 ## Decorations
 A pins file has any number of drawings. Each is headed by its plate: `front`, `top` or `left`. It's
@@ -104,6 +118,9 @@ run** before anything is saved, and it's **proved** that nothing which breaks on
 - The count of dead ends is exact.
 - Each panel's outlines run along every edge of its material, and nowhere else.
 
+With `--trim`, the plates and their walls are checked again after trimming, and the outlines that are
+checked are the trimmed ones. The rules about the route and the dead ends are proved to carry over.
+
 If a check fails, the program panics and saves nothing. That the checks do pass is only tested.
 
 ### From your file to the saved files
@@ -127,6 +144,11 @@ These are **proved**, with no further check:
 - The length that a plate is found to need is exact, the plate that's chosen needs the most, and a limit is
   found too short just when it's less than that. Reporting it, before any trouble with the folder, is only
   tested.
+- With `--trim`, the maze that's saved has the start, goal, route and dead ends of the one that was found,
+  and the rod can make just the same journeys from the start. Nothing more is cut. An unused, unpinned
+  square stays cut only if no plate that cuts the used and pinned squares could join it to the frame,
+  within any limit on walls. The count of spared squares that's printed is exact.
+- Without `--trim`, the maze that's saved is the one that was found.
 - A rod of the length that it works out passes through both of its panels, wherever the slots let it go,
   as long as it's square to them. Printing that length is only tested.
 
@@ -146,11 +168,13 @@ ones to review.
   cube and its rods.
 - That the files mean to a reader what the proofs take them to. test/cut_and_play.py cuts the six panels
   from the SVG, assembles them by their letters and the steps above, reads the start and the goal from
-  each, measures the walls, and plays the solution.
+  each, measures the walls, and plays the solution. It also compares trimmed cubes with untrimmed ones.
 - That the search finds a maze where there is one. It can miss one if the pins let the rod move in only
   a few of thousands of places, and then more tries or another seed may help.
 - That the search can keep every limit that isn't refused, always finds a maze within one if there are no
   pins, and leaves a maze alone that already keeps it. test/made_in_time.py times it.
+- That `--trim` changes neither the search nor how a run fails, that its line is printed last and only with
+  the option, and that both files are unchanged if it spares nothing. test/made_in_time.py times it.
 - That the search finds a good maze, and that its shortcuts don't change its answer. Only a few of its
   bit tricks are proved. It's compared with src/plain_search.stet, which floods the whole maze on every
   try. test/same_as_plain.stet does that at sizes 13 to 63, for 200,000 down to 12,000 tries, and
@@ -175,5 +199,6 @@ No cube has been cut from real material yet, and nothing checks how strong a wal
 | forest, lines | The gauge for larger cubes, which floods only what a change disturbs |
 | plain_* | The search with no shortcuts, which only tests run |
 | rules, plate_check, walls, solver, maze | The rules, and the proved check of the search's answer |
+| trim | The slots that needn't be cut, and why the maze plays the same without them |
 | panel, outline_check, sheet, solution, main | The outlines and their check, the files and the command |
 | pin_rules, panel_rules, sheet_rules, solution_rules | What the files mean, for the claims |

@@ -74,14 +74,6 @@ pub proof fn keeps_routes(cube: Cube, trimmed: Cube, start: Position) {
   } by {
     prove rules.is_route(cube, start, route[i], route[..i + 1])
   }
-
-  prove every at: Position {
-    every next: Position {
-      if rules.is_reachable(cube, start, at) and rules.is_one_step(at, next) {
-        rules.is_possible(cube, next) == rules.is_possible(trimmed, next)
-      }
-    }
-  }
 }
 
 // Returns the squares of each plate that the rod gets to. The rod has to fit at the start.

@@ -208,10 +208,6 @@ proof fn no_step_helps(
     no_step_helps(size, slots, enough, column, row - 1, steps - 1)
     no_step_helps(size, slots, enough, column, row + 1, steps - 1)
   }
-
-  prove if rules.is_near_frame(size, slots, column, row, steps) {
-    rules.is_near_frame(size, slots, column, row, enough + 1)
-  }
 }
 
 // Returns the solid squares that are on the frame, or beside one of these.

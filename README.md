@@ -106,6 +106,10 @@ between two junctions, beside a `#`.
    but some of those have no way to the start or the goal.
 
 ## What's proved, and what's tested
+All that's said here about the rods takes them to stay square to the panels. Nothing checks where loose
+ones could go by twisting. "Your pins file" is the last one that you name, since an earlier `--pins` is
+ignored.
+
 ### The maze and its outlines
 The search isn't proved, and nor is tracing the outlines. Instead, these rules are **checked on every
 run** before anything is saved, and it's **proved** that nothing which breaks one can pass the checks:
@@ -141,16 +145,17 @@ These are **proved**, with no further check:
   there and as they're printed.
 - With `--max-wall`, the three lengths that are printed and saved are those of that maze's longest walls,
   exactly. Stet's library turns them into digits.
-- The length that a plate is found to need is exact, the plate that's chosen needs the most, and a limit is
-  found too short just when it's less than that. Reporting it, before any trouble with the folder, is only
-  tested.
-- With `--trim`, the maze that's saved has the start, goal, route and dead ends of the one that was found,
-  and the rod can make just the same journeys from the start. Nothing more is cut. An unused, unpinned
-  square stays cut only if no plate that cuts the used and pinned squares could join it to the frame,
-  within any limit on walls. The count of spared squares that's printed is exact.
-- Without `--trim`, the maze that's saved is the one that was found.
-- A rod of the length that it works out passes through both of its panels, wherever the slots let it go,
-  as long as it's square to them. Printing that length is only tested.
+- A limit on walls is judged too short just when some plate needs more. The plate that needs the most,
+  and how much, are worked out exactly. That you're then told so, before any trouble with the folder, is
+  only tested.
+- Without `--trim`, the maze that's saved is the one that passed the checks above.
+- With `--trim`, it plays just like that one. It has the same start, goal, route and dead ends, and the
+  rod can make the same journeys from the start.
+- Trimming cuts nothing new, and the count of spared squares that's printed is exact. An unused square
+  stays cut only if it's pinned as `o`, or if it would fall out or be over `--max-wall` even with every
+  other unused, unpinned square solid.
+- A rod of the length that it works out passes through both of its panels, wherever the slots let it go.
+  Printing that length is only tested.
 
 The proofs begin with the options and the text that Stet's libraries read, and end at `add_file` in
 src/main.stet, whose one line hands a file's name and text to the library. They go by what
@@ -170,14 +175,16 @@ ones to review.
   from the SVG, assembles them by their letters and the steps above, reads the start and the goal from
   each, measures the walls, and plays the solution. It also compares trimmed cubes with untrimmed ones.
 - That the search finds a maze where there is one. It can miss one if the pins let the rod move in only
-  a few of thousands of places, and then more tries or another seed may help.
+  a few of thousands of places, and then more tries or another seed may help. Without `--max-wall`, it
+  also misses one that needs an unpinned slot to end between two junctions, however long it tries.
 - That the search can keep every limit that isn't refused, always finds a maze within one if there are no
   pins, and leaves a maze alone that already keeps it. test/made_in_time.py times it.
 - That `--trim` changes neither the search nor how a run fails, that its line is printed last and only with
   the option, and that both files are unchanged if it spares nothing. test/made_in_time.py times it.
-- That the search finds a good maze, and that its shortcuts don't change its answer. Only a few of its
-  bit tricks are proved. It's compared with src/plain_search.stet, which floods the whole maze on every
-  try. test/same_as_plain.stet does that at sizes 13 to 63, for 200,000 down to 12,000 tries, and
+- That the search finds a good maze, that its best is the one that's checked and saved, and that its
+  shortcuts don't change its answer. Only a few of its bit tricks are proved. It's compared with
+  src/plain_search.stet, which floods the whole maze on every try.
+  test/same_as_plain.stet does that at sizes 13 to 63, for 200,000 down to 12,000 tries, and
   slow/full_length.sh, which you run by hand, for a million. Within a limit on the walls, they're
   compared up to size 35, for 20,000 down to 3,000 tries. test/same_mazes.py has digests of earlier
   versions' files.

@@ -190,3 +190,9 @@ test "byte order marks before any lines change neither the pins, nor a mistake a
     expect outcome(marked_text) == outcome(plain_text)
   }
 }
+
+test "a drawing that's shaped with spaces is refused at the first row that differs" {
+  slash = "front\n    #o#\n   #o#\n  #o#\n #o#\n#o#\n"
+  expect Pins.parse(11, slash) fails :on_line(3, _)
+  expect Pins.parse(9, "top\n o\n o\nleft\n #o#\n #o#\n\t#o#\n") fails :on_line(7, _)
+}

@@ -55,6 +55,10 @@ fn read_pins(options: Options) -> Pins {
     every io.read_text(_) returned text { pin_rules.hides_no_line(pin_rules.lines_of(text)) }
   }
 
+  claim if succeeds {
+    every io.read_text(_) returned text { pin_rules.keeps_places(pin_rules.lines_of(text)) }
+  }
+
   claim if succeeds { result.size == options.size }
   claim if succeeds and options.pins is some(named) {
     any io.read_text(path) returned text {

@@ -41,6 +41,37 @@ pub spec fn rows_below(lines: [[u8]], heading: Int) -> [[u8]] {
   rest[..rest.find_where(line => not is_row(line)) else rest.size]
 }
 
+// Returns where each of the written lines is in the file.
+pub spec fn written_indexes(lines: [[u8]]) -> [Int] {
+  claim result.size == written_lines(lines).size
+  claim every k, index in result {
+    0 <= index < lines.size and without_comment(lines[index]) == written_lines(lines)[k]
+  }
+
+  last = lines.last() else return []
+  earlier = written_indexes(lines[..lines.size - 1])
+  if without_comment(last).size > 0 { earlier + [lines.size - 1] } else { earlier }
+}
+
+pub spec fn indent_of(line: [u8]) -> [u8] {
+  line[..line.find_where(byte => not byte.is_space()) else line.size]
+}
+
+// The rules below go by the written lines alone. This is true if leaving out the rest moves no
+// square of a drawing, relative to its first. Tabs have no set width, so two rows only begin in the
+// same column if they have the very same indent.
+pub spec fn keeps_places(lines: [[u8]]) -> Bool {
+  opaque
+
+  (written, indexes) = (written_lines(lines), written_indexes(lines))
+  every heading in 0..written.size {
+    is_row(written[heading]) or every down in 0..rows_below(written, heading).size {
+      (first, other) = (indexes[heading + 1], indexes[heading + 1 + down])
+      indent_of(lines[other]) == indent_of(lines[first])
+    }
+  }
+}
+
 // A drawing's plate, and its top left square.
 pub spec data Place { face: Int, left: Int, top: Int }
 

@@ -65,6 +65,7 @@ spec fn texts(lines: [Line]) -> [[u8]] { lines.map(line => line.text.bytes) }
 pub fn Pins.parse(size: GridSize, text: Str) -> Pins {
   spec written = pin_rules.written_lines(pin_rules.lines_of(text))
   claim if succeeds { pin_rules.hides_no_line(pin_rules.lines_of(text)) }
+  claim if succeeds { pin_rules.keeps_places(pin_rules.lines_of(text)) }
   claim if succeeds {
     result.size == size and pin_rules.is_all_legible(size, written)
   }

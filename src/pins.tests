@@ -196,3 +196,32 @@ test "a drawing that's shaped with spaces is refused at the first row that diffe
   expect Pins.parse(11, slash) fails :on_line(3, _)
   expect Pins.parse(9, "top\n o\n o\nleft\n #o#\n #o#\n\t#o#\n") fails :on_line(7, _)
 }
+
+table Indent | text: Str | columns: Int {
+  flush      | ""        | 0
+  space      | " "       | 1
+  spaces     | "  "      | 2
+  tab        | "\t"      | 8
+  space_tab  | " \t"     | 8
+  tab_space  | "\t "     | 9
+}
+
+data TypedRow { indent: Indent, is_marked: Bool, has_comment: Bool }
+
+type TypedRows = List<TypedRow> where 1 <= it.size <= 4
+
+// Returns where each square is from the first one.
+fn shape(squares: [Square]) -> List<(Int, Int)> {
+  squares.map(square => (square.column - squares[0].column, square.row - squares[0].row))
+}
+
+test "a drawing that's accepted has the shape that an editor shows" (rows: TypedRows) {
+  var text = "front\n", shown = List<Square>()
+  for TypedRow { indent, is_marked, has_comment } in rows {
+    shown.push(Square { column: indent.columns, row: text.count("\n") })
+    if is_marked { text.add("\u{feff}") }
+    text.add(if has_comment { "{indent.text}#. // A row.\n" } else { "{indent.text}#.\n" })
+    pins = Pins.parse(15, text) catch _ { return }
+    expect shape(pins.on(:front).solid.list()) == shape(shown)
+  }
+}

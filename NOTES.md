@@ -7,7 +7,8 @@ None.
 1. Every plate stays in one piece, so nothing falls out when I cut it.
 2. All three plates let the rod make each step of the solution, and it ends at the goal.
 3. The stated length is the solution's, and there's no shorter way to the goal.
-4. My pinned decorations come out exactly as I drew them.
+4. My pinned decorations come out exactly as I drew them. If my pins file is accepted, each drawing's
+   squares keep the places that they have in the file, relative to one another.
 5. The outlines that I cut are those of the maze that the solution solves.
 6. A folder that has no parent to go in is refused without any search, and leaves nothing on my disk.
 7. The cuts are at exactly the pitch and the thickness that I typed.
@@ -63,6 +64,8 @@ None.
   where they agree, and the rows of one have to be equally wide.
 - A pins file is UTF-8, and its lines end with LF or CR LF. It's refused if there's another kind of
   line break within a line's text, even in a comment.
+- A row's indent is the spaces, tabs, form feeds and CRs before it, after any byte order mark. The first
+  row whose indent isn't that of its drawing's first is the one that's named. Spaces after a row are ignored.
 - A byte order mark is ignored if it's the first character of any line. Anywhere else in a heading or
   a row it's refused, even just after an indent or another mark. Within a comment it's accepted.
 - An existing file or folder is never replaced.

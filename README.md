@@ -84,6 +84,10 @@ centered, unless the heading gives the column and row of its top left square, co
 
 `o` is cut, `#` is solid, and `.` is left to the search. A drawing is refused if it cuts the plate's
 outermost squares, or rings any material with cuts. Touching at a corner doesn't count as a join.
+
+Draw free squares as periods, and not as spaces. Every row of a drawing needs the same indent as its first,
+character for character, so a tab isn't a space. A heading may have any indent.
+
 You can join pins files, even ones that begin with a byte order mark, if each ends with a line break.
 
 Slots run along the odd columns and rows. If a drawing cuts a square that's off those lines, or leaves

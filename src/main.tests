@@ -32,6 +32,7 @@ fn with_tool(scene: fn()) {
       ("ring", "top\nooo\no#o\nooo"),
       ("wall", "top\n###\n###\n###"),
       ("typo", "\nfrnt\no"),
+      ("slash", "front\n    #o#\n   #o#\n  #o#\n #o#\n#o#\n"),
     ],
     scene,
   )
@@ -134,6 +135,17 @@ test "a refusal says why, and saves nothing" with scenarios {
     )
     expect_refusal("5 --pins wall", 1, "found no way for the rod to move, so pin fewer squares")
   })
+}
+
+test "a drawing that's shaped with spaces is refused, with the advice to use periods"
+    with scenarios {
+  with_tool(
+    () => expect_refusal(
+      "11 --pins slash",
+      2,
+      "--pins: line 3: this row isn't indented like the first one of its drawing, so draw free squares as periods",
+    )
+  )
 }
 
 // A search of these pins would end with 1, so 3 shows that the folder was looked at first.

@@ -38,6 +38,7 @@ pub table Mistake | message: LogLine {
   unknown_symbol  | "draw a solid square as #, a cut one as o and a free one as a period"
   no_drawing      | "this heading has no drawing below it"
   ragged          | "this row isn't as wide as the first one of its drawing"
+  uneven_indent   | "this row isn't indented like the first one of its drawing, so draw free squares as periods"
   off_plate       | "this drawing doesn't fit on the plate"
   cuts_frame      | "the plate's outermost squares are its frame, and can't be cut"
   conflict        | "an earlier drawing pins one of these squares the other way"
@@ -54,13 +55,36 @@ pub PinError is Shown {
   }
 }
 
-type Line { number: Int, text: Str }
+type Line { number: Int, indent: Str, text: Str }
 
 fn Line.error(self, mistake: Mistake) -> PinError { :on_line(@number, mistake) }
 
 fn Line.is_row(self) -> Bool { @text.get(0) is some('#' | 'o' | '.') }
 
 spec fn texts(lines: [Line]) -> [[u8]] { lines.map(line => line.text.bytes) }
+
+// True if the lines have the numbers and the indents that they have in the file.
+spec fn are_placed_as_in(lines: [Line], whole_lines: [[u8]]) -> Bool {
+  indexes = pin_rules.written_indexes(whole_lines)
+  lines.size == indexes.size and every k, line in lines {
+    line.number == indexes[k] + 1 and line.indent == pin_rules.indent_of(whole_lines[indexes[k]])
+  }
+}
+
+spec fn is_aligned(row: Line, first: Line) -> Bool { row.indent == first.indent }
+
+// True of the drawings that are headed before line `end`.
+spec fn are_drawings_aligned(lines: [Line], end: Int) -> Bool {
+  require end <= lines.size
+
+  written = texts(lines)
+  every heading in 0..end {
+    pin_rules.is_row(written[heading])
+      or every down in 0..pin_rules.rows_below(written, heading).size {
+        is_aligned(lines[heading + 1 + down], lines[heading + 1])
+      }
+  }
+}
 
 pub fn Pins.parse(size: GridSize, text: Str) -> Pins {
   spec written = pin_rules.written_lines(pin_rules.lines_of(text))
@@ -101,10 +125,12 @@ const odd_line_breaks: [Str; 6] = ["\r", "\u{b}", "\u{c}", "\u{85}", "\u{2028}",
 fn written_lines(whole_lines: [Str]) -> List<Line> {
   claim succeeds == pin_rules.hides_no_line(whole_lines)
   claim if succeeds { texts(result) == pin_rules.written_lines(whole_lines) }
+  claim if succeeds { are_placed_as_in(result, whole_lines) }
 
   var lines = List<Line>()
   for index, whole_line in whole_lines {
     invariant texts(lines) == pin_rules.written_lines(whole_lines[..index])
+    invariant are_placed_as_in(lines, whole_lines[..index])
 
     if odd_line_breaks.any(odd => whole_line.trim().contains(odd)) {
       fail PinError.on_line(index + 1, :odd_line_break)
@@ -112,7 +138,8 @@ fn written_lines(whole_lines: [Str]) -> List<Line> {
 
     text = whole_line.cut_text("//").0.trim()
     prove text == pin_rules.without_comment(whole_line)
-    if not text.is_empty() { lines.push(Line { number: index + 1, text }) }
+    indent = whole_line[..whole_line.size - whole_line.trim_start().size]
+    if not text.is_empty() { lines.push(Line { number: index + 1, indent, text }) }
   }
 
   lines
@@ -126,13 +153,17 @@ fn stamp_all(size: GridSize, lines: [Line]) -> [Decoration; 3] {
 
   claim if succeeds { pin_rules.is_all_legible(size, written) }
   claim if succeeds { pin_rules.is_as_drawn(size, written, written.size, result) }
+  claim if succeeds { are_drawings_aligned(lines, lines.size) }
 
   var decorations = [Decoration {}; 3]
   for index, line in lines {
     invariant pin_rules.is_as_drawn(size, written, index, decorations)
+    invariant are_drawings_aligned(lines, index)
 
     if not line.is_row() {
-      stamp(size, edit decorations, line, rows_below(lines, index))
+      rows = rows_below(lines, index)
+      check_alignment(rows)
+      stamp(size, edit decorations, line, rows)
     } else if index == 0 {
       fail line.error(:bad_heading)
     }
@@ -147,6 +178,15 @@ fn rows_below(lines: [Line], heading: Size) -> [Line] {
 
   rest = lines[heading + 1..]
   rest[..rest.find_where(line => not line.is_row()) else rest.size]
+}
+
+// A drawing is stamped as a block, so its rows have to form one in the file.
+fn check_alignment(rows: [Line]) {
+  claim succeeds == every row in rows { is_aligned(row, rows[0]) }
+
+  for row in rows {
+    if row.indent != rows[0].indent { fail row.error(:uneven_indent) }
+  }
 }
 
 // Returns the face that a heading names, and the drawing's top left square if it gives one.

@@ -119,6 +119,8 @@ data Sketch {
   width: Side,
   height: Side,
   symbols: [Symbol; 9],
+  heading_indent: Indent,
+  row_indent: Indent,
 }
 
 type Sketches = List<Sketch> where it.size <= 4
@@ -128,10 +130,12 @@ test "several drawings are refused only for a conflict, a cut frame or an island
   sketches: Sketches,
 ) {
   var text = "", expected = [Decoration {}; 3]
-  for Sketch { face, corner, width, height, symbols } in sketches {
+  for Sketch { face, corner, width, height, symbols, heading_indent, row_indent } in sketches {
     (left, top) = corner else (Offset((7 - width) / 2), Offset((7 - height) / 2))
+    text.add(heading_indent.text)
     text.add(if corner is none { "{face.name}\n" } else { "{face.name} {left} {top}\n" })
     for down in 0..height {
+      text.add(row_indent.text)
       for across in 0..width {
         (symbol, square) =
           (symbols[3 * down + across], Square { column: left + across, row: top + down })
@@ -193,8 +197,17 @@ test "byte order marks before any lines change neither the pins, nor a mistake a
 
 test "a drawing that's shaped with spaces is refused at the first row that differs" {
   slash = "front\n    #o#\n   #o#\n  #o#\n #o#\n#o#\n"
-  expect Pins.parse(11, slash) fails :on_line(3, _)
-  expect Pins.parse(9, "top\n o\n o\nleft\n #o#\n #o#\n\t#o#\n") fails :on_line(7, _)
+  expect Pins.parse(11, slash) fails :on_line(3, :uneven_indent)
+  expect Pins.parse(9, "top\n o\n o\nleft\n #o#\n #o#\n\t#o#\n") fails :on_line(7, :uneven_indent)
+}
+
+test "a byte order mark isn't part of an indent, and spaces after a row are ignored" {
+  expect Pins.parse(5, "\ttop\n  o# \r\n\u{feff}  oo\t\n") == Pins.parse(5, "top\no#\noo")
+}
+
+test "an indent is named before the width or the place that it seems to give a drawing" {
+  expect Pins.parse(7, "top\n o\nooo\n o") fails :on_line(3, :uneven_indent)
+  expect Pins.parse(5, "top 0 1\n o\no") fails :on_line(3, :uneven_indent)
 }
 
 table Indent | text: Str | columns: Int {

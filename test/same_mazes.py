@@ -44,9 +44,12 @@ DIGESTS = {
     "7 --pitch 2.55 --thickness 0.07": "3086b3bef7dff785",
     "9 --pitch 0.01 --thickness 1000": "f6559a52fafe7d24",
     "5 --pitch 999.99 --thickness 3.1000": "078dd2e8b81f8a10",
+    # This is from the last version that ignored a row's indent.
+    "11 --pins slash.txt": "7df4af44097fe132",
 }
 
 Path("heart.txt").write_text(HEART)
+Path("slash.txt").write_text("front\n....#o#\n...#o#.\n..#o#..\n.#o#...\n#o#....\n")
 for number, (arguments, digest) in enumerate(DIGESTS.items()):
     folder = Path(f"maze-{number}")
     subprocess.run([os.environ["PROGRAM"], *arguments.split(), "-o", folder], check=True)

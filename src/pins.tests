@@ -238,3 +238,11 @@ test "a drawing that's accepted has the shape that an editor shows" (rows: Typed
     expect shape(pins.on(:front).solid.list()) == shape(shown)
   }
 }
+
+test "a gap between rows is refused at the row after it" {
+  expect Pins.parse(11, "front\n#ooo#\n     \n#ooo#\n") fails :on_line(4, _)
+}
+
+test "a heading that's run into a comment line doesn't put its drawing on another plate" {
+  expect Pins.parse(9, "front\n###\n// The end" + "top\n#o#\n") fails :on_line(4, _)
+}

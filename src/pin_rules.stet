@@ -67,7 +67,7 @@ pub spec fn keeps_places(lines: [[u8]]) -> Bool {
   every heading in 0..written.size {
     is_row(written[heading]) or every down in 0..rows_below(written, heading).size {
       (first, other) = (indexes[heading + 1], indexes[heading + 1 + down])
-      indent_of(lines[other]) == indent_of(lines[first])
+      other - first == down and indent_of(lines[other]) == indent_of(lines[first])
     }
   }
 }

@@ -219,7 +219,18 @@ table Indent | text: Str | columns: Int {
   tab_space  | "\t "     | 9
 }
 
-data TypedRow { indent: Indent, is_marked: Bool, has_comment: Bool }
+// What may come before a line, and draws nothing.
+table Filler | text: Str {
+  nothing    | ""
+  empty      | "\n"
+  spaces     | "  \r\n"
+  page_break | "\u{c}\n"
+  mark       | "\u{feff}\n"
+  comment    | "// top\n"
+  several    | "\n\t// o\n\n"
+}
+
+data TypedRow { filler: Filler, indent: Indent, is_marked: Bool, has_comment: Bool }
 
 type TypedRows = List<TypedRow> where 1 <= it.size <= 4
 
@@ -230,7 +241,8 @@ fn shape(squares: [Square]) -> List<(Int, Int)> {
 
 test "a drawing that's accepted has the shape that an editor shows" (rows: TypedRows) {
   var text = "front\n", shown = List<Square>()
-  for TypedRow { indent, is_marked, has_comment } in rows {
+  for TypedRow { filler, indent, is_marked, has_comment } in rows {
+    text.add(filler.text)
     shown.push(Square { column: indent.columns, row: text.count("\n") })
     if is_marked { text.add("\u{feff}") }
     text.add(if has_comment { "{indent.text}#. // A row.\n" } else { "{indent.text}#.\n" })

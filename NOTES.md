@@ -64,8 +64,10 @@ None.
   where they agree, and the rows of one have to be equally wide.
 - A pins file is UTF-8, and its lines end with LF or CR LF. It's refused if there's another kind of
   line break within a line's text, even in a comment.
-- A row's indent is the spaces, tabs, form feeds and CRs before it, after any byte order mark. The first
-  row whose indent isn't that of its drawing's first is the one that's named. Spaces after a row are ignored.
+- A row's indent is the spaces, tabs, form feeds and CRs before it, after any byte order mark. A line that
+  has only those is a gap if it's between two rows. Spaces after a row are ignored.
+- The refusal names a drawing's first row that follows a gap or has another indent. Of several mistakes in
+  a file, any may be named.
 - A byte order mark is ignored if it's the first character of any line. Anywhere else in a heading or
   a row it's refused, even just after an indent or another mark. Within a comment it's accepted.
 - An existing file or folder is never replaced.

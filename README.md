@@ -86,9 +86,14 @@ centered, unless the heading gives the column and row of its top left square, co
 outermost squares, or rings any material with cuts. Touching at a corner doesn't count as a join.
 
 Draw free squares as periods, and not as spaces. Every row of a drawing needs the same indent as its first,
-character for character, so a tab isn't a space. A heading may have any indent.
+character for character, so a tab isn't a space. A heading may have any indent. A drawing's rows also have
+to be on consecutive lines. A line that's empty, or has only spaces or a comment, is refused between two
+rows, and is fine anywhere else. A row may end with a comment.
 
 You can join pins files, even ones that begin with a byte order mark, if each ends with a line break.
+Without one, the next file's heading can run into a comment. If that comment has its own line, you're told
+of a gap. **A heading that's run into a row's own comment can't be recognized,** as in `### // The endtop`,
+and the rows below it are read as more of the same drawing.
 
 Slots run along the odd columns and rows. If a drawing cuts a square that's off those lines, or leaves
 a slot ending between two junctions, give it a solid border. Without one, the search floods the whole

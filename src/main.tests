@@ -8,6 +8,11 @@ const whole_cube = "front\nooo\no#o\no#o\ntop\nooo\n##o\n##o\nleft\no##\no##\noo
 // The same pins, from several Windows files.
 const joined_cube = "\u{feff}front\r\nooo\r\no#o\r\no#o\r\n\u{feff}top\r\nooo\r\n\u{feff}##o\r\n##o\r\n\u{feff}\r\n\u{feff}// The last plate.\r\nleft\r\no##\r\no##\r\nooo\r\n"
 
+// The same again, with indents, empty lines and comments wherever they're allowed.
+const spaced_cube = "// Three plates.\r\n\r\n front\r\n\r\n// Its rows.\r\n"
+  + "    ooo  \r\n\u{feff}    o#o // A post.\r\n    o#o\r\n   \r\n// Next.\r\n"
+  + "\ttop\r\nooo\r\n##o\r\n##o\r\nleft\r\n\to##\r\n\to##\r\n\tooo\r\n\r\n// The end"
+
 // The one free square is a gate on the top, which the wall beside it needs if the limit is tight.
 const gate_cube = "front\no#ooo\no#o##\nooooo\no#o##\no#ooo\n"
   + "top\no#o.o\no###o\nooooo\no#o##\no#ooo\n"
@@ -32,6 +37,9 @@ fn with_tool(scene: fn()) {
       ("ring", "top\nooo\no#o\nooo"),
       ("wall", "top\n###\n###\n###"),
       ("typo", "\nfrnt\no"),
+      ("equals", "front\n#ooo#\n     \n#ooo#\n"),
+      ("run-in", "front\n###\n// The endtop\n#o#\n"),
+      ("spaced", spaced_cube),
       ("slash", "front\n    #o#\n   #o#\n  #o#\n #o#\n#o#\n"),
     ],
     scene,
@@ -146,6 +154,24 @@ test "a drawing that's shaped with spaces is refused, with the advice to use per
       "--pins: line 3: this row isn't indented like the first one of its drawing, so draw free squares as periods",
     )
   )
+}
+
+test "a gap between rows is refused, with the advice to add a heading or close it" with scenarios {
+  with_tool(
+    () => expect_refusal(
+      each("11 --pins equals", "9 --pins run-in"),
+      2,
+      "--pins: line 4: there's a gap above this row, so give it a heading or take the gap out",
+    )
+  )
+}
+
+test "indents, empty lines and comments around a drawing change nothing" with scenarios {
+  with_tool(() => {
+    expect run_command("5 -o cube --pins spaced --tries 800")
+      == run_command("5 -o same --pins whole --tries 800")
+    expect saved("cube/panels.svg") == saved("same/panels.svg")
+  })
 }
 
 // A search of these pins would end with 1, so 3 shows that the folder was looked at first.

@@ -39,6 +39,7 @@ pub table Mistake | message: LogLine {
   no_drawing      | "this heading has no drawing below it"
   ragged          | "this row isn't as wide as the first one of its drawing"
   uneven_indent   | "this row isn't indented like the first one of its drawing, so draw free squares as periods"
+  gap             | "there's a gap above this row, so give it a heading or take the gap out"
   off_plate       | "this drawing doesn't fit on the plate"
   cuts_frame      | "the plate's outermost squares are its frame, and can't be cut"
   conflict        | "an earlier drawing pins one of these squares the other way"
@@ -71,7 +72,9 @@ spec fn are_placed_as_in(lines: [Line], whole_lines: [[u8]]) -> Bool {
   }
 }
 
-spec fn is_aligned(row: Line, first: Line) -> Bool { row.indent == first.indent }
+spec fn is_aligned(row: Line, first: Line, down: Int) -> Bool {
+  row.number == first.number + down and row.indent == first.indent
+}
 
 // True of the drawings that are headed before line `end`.
 spec fn are_drawings_aligned(lines: [Line], end: Int) -> Bool {
@@ -81,7 +84,7 @@ spec fn are_drawings_aligned(lines: [Line], end: Int) -> Bool {
   every heading in 0..end {
     pin_rules.is_row(written[heading])
       or every down in 0..pin_rules.rows_below(written, heading).size {
-        is_aligned(lines[heading + 1 + down], lines[heading + 1])
+        is_aligned(lines[heading + 1 + down], lines[heading + 1], down)
       }
   }
 }
@@ -182,9 +185,10 @@ fn rows_below(lines: [Line], heading: Size) -> [Line] {
 
 // A drawing is stamped as a block, so its rows have to form one in the file.
 fn check_alignment(rows: [Line]) {
-  claim succeeds == every row in rows { is_aligned(row, rows[0]) }
+  claim succeeds == every down, row in rows { is_aligned(row, rows[0], down) }
 
-  for row in rows {
+  for down, row in rows {
+    if row.number != rows[0].number + down { fail row.error(:gap) }
     if row.indent != rows[0].indent { fail row.error(:uneven_indent) }
   }
 }

@@ -121,6 +121,7 @@ data Sketch {
   symbols: [Symbol; 9],
   heading_indent: Indent,
   row_indent: Indent,
+  filler: Filler,
 }
 
 type Sketches = List<Sketch> where it.size <= 4
@@ -130,10 +131,12 @@ test "several drawings are refused only for a conflict, a cut frame or an island
   sketches: Sketches,
 ) {
   var text = "", expected = [Decoration {}; 3]
-  for Sketch { face, corner, width, height, symbols, heading_indent, row_indent } in sketches {
+  for sketch in sketches {
+    Sketch { face, corner, width, height, symbols, heading_indent, row_indent, filler } = sketch
     (left, top) = corner else (Offset((7 - width) / 2), Offset((7 - height) / 2))
-    text.add(heading_indent.text)
+    text.add(filler.text + heading_indent.text)
     text.add(if corner is none { "{face.name}\n" } else { "{face.name} {left} {top}\n" })
+    text.add(filler.text)
     for down in 0..height {
       text.add(row_indent.text)
       for across in 0..width {
@@ -144,8 +147,10 @@ test "several drawings are refused only for a conflict, a cut frame or an island
         if symbol is :solid { expected[Int(face)].solid.add(square) }
       }
 
-      text.add(" // A row.\n\n")
+      text.add(" // A row.\n")
     }
+
+    text.add(filler.text)
   }
 
   can_be_made = expected.all(decoration => {
@@ -252,9 +257,18 @@ test "a drawing that's accepted has the shape that an editor shows" (rows: Typed
 }
 
 test "a gap between rows is refused at the row after it" {
-  expect Pins.parse(11, "front\n#ooo#\n     \n#ooo#\n") fails :on_line(4, _)
+  expect Pins.parse(11, "front\n#ooo#\n     \n#ooo#\n") fails :on_line(4, :gap)
 }
 
 test "a heading that's run into a comment line doesn't put its drawing on another plate" {
-  expect Pins.parse(9, "front\n###\n// The end" + "top\n#o#\n") fails :on_line(4, _)
+  expect Pins.parse(9, "front\n###\n// The end" + "top\n#o#\n") fails :on_line(4, :gap)
+}
+
+test "a gap is named before what's wrong with the two drawings as one" {
+  expect Pins.parse(5, "top\n#\n#\n#\n// The endleft\n#\n#\n#") fails :on_line(6, :gap)
+  expect Pins.parse(5, "top\no\n\n ##") fails :on_line(4, :gap)
+}
+
+test "rows with no heading are still told that they need one" {
+  expect Pins.parse(5, each("o\n\no", "o\n o")) fails :on_line(1, :bad_heading)
 }

@@ -39,6 +39,8 @@ fn with_tool(scene: fn()) {
       ("typo", "\nfrnt\no"),
       ("equals", "front\n#ooo#\n     \n#ooo#\n"),
       ("run-in", "front\n###\n// The endtop\n#o#\n"),
+      ("a", "front\n#\n"),
+      ("b", "top\n#\n"),
       ("spaced", spaced_cube),
       ("slash", "front\n    #o#\n   #o#\n  #o#\n #o#\n#o#\n"),
     ],
@@ -172,6 +174,10 @@ test "indents, empty lines and comments around a drawing change nothing" with sc
       == run_command("5 -o same --pins whole --tries 800")
     expect saved("cube/panels.svg") == saved("same/panels.svg")
   })
+}
+
+test "a second pins file doesn't drop the first" with scenarios {
+  with_tool(() => expect_refusal("7 --pins a --pins b", 2, "--pins was given twice (see --help)"))
 }
 
 // A search of these pins would end with 1, so 3 shows that the folder was looked at first.

@@ -13,12 +13,13 @@ None.
 6. A folder that has no parent to go in is refused without any search, and leaves nothing on my disk.
 7. The cuts are at exactly the pitch and the thickness that I typed.
 8. Without `--max-wall` or `--trim`, every run gives the same output and files as before that option was
-   added, byte for byte.
+   added, byte for byte. The exceptions are the help, and refusing an uneven indent, a gap or a repeated option.
 9. No wall that I cut is longer than my limit, and the three lengths that I'm told are exact.
 10. Keeping the limit never alters a decoration, and never lets a piece fall out.
 11. A trimmed maze plays just as the untrimmed one does. It has the same start, goal, moves and dead ends,
     and the rod can reach the same positions.
 12. The count of spared squares is exact.
+13. No value that I give on the command line is dropped without a word.
 
 ## Other rules that a user would notice
 - The size counts the squares along one side of a plate, frame included.

@@ -23,6 +23,9 @@ gets **panels.svg**, the cutting outlines, and **solution.txt**, the moves and a
 | `--max-wall MM` | none | The longest that a wall may be |
 | `--trim` | off | Don't cut slots that the rod never gets to |
 
+An option that takes a value is refused if it's given twice, even with the same value or by its other
+spelling. To use two pins files, join them. `--trim` may be repeated.
+
 Millimeters may have four decimal places, so 1/8 inch is 3.175 and 3/16 is 4.7625.
 
 With the defaults, on four cores with AVX-512:
@@ -116,8 +119,7 @@ between two junctions, beside a `#`.
 
 ## What's proved, and what's tested
 All that's said here about the rods takes them to stay square to the panels. Nothing checks where loose
-ones could go by twisting. "Your pins file" is the last one that you name, since an earlier `--pins` is
-ignored.
+ones could go by twisting.
 
 ### The maze and its outlines
 The search isn't proved, and nor is tracing the outlines. Instead, these rules are **checked on every
@@ -173,6 +175,7 @@ ones to review.
 
 ### Only tested
 - That a good pins file is accepted, and the message for a bad one.
+- That an option which takes a value is refused if it's given twice.
 - That a pitch, a thickness or a limit is read just as you typed it, and refused if it needs a fifth place.
 - That each file's text reaches the disk whole, that a failure leaves both files or neither, and that
   nothing is replaced.

@@ -200,7 +200,7 @@ fn main() -> u8 {
     }
   }
 
-  options = cli.read<Options>("mazecut") catch e { return cli.report(e) }
+  options = cli.read<Options>("mazecut", reject_repeats: true) catch e { return cli.report(e) }
   pins = read_pins(options) catch e { return io.report(bad_input, "mazecut: --pins: {e}") }
   dimensions = Dimensions {
     pitch: options.pitch else default_pitch,

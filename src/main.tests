@@ -180,6 +180,48 @@ test "a second pins file doesn't drop the first" with scenarios {
   with_tool(() => expect_refusal("7 --pins a --pins b", 2, "--pins was given twice (see --help)"))
 }
 
+// The options come from the help, so that this covers any that's added later.
+test "an option that takes a value can't be given twice, by any of its spellings" with scenarios {
+  with_tool(() => {
+    var tried = List<Text>()
+    for line in run_command("--help").stdout.lines() {
+      usage = line.trim().cut_text("  ").0.replace(",", "")
+      spellings = usage.words().filter(word => word.starts_with("-"))
+      if not usage.starts_with("-") or spellings.size == usage.words().count() { continue }
+
+      name = spellings[spellings.size - 1]
+      out = if name == "--out" { "" } else { " -o cube" }
+      for first in spellings {
+        for second in spellings {
+          for again in ["{second} 8", "{second} 9", "--trim {name}=9"] {
+            expect run_command("5 {first} 8 {again}{out}") == CommandResult {
+              exit_code: 2,
+              stderr: "mazecut: {name} was given twice (see --help)\n",
+            }
+          }
+        }
+      }
+
+      tried.push(name)
+    }
+
+    expect Set.of(tried).has_all(Set.of([
+      "--out", "--pins", "--tries", "--seed", "--pitch", "--thickness", "--max-wall",
+    ]))
+    for folder in ["cube", "8", "9"] { expect read_file("{folder}/panels.svg") is none }
+  })
+}
+
+test "--trim may be repeated" with scenarios {
+  with_tool(() => {
+    expect run_command("5 --trim -o cube --pins spaced --trim --tries 800") == CommandResult {
+      stdout: "The shortest route takes 8 steps, and the maze has 0 dead ends.\n"
+        + "The cube is 26 mm wide. Its rods have to be under 4 mm thick and over 38 mm long.\n"
+        + "Trimming spared 0 squares.\n",
+    }
+  })
+}
+
 // A search of these pins would end with 1, so 3 shows that the folder was looked at first.
 test "a folder with no parent is refused before the search" with scenarios {
   with_tool(() => {

@@ -125,6 +125,13 @@ test "the help gives the default pitch and thickness" with scenarios {
   })
 }
 
+test "the help doesn't promise another maze for every seed" with scenarios {
+  with_tool(() => {
+    expect run_command("--help").stdout
+      .contains("  --seed N          another seed usually gives another maze (1 by default)\n")
+  })
+}
+
 test "a refusal says why, and saves nothing" with scenarios {
   with_tool(() => {
     for size in [3, 6, 65] {

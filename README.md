@@ -16,7 +16,7 @@ gets **panels.svg**, the cutting outlines, and **solution.txt**, the moves and a
 | Option | Default | Meaning |
 |-|-|-|
 | `--pins FILE` | none | Decorations to keep |
-| `--seed N` | 1 | Another seed gives another maze |
+| `--seed N` | 1 | Another seed usually gives another maze. Small cubes and tight limits can repeat |
 | `--tries N` | 1000000 | How many slot changes to test. Fewer tend to give an easier maze |
 | `--pitch MM` | 4 | The width of a square, and so of a slot or a wall |
 | `--thickness MM` | 3 | The thickness of the material |

@@ -24,7 +24,7 @@ data Options {
   out: cli.File,            // a new folder, for panels.svg and solution.txt
   pins: cli.File?,          // decorations to keep as they're drawn
   tries: Size = 1_000_000,  // how many slot changes to test
-  seed: Int = 1,            // another seed gives another maze
+  seed: Int = 1,            // another seed usually gives another maze
   pitch: Length?,           // the width of a square (4.00 by default)
   thickness: Length?,       // the thickness of the material (3.00 by default)
   max_wall: Length?,        // the longest that a wall may be (no limit by default)

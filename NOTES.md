@@ -41,8 +41,9 @@ None.
 - If the search finds no way for the rod to move within a limit, the message also suggests a longer
   one. With no pins that never happens, even with no tries.
 - With the default pitch, seed and tries, size 15 within 32 mm takes at least 240 steps, size 21 with
-  the heart within 64 mm at least 250, and size 31 within 80 mm at least 1,500. That last is made in
-  under 5 seconds, and size 63 within 160 mm in under a minute.
+  the heart within 64 mm at least 250, and size 31 within 80 mm at least 1,500.
+- With those defaults and no pins, on four cores of an AMD EPYC with AVX-512, size 31 within 80 mm is made
+  in under 5 seconds, and size 63 within 160 mm in under a minute. A search with pins has no promised time.
 - With a limit, the three plates' longest walls are the third line that's printed, and the second line
   of solution.txt.
 - `--trim` finds the same maze as without it, and then leaves solid each square of a slot that the rod
@@ -52,7 +53,9 @@ None.
 - With both options, the three longest walls are those of the trimmed plates.
 - The count of spared squares is over the front, top and left plates. It's the last line that's printed,
   and isn't saved. If it's 0, both files are the same as without `--trim`.
-- A run that fails without `--trim` fails in the same way with it. Trimming adds under a second at size 63.
+- A run that fails without `--trim` fails in the same way with it.
+- At size 63 on that same machine, trimming adds under a second, both with no pins and with all three
+  plates pinned wide open.
 - A step is one square, so the way from one junction to the next takes at least two.
 - A dead end is a position that the rod can reach and can leave in only one direction, other than
   the start and the goal.

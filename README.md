@@ -28,13 +28,15 @@ spelling. To use two pins files, join them. `--trim` may be repeated.
 
 Millimeters may have four decimal places, so 1/8 inch is 3.175 and 3/16 is 4.7625.
 
-With the defaults, on four cores with AVX-512:
+Every time on this page was measured on four cores of an AMD EPYC with AVX-512, with the default options
+unless it says otherwise. Fewer cores, or a slower processor, take longer. These are with no pins, and
+[a large drawing can take a minute or more](#drawings-that-are-slow):
 
 | Size | Time | Steps | Dead ends |
 |-|-|-|-|
 | 15 | 0.06 s | 276 | 136 |
-| 31 | 0.4 s | 2,694 | 1,349 |
-| 63 | 2 s | 16,810 | 10,975 |
+| 31 | 0.2 s | 2,694 | 1,349 |
+| 63 | 1.5 s | 16,810 | 10,975 |
 
 It exits with 1 if it finds no way for the rod to move, 2 for bad options or pins or a limit that can't be
 kept, and 3 if it can't save. The new folder's parent has to exist. If it doesn't, or isn't a folder,
@@ -49,13 +51,13 @@ then printed, and is the second line of solution.txt.
 wide and carry many branches or a whole decoration, so try a piece of your material first.
 
 If the maze that you'd get anyway keeps the limit, you get that one. Otherwise it searches again, within
-the limit. A tight limit costs steps:
+the limit. A tight limit costs steps. These are with no pins, and the time is the longest in its row:
 
 | Size | No limit | A loose limit | A tight one | The least allowed | Time |
 |-|-|-|-|-|-|
-| 15 | 276 | 274 at 48 mm | 276 at 32 mm | 120 at 24 mm | 0.3 s |
-| 31 | 2,694 | 2,552 at 120 mm | 2,428 at 80 mm | 948 at 56 mm | 1 s |
-| 63 | 16,810 | 13,700 at 320 mm | 4,016 at 160 mm | 2,318 at 120 mm | 5 s |
+| 15 | 276 | 274 at 48 mm | 276 at 32 mm | 120 at 24 mm | 0.2 s |
+| 31 | 2,694 | 2,552 at 120 mm | 2,428 at 80 mm | 948 at 56 mm | 0.8 s |
+| 63 | 16,810 | 13,700 at 320 mm | 4,016 at 160 mm | 2,318 at 120 mm | 4 s |
 
 The search never cuts a `#`, nor an unpinned square whose column and row are both even. If one of those
 has to be over the limit, you're told at once which plate needs the most, and how much. To keep any other
@@ -71,7 +73,7 @@ more line is printed, which counts the squares of the front, top and left plates
 
 An unused square is still cut if it's pinned as `o`, or if as a solid square it would fall out or be over
 `--max-wall`. The longest walls that you're told are those of the trimmed plates. At size 63, trimming
-takes under 0.2 s.
+takes under 0.2 s, both with no pins and with all three plates pinned wide open.
 
 ## Decorations
 A pins file has any number of drawings. Each is headed by its plate: `front`, `top` or `left`. It's
@@ -98,11 +100,26 @@ Without one, the next file's heading can run into a comment. If that comment has
 of a gap. **A heading that's run into a row's own comment can't be recognized,** as in `### // The endtop`,
 and the rows below it are read as more of the same drawing.
 
+### Drawings that are slow
 Slots run along the odd columns and rows. If a drawing cuts a square that's off those lines, or leaves
 a slot ending between two junctions, give it a solid border. Without one, the search floods the whole
-maze on every try, which takes 1.3 s at size 15, 10 s at size 31 and 80 s at size 63. A search within
-`--max-wall` can take as long again. It's also that slow if the limit is so tight that a slot has to end
-between two junctions, beside a `#`.
+maze on every try, and even one such square takes 0.9 s at size 15, 7 s at size 31 and 45 s at size 63.
+A search within `--max-wall` can take as long again. It's also that slow if the limit is so tight that a
+slot has to end between two junctions, beside a `#`.
+
+**A large drawing is slow even with a solid border. Fewer tries shorten the wait,** though they tend to
+give an easier maze. These times are for size 63, with one square window in the middle of the front plate:
+
+| The window's width | Solid border | Time | With `--max-wall 160` | With `--tries 100000` |
+|-|-|-|-|-|
+| 15 squares | yes | 1.6 s | 3 s | 0.2 s |
+| 31 | yes | 9 s | 16 s | 0.8 s |
+| 41 | yes | 21 s | 35 s | 1.9 s |
+| 59 | yes | 60 s | 106 s | 6 s |
+| 31 | no | 52 s | 102 s | 5 s |
+
+They aren't upper limits. On another machine, the first three took 3, 17 and 34 s, the third took 62 s
+with `--max-wall 160`, and the last took 90 s.
 
 ## Making the cube
 1. Engrave the blue lines and cut the red ones. They're at true size, so set any kerf offset in your
@@ -190,7 +207,7 @@ ones to review.
   a few of thousands of places, and then more tries or another seed may help. Without `--max-wall`, it
   also misses one that needs an unpinned slot to end between two junctions, however long it tries.
 - That the search can keep every limit that isn't refused, always finds a maze within one if there are no
-  pins, and leaves a maze alone that already keeps it. test/made_in_time.py times it.
+  pins, and leaves a maze alone that already keeps it. test/made_in_time.py times it, with no pins.
 - That `--trim` changes neither the search nor how a run fails, that its line is printed last and only with
   the option, and that both files are unchanged if it spares nothing. test/made_in_time.py times it.
 - That the search finds a good maze, that its best is the one that's checked and saved, and that its

@@ -160,6 +160,8 @@ These are **proved**, with no further check:
 - If a pins file is accepted, each of its drawings was read, and the pins are just what they draw.
   Those pin no square both ways, leave the frame uncut, and let nothing fall out. No comment in the
   file runs on past a line break, of any kind.
+- If it's accepted, each drawing's squares keep the places that they have in the file, relative to one
+  another: its rows are on consecutive lines, with the same indent.
 - Nothing is searched for or written until the new folder's parent has been opened.
 - The maze that's saved has the size that you asked for, and both files are about that one maze.
 - Apart from `--help`, it exits with 0 only after a save of both files to your folder has succeeded.

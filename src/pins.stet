@@ -166,6 +166,12 @@ fn stamp_all(size: GridSize, lines: [Line]) -> [Decoration; 3] {
     if not line.is_row() {
       rows = rows_below(lines, index)
       check_alignment(rows)
+
+      // Without this step, the proof needs a long search.
+      prove every down in 0..rows.size {
+        is_aligned(lines[index + 1 + down], lines[index + 1], down)
+      }
+
       stamp(size, edit decorations, line, rows)
     } else if index == 0 {
       fail line.error(:bad_heading)

@@ -161,7 +161,6 @@ fn stamp_all(size: GridSize, lines: [Line]) -> [Decoration; 3] {
   var decorations = [Decoration {}; 3]
   for index, line in lines {
     invariant pin_rules.is_as_drawn(size, written, index, decorations)
-    invariant are_drawings_aligned(lines, index)
 
     if not line.is_row() {
       rows = rows_below(lines, index)

@@ -1,5 +1,5 @@
 import server/scenarios {
-  CommandResult, check_all_or_nothing, check_concurrent, read_file, run_command,
+  CommandResult, check_all_or_nothing, check_concurrent, read_file, run_command, write_file,
 }
 
 // These pins fix every square, so the longest route is known: it has 8 steps, and no side turns.
@@ -95,6 +95,20 @@ test "sixteenths of an inch are exact" with scenarios {
   })
 }
 
+test "a plate may be drawn in parts, and cut at the largest pitch and the least thickness"
+    with scenarios {
+  with_tool(() => {
+    front = "front 1 1\nooo\no#o\nfront 1 2\no#o\no#o\n"
+    top = "top\noo\n##\ntop 3 1\no\no\no\ntop 0 3\n###\n"
+    write_file("parts", front + top + "left\no##\no##\nooo\n")
+    expect run_command("5 -o cube --pins parts --tries 800 --pitch 1000.00000 --thickness 0.0001")
+      == CommandResult {
+        stdout: "The shortest route takes 8 steps, and the maze has 0 dead ends.\n"
+          + "The cube is 5000.0002 mm wide. Its rods have to be under 1000 mm thick and over 8000.0002 mm long.\n",
+      }
+  })
+}
+
 test "a size that needs a fifth place, or is out of range, is refused" with scenarios {
   with_tool(() => {
     for option in ["--pitch", "--thickness", "--max-wall"] {
@@ -151,6 +165,24 @@ test "a refusal says why, and saves nothing" with scenarios {
       "--pins: column 2, row 2 of the top plate would fall out, so give it a bridge",
     )
     expect_refusal("5 --pins wall", 1, "found no way for the rod to move, so pin fewer squares")
+  })
+}
+
+test "a free square that's ringed by cuts is refused" with scenarios {
+  with_tool(() => {
+    write_file("free-ring", "left\nooo\no.o\nooo\n")
+    expect_refusal(
+      "7 --pins free-ring",
+      2,
+      "--pins: column 3, row 3 of the left plate would fall out, so give it a bridge",
+    )
+  })
+}
+
+test "drawings that disagree are refused at the later one's row" with scenarios {
+  with_tool(() => {
+    write_file("clash", "top\n#o#\n\ntop 3 2\n.\n#\n")
+    expect_refusal("7 --pins clash", 2, "--pins: line 6: {pins.Mistake.conflict.message}")
   })
 }
 
@@ -244,6 +276,14 @@ test "a folder with no parent is refused before the search" with scenarios {
   })
 }
 
+test "so is a folder that already exists" with scenarios {
+  with_tool(() => {
+    write_file("cube/notes", "An earlier design.\n")
+    expect_refusal("5 --pins wall", 3, "cube already exists")
+    expect saved("cube/notes") == "An earlier design.\n"
+  })
+}
+
 test "bad options or pins are reported before a missing parent" with scenarios {
   with_tool(() => {
     expect run_command("5 --pitch 0 -o no/such").exit_code == 2
@@ -312,6 +352,28 @@ test "a limit that can't be kept is refused after bad pins, and before a bad fol
         exit_code: 2,
         stderr: "mazecut: --max-wall: the front plate needs at least 24 mm\n",
       }
+    }
+  })
+}
+
+test "if the top and the left need as much, the top is named" with scenarios {
+  with_tool(() => {
+    write_file("tie", "left\n#\ntop\n#\n")
+    expect_refusal(
+      "15 --pins tie --max-wall 27.9999",
+      2,
+      "--max-wall: the top plate needs at least 28 mm",
+    )
+  })
+}
+
+test "a search within a limit finds a slot that has to end between two junctions" with scenarios {
+  with_tool(() => {
+    write_file("tight", "front\n###\n###\n##.\ntop\n##.\n##.\n###\nleft\n###\n###\n..#\n")
+    expect run_command("5 -o cube --pins tight --tries 800 --max-wall 1000") == CommandResult {
+      stdout: "The shortest route takes 1 step, and the maze has 0 dead ends.\n"
+        + "The cube is 26 mm wide. Its rods have to be under 4 mm thick and over 38 mm long.\n"
+        + "The longest walls are 8 mm on the front plate, 8 mm on the top and 8 mm on the left.\n",
     }
   })
 }

@@ -62,8 +62,7 @@ fn read_pins(options: Options) -> Pins {
   claim if succeeds { result.size == options.size }
   claim if succeeds and options.pins is some(named) {
     any io.read_text(path) returned text {
-      path == named.path()
-        and pin_rules.is_reading_of(result, pin_rules.written_lines(pin_rules.lines_of(text)))
+      path == named.path() and pin_rules.is_reading_of(result, text)
     }
   }
 
@@ -148,11 +147,7 @@ fn main() -> u8 {
         and dimensions.thickness == (options.thickness else default_thickness)
         and if options.pins is some(file) {
           any io.read_text(path) returned text {
-            path == file.path()
-              and pin_rules.keeps_drawings(
-                saved.cube,
-                pin_rules.written_lines(pin_rules.lines_of(text)),
-              )
+            path == file.path() and pin_rules.keeps_drawings(saved.cube, text)
           }
         }
     }
@@ -238,14 +233,7 @@ fn main() -> u8 {
 
   whole = Maze(pins, best, limit) catch flaw { panic("the search proposed a bad maze: {flaw}") }
   maze = if options.trim { whole.trimmed() } else { copy whole }
-  prove every text: Text {
-    if pin_rules.is_reading_of(pins, pin_rules.written_lines(pin_rules.lines_of(text))) {
-      pin_rules.keeps_drawings(maze.cube, pin_rules.written_lines(pin_rules.lines_of(text)))
-    }
-  } by {
-    pin_rules.maze_keeps_drawings(maze, pin_rules.written_lines(pin_rules.lines_of(text)))
-  }
-
+  proof pin_rules.maze_keeps_drawings(maze)
   save(folder, maze, dimensions) catch e {
     return io.report(not_saved, "mazecut: couldn't save {options.out}: {e}")
   }

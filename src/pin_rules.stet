@@ -154,16 +154,19 @@ pub spec fn is_as_drawn(size: Int, lines: [[u8]], end: Int, decorations: [Decora
   }
 }
 
-pub spec fn is_reading_of(pins: Pins, lines: [[u8]]) -> Bool {
+// True if the pins are just what this pins file draws.
+pub spec fn is_reading_of(pins: Pins, file: [u8]) -> Bool {
   opaque
 
+  lines = written_lines(lines_of(file))
   is_all_legible(pins.size, lines) and is_as_drawn(pins.size, lines, lines.size, pins.decorations)
 }
 
-// True if the cube is cut wherever a drawing has an o, and solid wherever one has a #.
-pub spec fn keeps_drawings(cube: Cube, lines: [[u8]]) -> Bool {
+// True if the cube is cut wherever this pins file draws an o, and solid wherever it draws a #.
+pub spec fn keeps_drawings(cube: Cube, file: [u8]) -> Bool {
   opaque
 
+  lines = written_lines(lines_of(file))
   is_all_legible(cube.size, lines) and every face in 0..3 {
     every row in 0..cube.size {
       every column in 0..cube.size {
@@ -181,6 +184,8 @@ pub spec fn keeps_drawings(cube: Cube, lines: [[u8]]) -> Bool {
   }
 }
 
-pub proof fn maze_keeps_drawings(maze: Maze, lines: [[u8]]) {
-  claim if is_reading_of(maze.pins, lines) { keeps_drawings(maze.cube, lines) }
+pub proof fn maze_keeps_drawings(maze: Maze) {
+  claim every file: Text {
+    if is_reading_of(maze.pins, file) { keeps_drawings(maze.cube, file) }
+  }
 }

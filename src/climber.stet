@@ -7,7 +7,7 @@ import random { Rng }
 import ./cube { Cube, Position }
 import ./gauge { Gauge }
 import ./grid { Squares }
-import ./layout { Layout, Router }
+import ./layout { Layout, Proposal, Router }
 import ./region { Flood, Region }
 import ./score { Bar }
 import ./slots { Change, Lattice }
@@ -55,59 +55,57 @@ pub fn Climber.new<G: Gauge>(layout: Layout, take gauge: G, take rng: Rng) -> Cl
 pub inline fn Climber.try_change<G: Gauge>(edit self, lattices: [Lattice], temperature: F64) {
   draw = @draw()
   if draw.roll <= 8 or @region is none { return @try_unusual(lattices, draw, temperature) }
-  gates = draw.change else return @try_unusual(lattices, draw, temperature)
+  proposal = draw.proposal else return @try_unusual(lattices, draw, temperature)
+  change = proposal.change()
 
   // This is `try_unusual` cut down to the usual case, in which the cube can wait for the verdict.
   bar = Bar(@score, temperature, @rng.float())
-  @gauge.change(draw.face, gates.opened, gates.closed)
+  @gauge.change(draw.face, change.opened, change.closed)
   verdict = @judge(bar)
   if verdict is not :refused {
-    @flip(draw.face, gates)
+    change.apply(edit @cube.plates[draw.face])
     if verdict is :kept or @try_flood(lattices, @start, bar) {
-      return @routers[draw.face].make(gates)
+      return @routers[draw.face].make(proposal)
     }
 
-    @flip(draw.face, gates)
+    change.undo(edit @cube.plates[draw.face])
   }
 
-  @gauge.undo(draw.face, gates.opened, gates.closed)
+  @gauge.undo(draw.face, change.opened, change.closed)
 }
 
 // The roll chooses the start: 0 for anywhere, up to 8 for the goal, and otherwise the same one.
-data Draw { face: Int, change: Change?, roll: Int }
+data Draw { face: Int, proposal: Proposal?, roll: Int }
 
 inline fn Climber.draw<G>(edit self) -> Draw {
   face = @rng.below(3)
-  change = @routers[face].random_change(@cube.plates[face], edit @rng)
-  Draw { face, change, roll: @rng.below(256) }
-}
-
-inline fn Climber.flip<G>(edit self, face: Int, gates: Change) {
-  @cube.plates[face].flip(gates.opened)
-  @cube.plates[face].flip(gates.closed)
+  proposal = @routers[face].propose(@cube.plates[face], edit @rng)
+  Draw { face, proposal, roll: @rng.below(256) }
 }
 
 fn Climber.try_unusual<G: Gauge>(edit self, lattices: [Lattice], draw: Draw, temperature: F64) {
-  Draw { face, change, roll } = draw
+  Draw { face, proposal, roll } = draw
   if roll is 1..=8 and @goal is none { @goal = @gauge.goal(@cube, @start, edit @flood) }
-  if change is some(gates) {
-    @flip(face, gates)
-    if @region is not none { @gauge.change(face, gates.opened, gates.closed) }
+  if proposal?.change() is some(change) {
+    change.apply(edit @cube.plates[face])
+    if @region is not none { @gauge.change(face, change.opened, change.closed) }
   }
 
-  is_unchanged =
-    roll > 8 and @region is none and not (change is some(gates) and @is_in_reach(face, gates))
+  is_unchanged = roll > 8
+    and @region is none
+    and not (proposal?.change() is some(change) and @is_in_reach(face, change))
   if is_unchanged { _ = @rng.float() }  // The same score meets any bar, but one is still drawn.
   is_kept = is_unchanged or @try_rolled_start(lattices, roll, temperature)
-  gates = change else return
-  if is_kept { return @routers[face].make(gates) }
-  @flip(face, gates)
-  if @region is not none { @gauge.undo(face, gates.opened, gates.closed) }
+  tried = proposal else return
+  if is_kept { return @routers[face].make(tried) }
+  change = tried.change()
+  change.undo(edit @cube.plates[face])
+  if @region is not none { @gauge.undo(face, change.opened, change.closed) }
 }
 
-fn Climber.is_in_reach<G>(self, face: Int, gates: Change) -> Bool {
+fn Climber.is_in_reach<G>(self, face: Int, change: Change) -> Bool {
   shadow = @shadows[face]
-  shadow.has(gates.closed) or gates.opened.neighbors().any(square => shadow.has(square))
+  shadow.has(change.closed) or change.opened.neighbors().any(square => shadow.has(square))
 }
 
 // This and the other tries return whether they kept the maze.

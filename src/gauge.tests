@@ -4,6 +4,7 @@ import ./forest { Forest }
 import ./plain
 import ./plain_space { Space }
 import ./samples { Percent, SmallSize, gated_cube, slotted_cube }
+import ./slots { Change }
 
 fn has_loop(cube: Cube, start: Position) -> Bool {
   reached = plain.distances(cube, start).keys()
@@ -98,8 +99,7 @@ fn expect_true_changes<G: Gauge>(take gauge: G) {
       rng.choice(gates.filter(gate => not cube.plates[face].has(gate))) else panic("4 are closed")
     closed = rng.choice(gates.filter(gate => cube.plates[face].has(gate))) else panic("8 are open")
     var changed = cube
-    changed.plates[face].flip(opened)
-    changed.plates[face].flip(closed)
+    Change { opened, closed }.apply(edit changed.plates[face])
     gauge.change(face, opened, closed)
     if expect_measure(edit gauge, changed, random_cell(7, u32(turn / 20))) {
       (cube, kept) = (changed, kept + 1)

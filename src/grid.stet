@@ -49,8 +49,6 @@ pub fn Squares.add(edit self, square: Square) {
 
 pub fn Squares.remove(edit self, square: Square) { @rows[square.row] &= ~(u64(1) << square.column) }
 
-pub fn Squares.flip(edit self, square: Square) { @rows[square.row] ^= u64(1) << square.column }
-
 pub fn Squares.is_empty(self) -> Bool { @rows.all(bits => bits == 0) }
 
 pub fn Squares.has_all(self, others: Squares) -> Bool {

@@ -4,7 +4,7 @@ import ./cube { Cube, Face, Position }
 import ./grid { Squares }
 import ./limited_slots { Gates, Style }
 import ./pins { Pins }
-import ./slots { Change, Lattice, Loops }
+import ./slots { Change, Lattice, LoopChange, Loops }
 import ./space { Space }
 
 // The rod fits at `start`. The lists are in the order of the faces.
@@ -13,16 +13,26 @@ pub data Layout { cube: Cube, start: Position, lattices: List<Lattice>, routers:
 // Chooses the changes to one plate.
 pub type Router = unlimited(Loops) | limited(Gates)
 
-pub inline fn Router.random_change(self, slots: Squares, edit rng: Rng) -> Change? {
+// A change, with whatever its router will need if the plate keeps it.
+pub type Proposal = unlimited(LoopChange) | limited(Change)
+
+pub inline fn Proposal.change(self) -> Change {
   match self {
-    :unlimited(loops) => loops.random_change(edit rng)
-    :limited(gates) => gates.random_change(slots, edit rng)
+    :unlimited(chosen) => chosen.change
+    :limited(change) => change
   }
 }
 
-// The change has to have been chosen since the last one was made.
-pub inline fn Router.make(edit self, change: Change) {
-  if edit self is :unlimited(loops) { loops.make(change) }
+pub inline fn Router.propose(self, slots: Squares, edit rng: Rng) -> Proposal? {
+  match self {
+    :unlimited(loops) => :unlimited(try loops.random_change(edit rng))
+    :limited(gates) => :limited(try gates.random_change(slots, edit rng))
+  }
+}
+
+// The proposal has to be this router's latest. Within a limit, there's nothing to bring up to date.
+pub inline fn Router.make(edit self, proposal: Proposal) {
+  if edit self is :unlimited(loops) and proposal is :unlimited(chosen) { loops.make(chosen) }
 }
 
 // Starts from random slots. While the rod fits nowhere in them, it spends tries on random changes,
@@ -40,10 +50,9 @@ pub fn Layout.unlimited(pins: Pins, edit tries: Int, edit rng: Rng) -> Layout? {
   while found is none and tries > 0 {
     tries -= 1
     face = rng.below(3)
-    gates = loops[face].random_change(edit rng) else continue
-    cube.plates[face].flip(gates.opened)
-    cube.plates[face].flip(gates.closed)
-    loops[face].make(gates)
+    chosen = loops[face].random_change(edit rng) else continue
+    chosen.change.apply(edit cube.plates[face])
+    loops[face].make(chosen)
     found = space.random_position(cube, edit rng)
   }
 

@@ -80,7 +80,7 @@ pub simd fn Gates.random_change(self, slots: Squares, edit rng: Rng) -> Change? 
 
   changed.remove(closed)
   if islands.find_beyond(@size, changed, @most_steps).is_empty() {
-    Change(opened, closed)
+    Change { opened, closed }
   } else {
     none
   }

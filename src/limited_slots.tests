@@ -11,8 +11,7 @@ fn expect_within(size: GridSize, decoration: Decoration, most_steps: Size, slots
 
 fn reroute(edit slots: Squares, gates: Gates, edit rng: Rng) {
   change = gates.random_change(slots, edit rng) else return
-  slots.flip(change.opened)
-  slots.flip(change.closed)
+  change.apply(edit slots)
 }
 
 test "any limit that isn't refused is kept, and no change breaks it" (

@@ -98,6 +98,19 @@ pub fn Lattice.random_slots(self, edit rng: Rng) -> (Squares, Loops) {
   (slots, loops)
 }
 
+// What the search tries on a plate: one gate opens, and another closes.
+pub data Change { opened: Square, closed: Square }
+
+pub inline fn Change.apply(self, edit slots: Squares) {
+  slots.add(@opened)
+  slots.remove(@closed)
+}
+
+pub inline fn Change.undo(self, edit slots: Squares) {
+  slots.remove(@opened)
+  slots.add(@closed)
+}
+
 // Opening a closed gate makes a loop of slots around an island, so another gate of that loop has to
 // close, as a bridge. This keeps each closed gate's loop, as a bit for each of its open gates.
 //
@@ -123,18 +136,8 @@ inline fn Gate.square(self) -> Square { Square { column: @column, row: @row } }
 inline fn entry(gate: Int, loop_index: Int) -> u32 { u32(gate * 0x10000 + loop_index) }
 const no_entry = u32.max_value()
 
-// `found` is the opened gate's entry, and `bridge` is the closed one's number.
-pub type Change {
-  pub readonly opened: Square,
-  pub readonly closed: Square,
-  found: u32,
-  bridge: u16,
-}
-
-// This is for a plate that has no Loops to keep up to date.
-pub fn Change.new(opened: Square, closed: Square) -> Change {
-  Change { opened, closed, found: no_entry, bridge: 0 }
-}
+// A change that Loops chose. It remembers the opened gate's entry and the closed one's number.
+pub type LoopChange { pub readonly change: Change, opened: u32, bridge: u16 }
 
 // Makes a loop around each piece that's loose while every gate is open.
 fn Loops.around_pieces(size: GridSize, slots: Squares, gates: [Square]) -> Loops {
@@ -168,7 +171,7 @@ fn Loops.around_pieces(size: GridSize, slots: Squares, gates: [Square]) -> Loops
 
 // Chooses evenly among the closed gates, and then among the bridges for that one. Returns none if
 // there's no gate to open, or none to close.
-pub inline fn Loops.random_change(self, edit rng: Rng) -> Change? {
+pub inline fn Loops.random_change(self, edit rng: Rng) -> LoopChange? {
   if @count == 0 { return none }
   found = @closed[1 + rng.below(@count)]
   (gate, loop_index) = (found >> 16, found & 0xffff)
@@ -187,17 +190,13 @@ pub inline fn Loops.random_change(self, edit rng: Rng) -> Change? {
   }
 
   bridge = 64 * words_before + grid.nth_bit(@word(loop_index, words_before), chosen - bits_before)
-  Change {
-    opened: @gates[gate].square(),
-    closed: @gates[bridge].square(),
-    found,
-    bridge: u16(bridge),
-  }
+  change = Change { opened: @gates[gate].square(), closed: @gates[bridge].square() }
+  LoopChange { change, opened: found, bridge: u16(bridge) }
 }
 
 // The change has to have been chosen since the last one was made.
-pub inline fn Loops.make(edit self, change: Change) {
-  @close(change.found & 0xffff, change.bridge, change.found)
+pub inline fn Loops.make(edit self, chosen: LoopChange) {
+  @close(chosen.opened & 0xffff, chosen.bridge, chosen.opened)
 }
 
 // Closes one gate of a loop, in place of the one whose entry is `opened`. Every other loop through

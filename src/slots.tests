@@ -2,16 +2,10 @@ import ./plain
 import ./plain_slots
 import ./samples { Percent, SmallSize, drawn, random_pins }
 
-fn changed(take slots: Squares, change: Change) -> Squares {
-  slots.add(change.opened)
-  slots.remove(change.closed)
-  slots
-}
-
 fn reroute(edit slots: Squares, edit loops: Loops, edit rng: Rng) {
-  change = loops.random_change(edit rng) else return
-  slots = changed(slots, change)
-  loops.make(change)
+  chosen = loops.random_change(edit rng) else return
+  chosen.change.apply(edit slots)
+  loops.make(chosen)
 }
 
 test "a blank plate starts with all of its cells joined" (size: SmallSize, seed: u32) {
@@ -29,9 +23,11 @@ test "a change moves the bridge to any other gate of the loop" {
   }
 
   for _ in 0..50 {
-    after = changed(slots, loops.random_change(edit rng) else panic("there's a loop"))
-    expect after.list().size == 7
-    bridges.extend(lattice.gates.filter(gate => not after.has(gate)))
+    change = loops.random_change(edit rng)?.change else panic("there's a loop")
+    change.apply(edit slots)
+    expect slots.list().size == 7
+    bridges.extend(lattice.gates.filter(gate => not slots.has(gate)))
+    change.undo(edit slots)
   }
 
   expect bridges == Set.of(drawn("..... ..o.. .o.o. ..... .....").list())

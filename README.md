@@ -230,6 +230,7 @@ No cube has been cut from real material yet, and nothing checks how strong a wal
 |-|-|
 | grid, cube, pins | Plates as bitboards, positions, and decorations |
 | search, layout, climber, score | The annealing, where it starts, and what it keeps |
+| lattice | The cells, gates and posts that slots follow, and a change to them |
 | islands, slots, limited_slots | Slot changes that leave a plate in one piece, and its walls within a limit |
 | space | Extrude, intersect and flood a whole maze of any shape |
 | region, gauge | Where a maze is regular, so that a gauge can measure it faster |

@@ -7,10 +7,10 @@ import random { Rng }
 import ./cube { Cube, Position }
 import ./gauge { Gauge }
 import ./grid { Squares }
+import ./lattice { Change, Lattice }
 import ./layout { Layout, Proposal, Router }
 import ./region { Flood, Region }
 import ./score { Bar }
-import ./slots { Change, Lattice }
 import ./space { Space }
 
 // `region` is the one that's loaded in the gauge, if that's up to date, and the start is then one

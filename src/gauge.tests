@@ -1,10 +1,10 @@
 import random
 import ./cell_maze { CellMaze }
 import ./forest { Forest }
+import ./lattice { Change }
 import ./plain
 import ./plain_space { Space }
 import ./samples { Percent, SmallSize, gated_cube, slotted_cube }
-import ./slots { Change }
 
 fn has_loop(cube: Cube, start: Position) -> Bool {
   reached = plain.distances(cube, start).keys()

@@ -2,9 +2,10 @@
 import random { Rng }
 import ./cube { Cube, Face, Position }
 import ./grid { Squares }
+import ./lattice { Change, Lattice }
 import ./limited_slots { Gates, Style }
 import ./pins { Pins }
-import ./slots { Change, Lattice, LoopChange, Loops }
+import ./slots { LoopChange, Loops }
 import ./space { Space }
 
 // The rod fits at `start`. The lists are in the order of the faces.
@@ -41,7 +42,7 @@ pub fn Layout.unlimited(pins: Pins, edit tries: Int, edit rng: Rng) -> Layout? {
   lattices = Face.all.map(face => Lattice(pins.size, pins.on(face)))
   var cube = Cube { size: pins.size, plates: [Squares {}; 3] }, loops = List<Loops>()
   for face, lattice in lattices {
-    (plate, its_loops) = lattice.random_slots(edit rng)
+    (plate, its_loops) = slots.random_slots(lattice, edit rng)
     cube.plates[face] = plate
     loops.push(its_loops)
   }

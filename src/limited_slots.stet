@@ -5,8 +5,8 @@
 import random { Rng }
 import ./grid { GridSize, Square, Squares, squares_where }
 import ./islands
+import ./lattice { Change, Lattice, cells }
 import ./pins { Decoration }
-import ./slots { Change, Lattice, cells }
 
 // A tidy plate has every cell cut that can be, and a slot ends between cells only where the limit
 // leaves no choice, so a Gauge can nearly always measure it. A ragged one may be any plate in which
@@ -59,10 +59,8 @@ fn cut_in_random_order(
 
 // Returns the lattice in which all but these gates stay as they are.
 pub fn Gates.lattice(self, slots: Squares) -> Lattice {
-  Lattice(@size, Decoration {
-    solid: squares_where(@size, square => not @squares.has(square) and not slots.has(square)),
-    cut: squares_where(@size, square => not @squares.has(square) and slots.has(square)),
-  })
+  always_cut = squares_where(@size, square => slots.has(square) and not @squares.has(square))
+  Lattice.with_gates(@size, always_cut, @squares.list())
 }
 
 // Opens a closed gate, and closes another as a bridge to whatever that puts beyond the limit. If it

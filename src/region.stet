@@ -2,7 +2,7 @@
 import ./board
 import ./cube { Cube, Face, Position }
 import ./grid { GridSize, Square, Squares }
-import ./slots { Lattice }
+import ./lattice { Lattice }
 
 // The positions whose rods are in the same regular network of each plate. Whichever gates are open,
 // the rod can't leave its region, and fits in each of its cells. A cube with no pins is one region.

@@ -3,10 +3,11 @@ import random
 import ./cube { Cube, Face, Position }
 import ./grid { GridSize, Square, Squares }
 import ./islands
+import ./lattice { Lattice }
 import ./pins { Decoration, Pins }
 import ./plain
 import ./search { Candidate }
-import ./slots { Lattice }
+import ./slots
 import ./space { Survey }
 
 pub type Percent = Int where 0 <= it <= 100
@@ -60,7 +61,7 @@ pub fn gated_cube(size: GridSize, density: Percent, seed: u32) -> Cube {
 pub fn slotted_cube(size: GridSize) -> Cube {
   var cube = Cube { size, plates: [Squares {}; 3] }, rng = random.new(1)
   lattice = Lattice(size, Decoration {})
-  for edit plate in cube.plates { plate = lattice.random_slots(edit rng).0 }
+  for edit plate in cube.plates { plate = slots.random_slots(lattice, edit rng).0 }
   cube
 }
 

@@ -1,114 +1,25 @@
-// Lays out a plate's slots around its decoration, and makes the small changes that the search
-// tries.
-//
-// Outside the decoration, slots follow a lattice. A square in an odd column and an odd row is a
-// cell, which is cut. One between two cells is a gate, which may be open or closed. The rest are
-// posts, which stay solid. So slots and walls are each one square wide.
+// Lays out a plate's slots with no limit on its walls, and makes small changes that leave it in one
+// piece.
 import random { Rng }
 import cpu/simd512
 import ./grid { GridSize, Parts, Square, Squares }
-import ./islands
-import ./pins { Decoration }
-
-// What stays the same about a plate, whichever gates are open. The gates are numbered in reading
-// order. A network is a set of slots that would be joined if every gate were open.
-pub type Lattice {
-  size: GridSize,
-  always_cut: Squares,
-  gates: List<Square>,
-  networks: Parts,
-  is_regular: List<Bool>,
-}
-
-// The decoration has to leave the plate in one piece, as those of a Pins do.
-pub fn Lattice.new(size: GridSize, decoration: Decoration) -> Lattice {
-  var always_cut = decoration.cut, gates = List<Square>()
-  for row in 1..size - 1 by 2 {
-    for column in 1..size - 1 by 2 {
-      cell = Square { column, row }
-      if decoration.has(cell) { continue }
-      always_cut.add(cell)
-      if touches(always_cut, cell) and not islands.find(size, always_cut).is_empty() {
-        always_cut.remove(cell)
-      }
-    }
-  }
-
-  for row in 1..size - 1 {
-    for column in 1 + row % 2..size - 1 by 2 {
-      gate = Square { column, row }
-      if not decoration.has(gate) and cells(gate).all(cell => always_cut.has(cell)) {
-        gates.push(gate)
-      }
-    }
-  }
-
-  var slots = copy always_cut
-  for gate in gates { slots.add(gate) }
-  networks = Parts(size, square => slots.has(square))
-  var is_regular = List.filled_by(networks.count + 1, network => network > 0)
-  for square in decoration.cut.list() {
-    odd_count = square.column % 2 + square.row % 2
-    if odd_count == 0 or (odd_count == 1 and not cells(square).all(cell => slots.has(cell))) {
-      is_regular[networks.at(square)] = false
-    }
-  }
-
-  Lattice { size, always_cut, gates, networks, is_regular }
-}
-
-// Returns the number of the square's network, if that's regular: it has only cells, and gates with
-// a cell at each end. A decoration can make one that isn't.
-pub fn Lattice.regular_network(self, square: Square) -> u16? {
-  network = @networks.at(square)
-  if @is_regular[network] { network } else { none }
-}
-
-// A cut can only free a piece if it meets another, at an edge or a corner.
-fn touches(slots: Squares, square: Square) -> Bool {
-  Square { column, row } = square
-  around = slots.rows[row - 1] | slots.rows[row + 1] | (slots.rows[row] & ~(u64(1) << column))
-  (around >> (column - 1)) & 0b111 != 0
-}
-
-pub fn cells(gate: Square) -> [Square; 2] {
-  [left, right, above, below] = gate.neighbors()
-  if gate.row % 2 == 1 { [left, right] } else { [above, below] }
-}
-
-fn posts(gate: Square) -> [Square; 2] {
-  [left, right, above, below] = gate.neighbors()
-  if gate.row % 2 == 1 { [above, below] } else { [left, right] }
-}
+import ./lattice { Change, Lattice, posts }
 
 // Opens gates in a random order, until one more would let a piece fall out. That's the same as
 // opening them all, and then going backward to close each one that joins two pieces.
-pub fn Lattice.random_slots(self, edit rng: Rng) -> (Squares, Loops) {
-  var slots = @always_cut, order = List.filled_by(@gates.size, gate => gate)
+pub fn random_slots(lattice: Lattice, edit rng: Rng) -> (Squares, Loops) {
+  var slots = lattice.always_cut, order = List.filled_by(lattice.gates.size, gate => gate)
   rng.shuffle(edit order)
-  for gate in @gates { slots.add(gate) }
-  var loops = Loops.around_pieces(@size, slots, @gates)
+  for gate in lattice.gates { slots.add(gate) }
+  var loops = Loops.around_pieces(lattice.size, slots, lattice.gates)
   var unclosed = List.filled_by(loops.count, index => index)
   for gate in reverse order {
     found = unclosed.find_where(index => loops.has(index, gate)) else continue
     loops.close(unclosed.swap_remove(found), gate, no_entry)
-    slots.remove(@gates[gate])
+    slots.remove(lattice.gates[gate])
   }
 
   (slots, loops)
-}
-
-// What the search tries on a plate: one gate opens, and another closes.
-pub data Change { opened: Square, closed: Square }
-
-pub inline fn Change.apply(self, edit slots: Squares) {
-  slots.add(@opened)
-  slots.remove(@closed)
-}
-
-pub inline fn Change.undo(self, edit slots: Squares) {
-  slots.remove(@opened)
-  slots.add(@closed)
 }
 
 // Opening a closed gate makes a loop of slots around an island, so another gate of that loop has to

@@ -1,3 +1,4 @@
+import ./pins { Decoration }
 import ./plain
 import ./plain_slots
 import ./samples { Percent, SmallSize, drawn, random_pins }
@@ -11,13 +12,13 @@ fn reroute(edit slots: Squares, edit loops: Loops, edit rng: Rng) {
 test "a blank plate starts with all of its cells joined" (size: SmallSize, seed: u32) {
   var rng = random.new(seed)
   cells = (size / 2) * (size / 2)
-  expect Lattice(size, Decoration {}).random_slots(edit rng).0.list().size == cells + (cells - 1)
+  expect random_slots(Lattice(size, Decoration {}), edit rng).0.list().size == cells + (cells - 1)
 }
 
 test "a change moves the bridge to any other gate of the loop" {
   var rng = random.new(1), bridges = Set<Square>()
   lattice = Lattice(5, Decoration {})
-  var (slots, loops) = lattice.random_slots(edit rng)
+  var (slots, loops) = random_slots(lattice, edit rng)
   while slots != drawn("##### #ooo# #o#o# #o#o# #####") {
     reroute(edit slots, edit loops, edit rng)
   }
@@ -41,7 +42,7 @@ test "no change frees a piece or alters a decoration" (
   decoration = copy random_pins(size, density, seed).on(:front)
   lattice = Lattice(size, decoration)
   var rng = random.new(seed)
-  var (slots, loops) = lattice.random_slots(edit rng)
+  var (slots, loops) = random_slots(lattice, edit rng)
   for _ in 0..12 {
     plain.expect_sound_plate(size, decoration, slots)
     reroute(edit slots, edit loops, edit rng)
@@ -51,7 +52,7 @@ test "no change frees a piece or alters a decoration" (
 fn expect_plain_changes(size: GridSize, decoration: Decoration, seed: u32) {
   model = plain_slots.Lattice(size, decoration)
   var rng = random.new(seed), model_rng = random.new(seed)
-  var (slots, loops) = Lattice(size, decoration).random_slots(edit rng)
+  var (slots, loops) = random_slots(Lattice(size, decoration), edit rng)
   expect slots == model.random_slots(edit model_rng)
   for _ in 0..60 {
     expected = model.rerouted(slots, edit model_rng) else slots

@@ -3,7 +3,7 @@ import random { Rng }
 import ./cube { Cube, Face, Position }
 import ./grid { Squares }
 import ./lattice { Change, Lattice }
-import ./limited_slots { Gates, Style }
+import ./limited_slots { LimitedRouter, Style }
 import ./pins { Pins }
 import ./slots { LoopChange, Loops }
 import ./space { Space }
@@ -12,7 +12,7 @@ import ./space { Space }
 pub data Layout { cube: Cube, start: Position, lattices: List<Lattice>, routers: List<Router> }
 
 // Chooses the changes to one plate.
-pub type Router = unlimited(Loops) | limited(Gates)
+pub type Router = unlimited(Loops) | limited(LimitedRouter)
 
 // A change, with whatever its router will need if the plate keeps it.
 pub type Proposal = unlimited(LoopChange) | limited(Change)
@@ -27,7 +27,7 @@ pub inline fn Proposal.change(self) -> Change {
 pub inline fn Router.propose(self, slots: Squares, edit rng: Rng) -> Proposal? {
   match self {
     :unlimited(loops) => :unlimited(try loops.random_change(edit rng))
-    :limited(gates) => :limited(try gates.random_change(slots, edit rng))
+    :limited(router) => :limited(try router.random_change(slots, edit rng))
   }
 }
 
@@ -78,30 +78,29 @@ pub fn Layout.limited(pins: Pins, most_steps: Size, edit tries: Int, edit rng: R
     if draft.score > (best?.score else 0.0) { best = draft }
   }
 
-  Draft { cube, start, gates, .. } = try best
+  Draft { cube, start, routers, .. } = try best
   Layout {
     cube,
     start,
-    lattices: List.filled_by(3, face => gates[face].lattice(cube.plates[face])),
-    routers: gates.map(its_gates => Router.limited(its_gates)),
+    lattices: List.filled_by(3, face => routers[face].lattice(cube.plates[face])),
+    routers: routers.map(router => Router.limited(router)),
   }
 }
 
-data Draft { cube: Cube, start: Position, score: F64, gates: List<Gates> }
+data Draft { cube: Cube, start: Position, score: F64, routers: List<LimitedRouter> }
 
 // Returns none if the rod can't move anywhere in it. That's never so of tidy blank plates, since
 // the front and the top each have an open gate between any two columns of cells.
 fn random_draft(pins: Pins, most_steps: Size, style: Style, edit rng: Rng) -> Draft? {
-  var cube = Cube { size: pins.size, plates: [Squares {}; 3] }, gates = List<Gates>()
+  var cube = Cube { size: pins.size, plates: [Squares {}; 3] }, routers = List<LimitedRouter>()
   for face, decoration in pins.decorations {
-    (plate, its_gates) =
-      limited_slots.random_slots(pins.size, decoration, most_steps, style, edit rng)
+    (plate, router) = limited_slots.random_slots(pins.size, decoration, most_steps, style, edit rng)
     cube.plates[face] = plate
-    gates.push(its_gates)
+    routers.push(router)
   }
 
   var space = Space(pins.size)
   start = try space.random_movable_position(cube, edit rng)
   survey = space.survey(start) else panic("it's one of the possible positions")
-  Draft { cube, start, score: survey.score(), gates }
+  Draft { cube, start, score: survey.score(), routers }
 }

@@ -13,8 +13,8 @@ import ./pins { Decoration }
 // nothing more could be cut.
 pub type Style = tidy | ragged
 
-// The gates that a plate's layout has left free to open and close.
-pub type Gates { size: GridSize, most_steps: Size, squares: Squares }
+// Chooses a plate's changes, among the gates that its layout has left free to open and close.
+pub type LimitedRouter { size: GridSize, most_steps: Size, gates: Squares }
 
 // The limit has to be one that the decoration can keep.
 pub fn random_slots(
@@ -23,7 +23,7 @@ pub fn random_slots(
   most_steps: Size,
   style: Style,
   edit rng: Rng,
-) -> (Squares, Gates) {
+) -> (Squares, LimitedRouter) {
   free = squares_where(size, square => {
     square.is_inside_frame(size) and not square.is_post() and not decoration.has(square)
   })
@@ -38,7 +38,7 @@ pub fn random_slots(
   })
 
   cut_in_random_order(size, most_steps, edit slots, gates.list(), gates, edit rng)
-  (slots, Gates { size, most_steps, squares: gates })
+  (slots, LimitedRouter { size, most_steps, gates })
 }
 
 // Cuts each square, unless that would put one beyond the limit that isn't free to be cut too.
@@ -58,15 +58,15 @@ fn cut_in_random_order(
 }
 
 // Returns the lattice in which all but these gates stay as they are.
-pub fn Gates.lattice(self, slots: Squares) -> Lattice {
-  always_cut = squares_where(@size, square => slots.has(square) and not @squares.has(square))
-  Lattice.with_gates(@size, always_cut, @squares.list())
+pub fn LimitedRouter.lattice(self, slots: Squares) -> Lattice {
+  always_cut = squares_where(@size, square => slots.has(square) and not @gates.has(square))
+  Lattice.with_gates(@size, always_cut, @gates.list())
 }
 
 // Opens a closed gate, and closes another as a bridge to whatever that puts beyond the limit. If it
 // puts nothing there, the gate was a spare bridge, which may go anywhere. Returns none if there's
 // no gate to open or to close, or if the new bridge isn't enough.
-pub simd fn Gates.random_change(self, slots: Squares, edit rng: Rng) -> Change? {
+pub simd fn LimitedRouter.random_change(self, slots: Squares, edit rng: Rng) -> Change? {
   opened = try @choose(edit rng, row => ~slots.rows[row])
   var changed = slots
   changed.add(opened)
@@ -95,10 +95,10 @@ inline fn bridges(slots: Squares, beyond: Squares, row: Int) -> u64 {
 }
 
 // Chooses evenly among the gates that `choices` gives for the rows inside the frame.
-inline fn Gates.choose(self, edit rng: Rng, choices: fn(Int) -> u64) -> Square? {
+inline fn LimitedRouter.choose(self, edit rng: Rng, choices: fn(Int) -> u64) -> Square? {
   var chosen = [u64(0); 64], count = 0
   for row in 1..@size - 1 {
-    chosen[row] = @squares.rows[row] & choices(row)
+    chosen[row] = @gates.rows[row] & choices(row)
     count += chosen[row].count_ones()
   }
 

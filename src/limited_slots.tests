@@ -9,8 +9,8 @@ fn expect_within(size: GridSize, decoration: Decoration, most_steps: Size, slots
   expect slots.list().all(at => decoration.cut.has(at) or at.column % 2 == 1 or at.row % 2 == 1)
 }
 
-fn reroute(edit slots: Squares, gates: Gates, edit rng: Rng) {
-  change = gates.random_change(slots, edit rng) else return
+fn reroute(edit slots: Squares, router: LimitedRouter, edit rng: Rng) {
+  change = router.random_change(slots, edit rng) else return
   change.apply(edit slots)
 }
 
@@ -24,10 +24,10 @@ test "any limit that isn't refused is kept, and no change breaks it" (
   decoration = copy random_pins(size, density, seed).on(:front)
   most_steps = plain.needed_steps(size, decoration) + slack
   var rng = random.new(seed)
-  var (slots, gates) = random_slots(size, decoration, most_steps, style, edit rng)
+  var (slots, router) = random_slots(size, decoration, most_steps, style, edit rng)
   for _ in 0..8 {
     expect_within(size, decoration, most_steps, slots)
-    reroute(edit slots, gates, edit rng)
+    reroute(edit slots, router, edit rng)
   }
 }
 
@@ -41,13 +41,13 @@ test "it lays out the slots and makes the changes that measuring every wall does
   decoration = copy random_pins(size, density, seed).on(:front)
   most_steps = plain.needed_steps(size, decoration) + slack
   var rng = random.new(seed), model_rng = random.new(seed)
-  var (slots, gates) = random_slots(size, decoration, most_steps, style, edit rng)
+  var (slots, router) = random_slots(size, decoration, most_steps, style, edit rng)
   (first, model) =
     plain_limited_slots.random_slots(size, decoration, most_steps, style is :tidy, edit model_rng)
   expect slots == first
   for _ in 0..20 {
     expected = model.rerouted(slots, edit model_rng) else slots
-    reroute(edit slots, gates, edit rng)
+    reroute(edit slots, router, edit rng)
     expect slots == expected
   }
 }
@@ -57,9 +57,9 @@ test "a bridge moves just to the gates that keep the limit" {
   (most_steps, plate_count) = each((2, 4), (4, 8))
   var rng = random.new(1), seen = Set<List<Square>>()
   decoration = pinned(7, "..... ..... ooooo ooooo ooooo")
-  var (slots, gates) = random_slots(7, decoration, most_steps, :tidy, edit rng)
+  var (slots, router) = random_slots(7, decoration, most_steps, :tidy, edit rng)
   for _ in 0..300 {
-    reroute(edit slots, gates, edit rng)
+    reroute(edit slots, router, edit rng)
     seen.add(slots.list())
   }
 

@@ -5,7 +5,7 @@ import ./grid { GridSize, Square, Squares }
 import ./pins { Decoration }
 import ./plain_walls
 
-pub type Gates { size: GridSize, most_steps: Size, squares: List<Square> }
+pub type LimitedRouter { size: GridSize, most_steps: Size, gates: List<Square> }
 
 // Cuts the cells of a tidy plate, or any free squares of another, and then what's left of the
 // gates.
@@ -15,7 +15,7 @@ pub fn random_slots(
   most_steps: Size,
   is_tidy: Bool,
   edit rng: Rng,
-) -> (Squares, Gates) {
+) -> (Squares, LimitedRouter) {
   free = grid
     .squares_where(size, square => {
       square.is_inside_frame(size) and odd_count(square) > 0 and not decoration.has(square)
@@ -35,17 +35,17 @@ pub fn random_slots(
   var order = copy gates
   rng.shuffle(edit order)
   for gate in order { cut_if_safe(size, most_steps, edit slots, gate, gates) }
-  (slots, Gates { size, most_steps, squares: gates })
+  (slots, LimitedRouter { size, most_steps, gates })
 }
 
 // Opens a closed gate, and closes one that leads to what's then beyond the limit, or any one if
 // nothing is. Returns none if there's no such pair, or the one that it chose breaks the limit.
-pub fn Gates.rerouted(self, slots: Squares, edit rng: Rng) -> Squares? {
-  opened = try rng.choice(@squares.filter(gate => not slots.has(gate)))
+pub fn LimitedRouter.rerouted(self, slots: Squares, edit rng: Rng) -> Squares? {
+  opened = try rng.choice(@gates.filter(gate => not slots.has(gate)))
   var changed = slots
   changed.add(opened)
   far = beyond(@size, changed, @most_steps)
-  bridges = @squares.filter(gate => slots.has(gate)).filter(gate => {
+  bridges = @gates.filter(gate => slots.has(gate)).filter(gate => {
     posts = gate.neighbors().filter(next => odd_count(next) == 0 and not slots.has(next))
     far.is_empty() or (posts.size == 2 and posts.count(post => far.has(post)) == 1)
   })

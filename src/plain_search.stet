@@ -4,7 +4,7 @@ import random { Rng }
 import ./cube { Cube, Direction, Position }
 import ./grid { GridSize, Squares }
 import ./pins { Pins }
-import ./plain_limited_slots { Gates }
+import ./plain_limited_slots { LimitedRouter }
 import ./plain_slots { Lattice }
 import ./plain_space { Space }
 import ./search { Candidate }
@@ -66,7 +66,7 @@ fn climb(pins: Pins, most_steps: Size?, take tries: Int, take rng: Rng) -> Candi
   best
 }
 
-type Router = unlimited(Lattice) | limited(Gates)
+type Router = unlimited(Lattice) | limited(LimitedRouter)
 data Layout { cube: Cube, somewhere: Position, routers: List<Router> }
 
 fn loaded(cube: Cube) -> Space {
@@ -118,10 +118,10 @@ fn limited_layout(pins: Pins, most_steps: Size, edit tries: Int, edit rng: Rng) 
 fn draft(pins: Pins, most_steps: Size, is_tidy: Bool, edit rng: Rng) -> Layout? {
   var cube = Cube { size: pins.size, plates: [Squares {}; 3] }, routers = List<Router>()
   for face, decoration in pins.decorations {
-    (slots, gates) =
+    (slots, router) =
       plain_limited_slots.random_slots(pins.size, decoration, most_steps, is_tidy, edit rng)
     cube.plates[face] = slots
-    routers.push(:limited(gates))
+    routers.push(:limited(router))
   }
 
   movable =
@@ -133,7 +133,7 @@ fn changed(take cube: Cube, routers: [Router], edit rng: Rng) -> Cube {
   face = rng.below(routers.size)
   rerouted = match routers[face] {
     :unlimited(lattice) => lattice.rerouted(cube.plates[face], edit rng)
-    :limited(gates) => gates.rerouted(cube.plates[face], edit rng)
+    :limited(router) => router.rerouted(cube.plates[face], edit rng)
   }
 
   if rerouted is some(slots) { cube.plates[face] = slots }

@@ -31,7 +31,7 @@ pub fn random_slots(lattice: Lattice, edit rng: Rng) -> (Squares, Loops) {
 // `closed` has an entry for each closed gate, in reading order, after a 0. Both are padded to whole
 // vectors.
 pub type Loops {
-  gates: List<Gate>,
+  gates: List<PackedSquare>,
   count: u16,
   stride: u16,
   word_count: u8,
@@ -40,9 +40,10 @@ pub type Loops {
   spare: List<u32>,
 }
 
-data Gate { column: u8, row: u8 }
+// A square in two bytes, so that a plate's gates take little of the cache.
+data PackedSquare { column: u8, row: u8 }
 
-inline fn Gate.square(self) -> Square { Square { column: @column, row: @row } }
+inline fn PackedSquare.unpacked(self) -> Square { Square { column: @column, row: @row } }
 
 inline fn entry(gate: Int, loop_index: Int) -> u32 { u32(gate * 0x10000 + loop_index) }
 const no_entry = u32.max_value()
@@ -59,7 +60,7 @@ fn Loops.around_pieces(size: GridSize, slots: Squares, gates: [Square]) -> Loops
   words = List.filled(word_count * stride, u64(0))
   closed = [0] + List.filled(count.round_up(16) + 1, no_entry)
   var loops = Loops {
-    gates: gates.map(at => Gate { column: u8(at.column), row: u8(at.row) }),
+    gates: gates.map(at => PackedSquare { column: u8(at.column), row: u8(at.row) }),
     count,
     stride,
     word_count: u8(word_count),
@@ -101,7 +102,7 @@ pub inline fn Loops.random_change(self, edit rng: Rng) -> LoopChange? {
   }
 
   bridge = 64 * words_before + grid.nth_bit(@word(loop_index, words_before), chosen - bits_before)
-  change = Change { opened: @gates[gate].square(), closed: @gates[bridge].square() }
+  change = Change { opened: @gates[gate].unpacked(), closed: @gates[bridge].unpacked() }
   LoopChange { change, opened: found, bridge: u16(bridge) }
 }
 

@@ -112,7 +112,7 @@ simd fn CellMaze.extrude<lanes, rows>(edit self, cube: Cube, region: Cube) {
 
   for face, plate in cube.plates {
     for square in plate.list() {
-      if (square.column + square.row) % 2 == 1 { @flip(face, square) }
+      if square.is_gate() { @flip(face, square) }
     }
   }
 }

@@ -117,7 +117,7 @@ pub Forest is Gauge {
     mark(edit @trees, edit @marks, edit count, @start, 0)
     for face, plate in cube.plates {
       for square in plate.list() {
-        if (square.column + square.row) % 2 == 0 { continue }
+        if not square.is_gate() { continue }
         line = @lines.flip(face, square)
         count = mark_line(edit @cells, edit @trees, edit @marks, count, line, 1)
       }

@@ -29,6 +29,9 @@ pub fn Square.is_cell(self) -> Bool { @column % 2 == 1 and @row % 2 == 1 }
 // A post is off both the odd columns and the odd rows, so only a decoration can cut it.
 pub fn Square.is_post(self) -> Bool { @column % 2 == 0 and @row % 2 == 0 }
 
+// A gate is any other square, so it lies between two cells.
+pub fn Square.is_gate(self) -> Bool { (@column + @row) % 2 == 1 }
+
 // A set of squares. Each row is a word, in which a square is the bit of its column.
 pub data Squares { rows: [u64; 64] = [0; 64] }
 
@@ -168,4 +171,9 @@ test "it finds each bit of a word" (drawn: u64) {
   var places = List<Int>()
   each_bit(bits, place => places.push(place))
   expect List.filled_by(places.size, n => nth_bit(bits, n)) == places
+}
+
+test "a gate is a square that's neither a cell nor a post" (column: u8, row: u8) {
+  square = Square { column, row }
+  expect square.is_gate() != (square.is_cell() or square.is_post())
 }

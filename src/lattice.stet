@@ -33,7 +33,7 @@ pub type Lattice {
 // Cuts every cell that can be, and frees every gate between two of those.
 // The decoration has to leave the plate in one piece, as those of a Pins do.
 pub fn Lattice.new(size: GridSize, decoration: Decoration) -> Lattice {
-  var always_cut = decoration.cut, gates = List<Square>()
+  var always_cut = decoration.cut
   for row in 1..size - 1 by 2 {
     for column in 1..size - 1 by 2 {
       cell = Square { column, row }
@@ -45,16 +45,11 @@ pub fn Lattice.new(size: GridSize, decoration: Decoration) -> Lattice {
     }
   }
 
-  for row in 1..size - 1 {
-    for column in 1 + row % 2..size - 1 by 2 {
-      gate = Square { column, row }
-      if not decoration.has(gate) and cells(gate).all(cell => always_cut.has(cell)) {
-        gates.push(gate)
-      }
-    }
-  }
+  gates = grid.squares_where(size, square => {
+    square.is_gate() and not decoration.has(square) and cells(square).all(at => always_cut.has(at))
+  })
 
-  Lattice.with_gates(size, always_cut, gates)
+  Lattice.with_gates(size, always_cut, gates.list())
 }
 
 // The cells at both ends of each gate have to be among those that are always cut.
@@ -68,8 +63,7 @@ pub fn Lattice.with_gates(
   networks = Parts(size, square => slots.has(square))
   var is_regular = List.filled_by(networks.count + 1, network => network > 0)
   for square in always_cut.list() {
-    odd_count = square.column % 2 + square.row % 2
-    if odd_count == 0 or (odd_count == 1 and not cells(square).all(cell => slots.has(cell))) {
+    if square.is_post() or (square.is_gate() and not cells(square).all(cell => slots.has(cell))) {
       is_regular[networks.at(square)] = false
     }
   }

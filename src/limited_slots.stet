@@ -34,7 +34,7 @@ pub fn random_slots(
   for square in islands.find_beyond(size, slots, most_steps).list() { slots.add(square) }
 
   gates = squares_where(size, square => {
-    free.has(square) and not square.is_cell() and cells(square).all(cell => slots.has(cell))
+    free.has(square) and square.is_gate() and cells(square).all(cell => slots.has(cell))
   })
 
   cut_in_random_order(size, most_steps, edit slots, gates.list(), gates, edit rng)

@@ -24,7 +24,7 @@ pub fn Lines.load(edit self, region: Cube) {
   self = Lines(region.size)
   for face, [across, down] in axes {
     for square in region.plates[face].list() {
-      if square.column & square.row & 1 == 0 { continue }
+      if not square.is_cell() { continue }
       @cells[across][down][square.column / 2] |= u32(1) << (square.row / 2)
       @cells[down][across][square.row / 2] |= u32(1) << (square.column / 2)
     }

@@ -50,11 +50,12 @@ pub fn Climber.new<G: Gauge>(layout: Layout, take gauge: G, take rng: Rng) -> Cl
   climber
 }
 
-// The start mostly stays put. A jump gets it out of a pocket that a decoration has walled in, and
-// starting from the goal lets the route grow at its other end.
 pub inline fn Climber.try_change<G: Gauge>(edit self, lattices: [Lattice], temperature: F64) {
   draw = @draw()
-  if draw.roll <= 8 or @region is none { return @try_unusual(lattices, draw, temperature) }
+  if draw.next_start is not :same or @region is none {
+    return @try_unusual(lattices, draw, temperature)
+  }
+
   proposal = draw.proposal else return @try_unusual(lattices, draw, temperature)
   change = proposal.change()
 
@@ -74,28 +75,40 @@ pub inline fn Climber.try_change<G: Gauge>(edit self, lattices: [Lattice], tempe
   @gauge.undo(draw.face, change.opened, change.closed)
 }
 
-// The roll chooses the start: 0 for anywhere, up to 8 for the goal, and otherwise the same one.
-data Draw { face: Int, proposal: Proposal?, roll: Int }
+// The start mostly stays put. A jump to anywhere gets it out of a pocket that a decoration has
+// walled in, and starting from the goal lets the route grow at its other end.
+type NextStart = anywhere | goal | same
+
+// Of every 256 tries, one jumps and eight start from the goal.
+inline fn random_next_start(edit rng: Rng) -> NextStart {
+  match rng.below(256) {
+    0 => :anywhere
+    1..=8 => :goal
+    else => :same
+  }
+}
+
+data Draw { face: Int, proposal: Proposal?, next_start: NextStart }
 
 inline fn Climber.draw<G>(edit self) -> Draw {
   face = @rng.below(3)
   proposal = @routers[face].propose(@cube.plates[face], edit @rng)
-  Draw { face, proposal, roll: @rng.below(256) }
+  Draw { face, proposal, next_start: random_next_start(edit @rng) }
 }
 
 fn Climber.try_unusual<G: Gauge>(edit self, lattices: [Lattice], draw: Draw, temperature: F64) {
-  Draw { face, proposal, roll } = draw
-  if roll is 1..=8 and @goal is none { @goal = @gauge.goal(@cube, @start, edit @flood) }
+  Draw { face, proposal, next_start } = draw
+  if next_start is :goal and @goal is none { @goal = @gauge.goal(@cube, @start, edit @flood) }
   if proposal?.change() is some(change) {
     change.apply(edit @cube.plates[face])
     if @region is not none { @gauge.change(face, change.opened, change.closed) }
   }
 
-  is_unchanged = roll > 8
+  is_unchanged = next_start is :same
     and @region is none
     and not (proposal?.change() is some(change) and @is_in_reach(face, change))
   if is_unchanged { _ = @rng.float() }  // The same score meets any bar, but one is still drawn.
-  is_kept = is_unchanged or @try_rolled_start(lattices, roll, temperature)
+  is_kept = is_unchanged or @try_next_start(lattices, next_start, temperature)
   tried = proposal else return
   if is_kept { return @routers[face].make(tried) }
   change = tried.change()
@@ -109,18 +122,23 @@ fn Climber.is_in_reach<G>(self, face: Int, change: Change) -> Bool {
 }
 
 // This and the other tries return whether they kept the maze.
-fn Climber.try_rolled_start<G: Gauge>(
+fn Climber.try_next_start<G: Gauge>(
   edit self,
   lattices: [Lattice],
-  roll: Int,
+  next_start: NextStart,
   temperature: F64,
 ) -> Bool {
-  if roll == 0 {
+  if next_start is :anywhere {
     somewhere = @space.random_position(@cube, edit @rng) else return false
     return @try_far_end(lattices, somewhere, Bar(@score, temperature, @rng.float()))
   }
 
-  start = if roll <= 8 { @goal else panic("it was found before the change") } else { @start }
+  start = if next_start is :goal {
+    @goal else panic("it was found before the change")
+  } else {
+    @start
+  }
+
   @cube.allows(start) and @try_start(lattices, start, Bar(@score, temperature, @rng.float()))
 }
 

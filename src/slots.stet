@@ -36,8 +36,8 @@ pub type Loops {
   stride: u16,
   word_count: u8,
   words: List<u64>,
-  closed: List<u32>,
-  spare: List<u32>,
+  closed: List<Entry>,
+  spare: List<Entry>,
 }
 
 // A square in two bytes, so that a plate's gates take little of the cache.
@@ -45,11 +45,20 @@ data PackedSquare { column: u8, row: u8 }
 
 inline fn PackedSquare.unpacked(self) -> Square { Square { column: @column, row: @row } }
 
-inline fn entry(gate: Int, loop_index: Int) -> u32 { u32(gate * 0x10000 + loop_index) }
+// A closed gate's number and its loop's index. The gate is the upper half, so that entries sort by
+// it.
+type Entry = u32
+const loop_bits = 16
+
+inline fn entry(gate: Int, loop_index: Int) -> Entry { u32(gate * (1 << loop_bits) + loop_index) }
+inline fn gate_of(packed: Entry) -> u32 { packed >> loop_bits }
+inline fn loop_of(packed: Entry) -> u32 { packed & ((1 << loop_bits) - 1) }
+
+// This sorts last, and its gate is past the end of every loop's words.
 const no_entry = u32.max_value()
 
 // A change that Loops chose. It remembers the opened gate's entry and the closed one's number.
-pub type LoopChange { pub readonly change: Change, opened: u32, bridge: u16 }
+pub type LoopChange { pub readonly change: Change, opened: Entry, bridge: u16 }
 
 // Makes a loop around each piece that's loose while every gate is open.
 fn Loops.around_pieces(size: GridSize, slots: Squares, gates: [Square]) -> Loops {
@@ -86,7 +95,7 @@ fn Loops.around_pieces(size: GridSize, slots: Squares, gates: [Square]) -> Loops
 pub inline fn Loops.random_change(self, edit rng: Rng) -> LoopChange? {
   if @count == 0 { return none }
   found = @closed[1 + rng.below(@count)]
-  (gate, loop_index) = (found >> 16, found & 0xffff)
+  (gate, loop_index) = (gate_of(found), loop_of(found))
   var total = 0
   for word in 0..@word_count { total += @word(loop_index, word).count_ones() }
   if total == 0 { return none }
@@ -108,12 +117,12 @@ pub inline fn Loops.random_change(self, edit rng: Rng) -> LoopChange? {
 
 // The change has to have been chosen since the last one was made.
 pub inline fn Loops.make(edit self, chosen: LoopChange) {
-  @close(chosen.opened & 0xffff, chosen.bridge, chosen.opened)
+  @close(loop_of(chosen.opened), chosen.bridge, chosen.opened)
 }
 
 // Closes one gate of a loop, in place of the one whose entry is `opened`. Every other loop through
 // that gate now has to go around the rest of this one.
-simd fn Loops.close(edit self, loop_index: Size, gate: Size, opened: u32) {
+simd fn Loops.close(edit self, loop_index: Size, gate: Size, opened: Entry) {
   simd512.enable()
   (stride, home, bit) = (Int(@stride), gate / 64, u64(1) << (gate % 64))
   var others: u64 = 0
@@ -138,8 +147,10 @@ simd fn Loops.close(edit self, loop_index: Size, gate: Size, opened: u32) {
   swap(edit @closed, edit @spare)
 }
 
-inline fn Loops.whole_word(self, loop_index: Size, word: Int, opened: u32) -> u64 {
-  @word(loop_index, word) | (u64(opened >> 22 == word) << ((opened >> 16) % 64))
+// Returns one word of a loop, with a bit for its own gate too, now that it's been opened.
+inline fn Loops.whole_word(self, loop_index: Size, word: Int, opened: Entry) -> u64 {
+  gate = gate_of(opened)
+  @word(loop_index, word) | (u64(gate / 64 == word) << (gate % 64))
 }
 
 // Adds a detour to one word of eight loops, for each that has this bit in its word at `tested`.
@@ -155,7 +166,7 @@ inline fn Loops.reroute(edit self, changed: Int, tested: Int, bit: u64, detour: 
 }
 
 // Copies the entries, with one taken out and another put in order. It has no branch to mispredict.
-inline fn replace_sorted(entries: [u32], edit out: [u32], removed: u32, added: u32) {
+inline fn replace_sorted(entries: [Entry], edit out: [Entry], removed: Entry, added: Entry) {
   for at in 0..entries.size - 2 by 16 {
     from = entries[at..][..18]
     var merged = [u32(0); 16]

@@ -15,16 +15,23 @@ import ./score { Counts }
 
 // A count of cells, plus `one_tip` for each of them that has just one way out.
 type Tally = i32
-const one_tip = 1 << 16
+const tip_shift = 16
+const one_tip = 1 << tip_shift
+
+inline fn cells_in(tally: Int) -> Int { tally & (one_tip - 1) }
+inline fn tips_in(tally: Int) -> Int { tally >> tip_shift }
 
 // The sum of a cell's passages. Once only one is left, the sum says where it leads.
 type Links = Int
-const one_link = 1 << 40
-const one_step = 1 << 20
+const step_shift = 20
+const link_shift = 2 * step_shift
+const one_step = 1 << step_shift
+const one_link = 1 << link_shift
 
 inline fn link(to: Int, steps: Int) -> Links { one_link + steps * one_step + to }
 inline fn end_of(links: Links) -> Int { links & (one_step - 1) }
-inline fn steps_of(links: Links) -> Int { (links >> 20) & (one_step - 1) }
+inline fn steps_of(links: Links) -> Int { (links >> step_shift) & (one_step - 1) }
+inline fn count_of(links: Links) -> Int { links >> link_shift }
 
 // A link's parts don't run into each other, even in the largest cube.
 claim every to: u16 {
@@ -33,19 +40,33 @@ claim every to: u16 {
   }
 }
 
+// A cell that's given these links is never taken for a tip, which has fewer than 2. It can lose its
+// 6 passages, and one more when their steps and ends, which it wasn't given, borrow from the count.
+const never_a_tip = (2 + 6 + 1) * one_link
+
+// `link_stops` compares this many places at once, so it pads them with a block. The scratch lists
+// have room for that after the last cell.
+const block_size = 32
+
 // This stands for no cell. It has an entry in each list, which spares the loops a branch.
 const nowhere = 0
 const off_route: u16 = 0xffff
+
+// This depth stays negative, even with the steps of the longest route added.
 const out_of_reach = -(1 << 20)
 
 // A cell's mark has these, and a bit for each of its ways that the change opens or closes.
 const marked: u8 = 0x40
 const on_new_route: u8 = 0x80
+const all_ways: u8 = 0x3f
 
 // - `links` is the passage to the parent, unless the cell is marked.
 // - `parent` is the next cell toward the root, and `place` is the cell's index in the route.
 // - `depth` is the steps from the start, or negative if there's no way. Only a marked cell has one.
 data Cell { links: Links, depth: i32, parent: u16, place: u16 }
+
+// Returns a mask: all ones if the depth is negative, and otherwise 0.
+inline fn if_out_of_reach(depth: i32) -> i32 { depth >> 31 }
 
 // What hangs from a cell, itself included. `height` counts the cells of its longest branch.
 data Tree { tally: Tally, height: u16, ways: u8, mark: u8 }
@@ -110,7 +131,7 @@ pub Forest is Gauge {
     @trees = List.filled(size, Tree { tally: 1, height: 1, ways: 0, mark: 0 })
     (@trees[nowhere].mark, @cells[@start].place) = (marked, 0)
     (@route, @total, @tallest) = ([@start], 1, 1)
-    scratch = List.filled(size + 32, u16(0))
+    scratch = List.filled(size + block_size, u16(0))
     (@marks, @order, @stops, @spare) = (scratch, scratch, scratch, scratch)
 
     var count = 0
@@ -260,11 +281,11 @@ inline fn Forest.mark_ancestors(edit self, take count: Int) {
 // Sorts the places in `spare`, by counting the lower ones, and joins each to the next.
 inline fn Forest.link_stops(edit self) {
   count = Int(@stop_count)
-  @spare[count..][..32].fill(off_route)
+  @spare[count..][..block_size].fill(off_route)
   for place in @spare[..count] {
     var rank = 0
-    for at in 0..count by 32 {
-      block = @spare[at..][..32]
+    for at in 0..count by block_size {
+      block = @spare[at..][..block_size]
       rank += masks.bitmask_x32(k => block[k] < place).count_ones()
     }
 
@@ -283,7 +304,7 @@ inline fn Forest.link_stops(edit self) {
 // Takes away the marked cells from their tips inward, which leaves each with its link toward the
 // start, or with none if it's the last of its part. Returns false if a loop is left.
 inline fn Forest.fill_dead_ends(edit self) -> Bool {
-  (@cells[nowhere].links, @cells[@start].links) = (9 * one_link, 9 * one_link)
+  (@cells[nowhere].links, @cells[@start].links) = (never_a_tip, never_a_tip)
   var queued = 0, done = 0
   for cell in @marks[..@mark_count] {
     @order[queued] = cell
@@ -297,7 +318,7 @@ inline fn Forest.fill_dead_ends(edit self) -> Bool {
     left = @cells[next].links - (links - next + cell)
     @cells[next].links = left
     @order[queued] = u16(next)
-    queued += Int(left >> 40 == 1)
+    queued += Int(count_of(left) == 1)
     done += 1
   }
 
@@ -313,7 +334,7 @@ inline fn Forest.find_depths(edit self) -> Int {
     links = @cells[cell].links
     depth = @cells[end_of(links)].depth + steps_of(links)
     @cells[cell].depth = i32(depth)
-    deepest = max(deepest, depth * one_step + cell)
+    deepest = max(deepest, depth * one_step + cell)  // This packs them as a link does.
   }
 
   end_of(deepest)
@@ -324,20 +345,23 @@ inline fn Forest.tally_reached(self) -> Int {
   var total = Int(@total)
   for number in @marks[..@mark_count] {
     (cell, tree) = (@cells[number], @trees[number])
-    was_counted = ~(@cells[cell.parent].depth >> 31) | -i32(cell.place != off_route)
+    was_counted = ~if_out_of_reach(@cells[cell.parent].depth) | -i32(cell.place != off_route)
     tips = Int((tree.ways ^ tree.mark).count_ones() == 2) - Int(tree.ways.count_ones() == 1)
-    total += ((tree.tally + tips * one_tip) & ~Int(cell.depth >> 31)) - (tree.tally & was_counted)
+    is_counted = ~Int(if_out_of_reach(cell.depth))
+    total += ((tree.tally + tips * one_tip) & is_counted) - (tree.tally & was_counted)
   }
 
   total
 }
 
 inline fn Forest.counts(self, total: Int, length: Int) -> Counts {
-  tips = (total >> 16) - Int(@new_ways(@start).count_ones() == 1)
-  Counts { length: 2 * length, dead_ends: max(tips - 1, 0), reachable: 2 * (total & 0xffff) - 1 }
+  tips = tips_in(total) - Int(@new_ways(@start).count_ones() == 1)
+  Counts { length: 2 * length, dead_ends: max(tips - 1, 0), reachable: 2 * cells_in(total) - 1 }
 }
 
-inline fn Forest.new_ways(self, cell: Int) -> u8 { (@trees[cell].ways ^ @trees[cell].mark) & 0x3f }
+inline fn Forest.new_ways(self, cell: Int) -> u8 {
+  (@trees[cell].ways ^ @trees[cell].mark) & all_ways
+}
 
 // Returns the depth of the farthest cell. Only a tree that's near the deepest mark could have it.
 inline fn Forest.find_summit(edit self, deepest: Int) -> Int {

@@ -14,26 +14,25 @@ pub data Layout { cube: Cube, start: Position, lattices: List<Lattice>, routers:
 // Chooses the changes to one plate.
 pub type Router = unlimited(Loops) | limited(LimitedRouter)
 
-// A change, with whatever its router will need if the plate keeps it.
-pub type Proposal = unlimited(LoopChange) | limited(Change)
-
-pub inline fn Proposal.change(self) -> Change {
-  match self {
-    :unlimited(chosen) => chosen.change
-    :limited(change) => change
-  }
-}
+// A change, and what it does to the plate's Loops, if it has any.
+pub type Proposal { pub readonly change: Change, in_loops: LoopChange? }
 
 pub inline fn Router.propose(self, slots: Squares, edit rng: Rng) -> Proposal? {
   match self {
-    :unlimited(loops) => :unlimited(try loops.random_change(edit rng))
-    :limited(router) => :limited(try router.random_change(slots, edit rng))
+    :unlimited(loops) => {
+      (change, in_loops) = try loops.random_change(edit rng)
+      Proposal { change, in_loops }
+    }
+    :limited(router) => Proposal {
+      change: try router.random_change(slots, edit rng),
+      in_loops: none,
+    }
   }
 }
 
 // The proposal has to be this router's latest. Within a limit, there's nothing to bring up to date.
 pub inline fn Router.make(edit self, proposal: Proposal) {
-  if edit self is :unlimited(loops) and proposal is :unlimited(chosen) { loops.make(chosen) }
+  if edit self is :unlimited(loops) and proposal.in_loops is some(chosen) { loops.make(chosen) }
 }
 
 // Starts from random slots. While the rod fits nowhere in them, it spends tries on random changes,
@@ -51,8 +50,8 @@ pub fn Layout.unlimited(pins: Pins, edit tries: Int, edit rng: Rng) -> Layout? {
   while found is none and tries > 0 {
     tries -= 1
     face = rng.below(3)
-    chosen = loops[face].random_change(edit rng) else continue
-    chosen.change.apply(edit cube.plates[face])
+    (change, chosen) = loops[face].random_change(edit rng) else continue
+    change.apply(edit cube.plates[face])
     loops[face].make(chosen)
     found = space.random_position(cube, edit rng)
   }

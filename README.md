@@ -228,7 +228,7 @@ No cube has been cut from real material yet, and nothing checks how strong a wal
 ## The code
 | In src/ | Job |
 |-|-|
-| grid, cube, pins | Plates as bitboards, positions, and decorations |
+| grid, cube, pins, millimeters | Plates as bitboards, positions, decorations and exact lengths |
 | search, layout, climber, score | The annealing, where it starts, and what it keeps |
 | lattice | The cells, gates and posts that slots follow, and a change to them |
 | islands, slots, limited_slots | Slot changes that leave a plate in one piece, and its walls within a limit |

@@ -8,11 +8,12 @@ import system
 import unix { FileInfo }
 import ./grid { GridSize }
 import ./maze { Maze }
+import ./millimeters { Length, in_millimeters }
 import ./pin_rules
 import ./pins { Pins }
 import ./rules
 import ./search
-import ./sheet { Dimensions, Length, in_millimeters }
+import ./sheet { Dimensions }
 import ./sheet_rules
 import ./solution
 import ./solution_rules

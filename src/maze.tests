@@ -1,7 +1,7 @@
+import ./millimeters { Length }
 import ./plain
 import ./samples { Percent, Slack, TinySize, drawn, random_pins, small_candidate }
 import ./space { Survey }
-import ./sheet { Length }
 
 test "a true candidate becomes a maze" {
   expect Maze(Pins.blank(5), small_candidate()).length() == 6

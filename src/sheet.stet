@@ -3,14 +3,9 @@
 import ./cube { Face }
 import ./grid { GridSize }
 import ./maze { Maze }
+import ./millimeters { Length, Millimeters }
 import ./panel { Outline, Panel }
 import ./sheet_rules { Spot }
-
-// Every sixteenth of an inch is exact in four places.
-pub type Millimeters = Decimal(4)
-pub type Length = Millimeters where 0 < it <= 1000, "has to be more than 0 and at most 1000 mm"
-
-pub fn in_millimeters(length: Millimeters) -> Text { "{length.text().without_trailing_zeros()} mm" }
 
 // The pitch is the width of a square, and the thickness is the material's.
 pub data Dimensions { pitch: Length, thickness: Length }

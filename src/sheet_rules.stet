@@ -2,10 +2,11 @@
 import ./cube { Face }
 import ./grid { GridSize }
 import ./maze { Maze }
+import ./millimeters { Millimeters }
 import ./panel { Corner, Outline }
 import ./panel_rules
 import ./rules
-import ./sheet { Dimensions, Mark, Millimeters, goal_cross, initial, start_triangle }
+import ./sheet { Dimensions, Mark, goal_cross, initial, start_triangle }
 
 pub spec fn is_sheet(maze: Maze, dimensions: Dimensions, text: [u8]) -> Bool {
   any cuts: [List<Outline>; 3] {

@@ -2,7 +2,7 @@
 import ./cube { Direction, Face, Position }
 import ./grid { Square }
 import ./maze { Maze }
-import ./sheet { in_millimeters }
+import ./millimeters { in_millimeters }
 import ./solution_rules
 import ./trim
 import ./walls { Walls }

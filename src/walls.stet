@@ -1,9 +1,9 @@
 // The last word on how long a plate's walls are. It runs once, so it's plain, and it's proved.
 import ./cube { Cube, Face }
 import ./grid { GridSize, Square, Squares }
+import ./millimeters { Length, Millimeters }
 import ./pins { Decoration, Pins }
 import ./rules
-import ./sheet { Length, Millimeters }
 
 // No way through a plate takes more steps than it has squares.
 pub type Steps = Int where 0 <= it <= 63 * 63

@@ -15,7 +15,7 @@ pub fn shortest_route(cube: Cube, start: Position, goal: Position) -> List<Posit
     route.push(at)
   }
 
-  if not (is_walkable(cube, start, goal, route) and is_lower_bound(cube, goal, steps_left)) {
+  if not (is_walkable(cube, start, goal, route) and is_complete_flood(cube, goal, steps_left)) {
     panic("the route isn't a shortest one")
   }
 
@@ -60,7 +60,7 @@ pub fn reachable(cube: Cube, start: Position) -> Map<Position, Size> {
   claim reaches_every_neighbor(cube, start)
 
   found = steps_to(cube, start)
-  if not is_lower_bound(cube, start, found) { panic("the flood stopped too soon") }
+  if not is_complete_flood(cube, start, found) { panic("the flood stopped too soon") }
   prove every at: Position { found.has(at) == is_reachable(cube, start, at) } by {
     prove every route: List<Position> {
       if is_route(cube, start, at, route) { found.has(at) }
@@ -137,21 +137,22 @@ fn is_walkable(cube: Cube, start: Position, goal: Position, route: [Position]) -
   true
 }
 
-// A route to the goal can't be shorter than its start's number, if the goal's number is 0 and no
-// step lowers the number by more than 1.
-fn is_lower_bound(cube: Cube, goal: Position, steps_left: Map<Position, Size>) -> Bool {
-  claim if result { has_no_shortcut(cube, goal, steps_left) }
+// True if the end's number is 0, and each step from a position in the flood leads to another, whose
+// number is at most 1 higher. Then no route from the end leaves the flood, and no route to the end
+// is shorter than its start's number.
+fn is_complete_flood(cube: Cube, end: Position, found: Map<Position, Size>) -> Bool {
+  claim if result { covers_every_step(cube, end, found) }
 
-  steps_left.get(goal) == 0 and steps_left.all((at, steps) => {
-    ways_out(cube, at).all(next => steps_left.get(next) is some(more) and more <= steps + 1)
+  found.get(end) == 0 and found.all((at, steps) => {
+    ways_out(cube, at).all(next => found.get(next) is some(more) and more <= steps + 1)
   })
 }
 
-spec fn has_no_shortcut(cube: Cube, goal: Position, steps_left: Map<Position, Size>) -> Bool {
-  steps_left.get(goal) == 0 and every at, steps in steps_left {
+spec fn covers_every_step(cube: Cube, end: Position, found: Map<Position, Size>) -> Bool {
+  found.get(end) == 0 and every at, steps in found {
     every next: Position {
       if is_one_step(at, next) and is_possible(cube, next) {
-        steps_left.get(next) is some(more) and more <= steps + 1
+        found.get(next) is some(more) and more <= steps + 1
       }
     }
   }
@@ -164,7 +165,7 @@ proof fn no_route_beats(
   steps_left: Map<Position, Size>,
   route: [Position],
 ) {
-  require has_no_shortcut(cube, goal, steps_left)
+  require covers_every_step(cube, goal, steps_left)
   claim if is_route(cube, start, goal, route) {
     steps_left.get(start) is some(steps) and steps < route.size
   }
@@ -179,7 +180,7 @@ proof fn no_route_leaves(
   found: Map<Position, Size>,
   route: [Position],
 ) {
-  require has_no_shortcut(cube, start, found)
+  require covers_every_step(cube, start, found)
   claim if is_route(cube, start, end, route) { found.has(end) }
 
   if route.size > 1 {

@@ -37,7 +37,7 @@ test "the checks refuse a jump, a blocked step and a count that's too high" {
   expect not is_walkable(cube, corner, at(1, 1, 2), [corner, at(1, 1, 2)])
   var steps_left = steps_to(cube, corner)
   steps_left[at(3, 3, 3)] = 7
-  expect not is_lower_bound(cube, corner, steps_left)
+  expect not is_complete_flood(cube, corner, steps_left)
 }
 
 test "neither the start nor the goal is a dead end" {

@@ -30,21 +30,21 @@ pub fn plate(
   })
 
   // The shortest way to a held square crosses only held squares, so the rest can stay cut.
-  needed = grid.squares_where(size, square => used.has(square) or decoration.cut.has(square))
-  held = walls.held(size, needed, limit)
+  required_cuts = grid.squares_where(size, square => used.has(square) or decoration.cut.has(square))
+  held = walls.held(size, required_cuts, limit)
   prove every other: Squares {
     every row in 0..size {
       every column in 0..size {
         every steps: Int {
-          if rules.is_subset(needed, other)
+          if rules.is_subset(required_cuts, other)
               and rules.is_near_frame(size, other, column, row, steps) {
-            rules.is_near_frame(size, needed, column, row, steps)
+            rules.is_near_frame(size, required_cuts, column, row, steps)
           }
         }
       }
     }
   } by {
-    walls.stays_near(size, other, needed, column, row, steps, steps)
+    walls.stays_near(size, other, required_cuts, column, row, steps, steps)
   }
 
   grid.squares_where(size, square => slots.has(square) and not held.has(square))

@@ -22,23 +22,24 @@ pub data Need { face: Face, length: Millimeters }
 // Returns the plate that needs the longest wall, unless the limit allows that.
 pub fn WallLimit.unmet_need(self, pins: Pins) -> Need? {
   claim (result is none) == every face in 0..3 {
-    @pitch * needed(pins.size, pins.decorations[face]) <= @length
+    @pitch * needed_steps(pins.size, pins.decorations[face]) <= @length
   }
 
   // No plate needs more, and none that comes before it needs as much.
   claim if result is some(need) {
-    need.length == @pitch * needed(pins.size, pins.on(need.face)) and every other in 0..3 {
-      length = @pitch * needed(pins.size, pins.decorations[other])
+    need.length == @pitch * needed_steps(pins.size, pins.on(need.face)) and every other in 0..3 {
+      length = @pitch * needed_steps(pins.size, pins.decorations[other])
       if other < Int(need.face) { length < need.length } else { length <= need.length }
     }
   }
 
-  needs = Face.all.map(face => Need { face, length: @pitch * needed(pins.size, pins.on(face)) })
+  needs =
+    Face.all.map(face => Need { face, length: @pitch * needed_steps(pins.size, pins.on(face)) })
   needs.filter(need => need.length > @length).max_by(need => need.length)
 }
 
 // Returns the least that the longest wall can be, whatever the search cuts around this decoration.
-fn needed(size: GridSize, decoration: Decoration) -> Steps {
+fn needed_steps(size: GridSize, decoration: Decoration) -> Steps {
   claim rules.is_greatest_distance(
     size,
     decoration.cut,

@@ -75,12 +75,7 @@ fn longest(size: GridSize, slots: Squares) -> Steps {
 }
 
 fn greatest_distance(size: GridSize, slots: Squares, measured: Squares) -> Steps {
-  proved require every row in 0..64 {
-    every column in 0..64 {
-      if rules.is_in(measured, column, row) { column < size and row < size }
-    }
-  }
-
+  proved require is_on_plate(size, measured)
   claim rules.is_greatest_distance(
     size,
     slots,
@@ -88,28 +83,9 @@ fn greatest_distance(size: GridSize, slots: Squares, measured: Squares) -> Steps
     (column, row) => rules.is_in(measured, column, row),
   )
 
-  var near = Squares {}
-  for steps in 0..size * size {
-    invariant every row in 0..size {
-      every column in 0..size {
-        rules.is_in(near, column, row) == rules.is_near_frame(size, slots, column, row, steps - 1)
-      }
-    }
-
-    invariant every fewer in 0..steps {
-      not rules.are_all_near(
-        size,
-        slots,
-        fewer,
-        (column, row) => rules.is_in(measured, column, row),
-      )
-    }
-
-    near = one_step_farther(size, slots, near)
-    if near.has_all(measured) { return steps }
-  }
-
-  panic("the plate is in one piece")
+  Flood { near, steps } = flood(size, slots, measured, none)
+  if not near.has_all(measured) { panic("the plate is in one piece") }
+  steps
 }
 
 // Returns the solid squares that are joined to the frame, within the limit if there is one.
@@ -120,44 +96,88 @@ pub fn held(size: GridSize, slots: Squares, limit: WallLimit?) -> Squares {
     }
   }
 
-  var near = Squares {}, steps = 0
-  while not (limit is some(given) and steps > given.most_steps()) {
-    invariant steps >= 0 and if limit is some(given) { steps - 1 <= given.most_steps() }
-    invariant every row in 0..size {
-      every column in 0..size {
-        rules.is_in(near, column, row) == rules.is_near_frame(size, slots, column, row, steps - 1)
-      }
-    }
-
-    farther = one_step_farther(size, slots, near)
-    if farther == near { break }
-    (near, steps) = (farther, steps + 1)
-  }
-
-  spec is_spent = rules.are_all_near(
-    size,
-    slots,
-    steps - 1,
-    (x, y) => rules.is_near_frame(size, slots, x, y, steps),
-  )
-  prove is_spent or (limit is some(given) and steps > given.most_steps())
+  solid = grid.squares_where(size, square => not slots.has(square))
+  Flood { near, steps } = flood(size, slots, solid, limit?.most_steps())
   prove every row in 0..size {
     every column in 0..size {
       every other: Int {
-        if rules.is_near_frame(size, slots, column, row, other) and (other < steps or is_spent) {
+        if rules.is_near_frame(size, slots, column, row, other)
+            and (other <= steps or is_spent(size, slots, steps)) {
           rules.is_in(near, column, row)
         }
       }
     }
   } by {
-    if other < steps {
-      stays_near(size, slots, slots, column, row, other, steps - 1)
+    if other <= steps {
+      stays_near(size, slots, slots, column, row, other, steps)
     } else {
-      no_step_helps(size, slots, steps - 1, column, row, other)
+      no_step_helps(size, slots, steps, column, row, other)
     }
   }
 
   near
+}
+
+// The solid squares that this many steps from the frame reach.
+data Flood { near: Squares, steps: Size }
+
+// Floods inward from the frame, until it has all that's wanted, runs out of steps or stops growing.
+fn flood(size: GridSize, slots: Squares, wanted: Squares, most_steps: Size?) -> Flood {
+  proved require is_on_plate(size, wanted)
+  claim is_within_steps(size, slots, result.near, result.steps)
+  claim takes_at_least(size, slots, wanted, result.steps)
+  claim if most_steps is some(most) { result.steps <= most }
+  claim result.near.has_all(wanted)
+    or result.steps == most_steps
+    or is_spent(size, slots, result.steps)
+
+  var near = one_step_farther(size, slots, Squares {}), steps: Size = 0
+  while not near.has_all(wanted) and steps != most_steps {
+    invariant is_within_steps(size, slots, near, steps)
+    invariant takes_at_least(size, slots, wanted, steps)
+    invariant if most_steps is some(most) { steps <= most }
+
+    farther = one_step_farther(size, slots, near)
+    prove is_within_steps(size, slots, farther, steps + 1)
+    if farther == near { break }
+    (near, steps) = (farther, steps + 1)
+  }
+
+  Flood { near, steps }
+}
+
+spec fn is_on_plate(size: Int, squares: Squares) -> Bool {
+  every row in 0..64 {
+    every column in 0..64 {
+      if rules.is_in(squares, column, row) { column < size and row < size }
+    }
+  }
+}
+
+// True if `near` has just the squares that this many steps from the frame reach.
+spec fn is_within_steps(size: Int, slots: Squares, near: Squares, steps: Int) -> Bool {
+  every row in 0..size {
+    every column in 0..size {
+      rules.is_in(near, column, row) == rules.is_near_frame(size, slots, column, row, steps)
+    }
+  }
+}
+
+// True if no fewer steps reach all that's wanted.
+spec fn takes_at_least(size: Int, slots: Squares, wanted: Squares, steps: Int) -> Bool {
+  every fewer in 0..steps {
+    not rules.are_all_near(size, slots, fewer, (column, row) => rules.is_in(wanted, column, row))
+  }
+}
+
+// True if one more step reaches nothing new.
+spec fn is_spent(size: Int, slots: Squares, steps: Int) -> Bool {
+  rules.are_all_near(
+    size,
+    slots,
+    steps,
+    (x, y) => rules.is_near_frame(size, slots, x, y, steps + 1),
+  )
 }
 
 // A square is still near the frame if less is cut, or more steps are allowed.
@@ -192,12 +212,7 @@ proof fn no_step_helps(
   row: Int,
   steps: Int,
 ) {
-  require rules.are_all_near(
-    size,
-    slots,
-    enough,
-    (x, y) => rules.is_near_frame(size, slots, x, y, enough + 1),
-  )
+  require is_spent(size, slots, enough)
   require enough >= -1
   claim if rules.is_near_frame(size, slots, column, row, steps) {
     rules.is_near_frame(size, slots, column, row, enough)

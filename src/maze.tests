@@ -81,8 +81,7 @@ test "a trimmed maze has the plain trimming's plates, plays the same, and is mea
 ) {
   set_time_limit(120s)
   pins = random_pins(size, density / 2, seed)
-  needed = pins.decorations.map(pinned => plain.needed_steps(size, pinned)).max() else 0
-  most_steps = slack.map(more => needed + more / 2)
+  most_steps = slack.map(more => plain.least_limit(pins) + more / 2)
   limit =
     most_steps.map(steps => WallLimit { length: Length.units(10_000 * steps + 9999), pitch: 1 })
   found = search.best_maze(pins, 8, seed, most_steps) else return

@@ -41,6 +41,11 @@ pub fn needed_steps(size: GridSize, decoration: Decoration) -> Int {
   most
 }
 
+// Returns the steps that the neediest of the three plates needs.
+pub fn least_limit(pins: Pins) -> Size {
+  pins.decorations.map(decoration => needed_steps(pins.size, decoration)).max() else 0
+}
+
 pub fn is_possible(cube: Cube, position: Position) -> Bool {
   Position { x, y, z } = position
   cube.plates[0].has(Square { column: x, row: y })

@@ -2,9 +2,7 @@ import random
 import ./pins { Pins }
 import ./plain
 import ./plain_space { Space }
-import ./samples { Percent, SmallSize, drawn, gated_cube, small_cube }
-
-fn at(x: Int, y: Int, z: Int) -> Position { Position { x, y, z } }
+import ./samples { Percent, SmallSize, at, drawn, gated_cube, small_cube }
 
 fn region_in(drawing: Str, position: Position) -> Region? {
   pins = Pins.parse(9, drawing)

@@ -17,6 +17,15 @@ pub type TinySize = GridSize where it <= 9
 // How many more steps a limit on walls allows than the pins need.
 pub type Slack = Int where 0 <= it <= 6
 
+pub fn at(x: Int, y: Int, z: Int) -> Position { Position { x, y, z } }
+
+// The cell at the top left, at the back.
+pub const corner = at(1, 1, 1)
+
+// These fix every square of size 5, so the longest route is known: it has 8 steps, and no side
+// turns.
+pub const corridor_pins = "front\nooo\no#o\no#o\ntop\nooo\n##o\n##o\nleft\no##\no##\nooo\n"
+
 // Reads the rows of a whole plate, with spaces between them. An o is a slot.
 pub fn drawn(drawing: Str) -> Squares {
   rows = drawing.words().list()
@@ -101,6 +110,6 @@ pub fn random_pins(size: GridSize, density: Percent, seed: u32) -> Pins {
 }
 
 pub fn small_candidate() -> Candidate {
-  survey = Survey { goal: Position { x: 3, y: 3, z: 3 }, length: 6, dead_ends: 1, reachable: 9 }
-  Candidate { cube: small_cube(), start: Position { x: 1, y: 1, z: 1 }, survey }
+  survey = Survey { goal: at(3, 3, 3), length: 6, dead_ends: 1, reachable: 9 }
+  Candidate { cube: small_cube(), start: corner, survey }
 }

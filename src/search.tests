@@ -1,7 +1,7 @@
 import ./plain
 import ./plain_search
 import ./plain_walls
-import ./samples { Percent, Slack, TinySize, random_pins }
+import ./samples { Percent, Slack, TinySize, corridor_pins, random_pins }
 
 fn survey_after(pins: Pins, tries: Size) -> Survey {
   (best_maze(pins, tries, 1) else panic("there's room for a maze")).survey
@@ -69,7 +69,7 @@ test "if two plates allow just one step, the third is cut to allow it too" {
 }
 
 test "a plain corridor is used from end to end" {
-  pins = Pins.parse(5, "front\nooo\no#o\no#o\ntop\nooo\n##o\n##o\nleft\no##\no##\nooo")
+  pins = Pins.parse(5, corridor_pins)
   survey = survey_after(pins, 800)
   expect survey.length == 8 and survey.dead_ends == 0
 }
@@ -134,10 +134,6 @@ test "there's no maze if the rod fits only in a gate, which the search opens and
   expect best_maze(Pins.parse(5, "top\n#o#\n###\n###\nleft\no##\n###\n###"), 8000, 1) is none
 }
 
-fn needed_steps(pins: Pins) -> Size {
-  pins.decorations.map(pinned => plain.needed_steps(pins.size, pinned)).max() else 0
-}
-
 fn longest_wall(cube: Cube) -> Size {
   cube.plates.flat_map(slots => plain_walls.distances(cube.size, slots).values()).max() else 0
 }
@@ -150,7 +146,7 @@ test "a maze within a limit keeps it, is sound, and is the plain search's" (
 ) {
   set_time_limit(120s)
   pins = random_pins(size, density, seed)
-  most_steps = needed_steps(pins) + slack / 2
+  most_steps = plain.least_limit(pins) + slack / 2
   found = best_maze(pins, 123, seed, most_steps)
   expect found == plain_search.best_maze(pins, 123, seed, most_steps)
   Candidate { cube, .. } = found else return
@@ -175,7 +171,7 @@ test "with no pins the rod can move within any limit, even with no tries" (
   seed: Int,
 ) {
   pins = Pins.blank(size)
-  expect best_maze(pins, 0, seed, needed_steps(pins) + slack) is some(found)
+  expect best_maze(pins, 0, seed, plain.least_limit(pins) + slack) is some(found)
     and found.survey.length > 0
 }
 

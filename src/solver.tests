@@ -1,9 +1,5 @@
 import ./plain
-import ./samples { Percent, SmallSize, gated_cube, scattered_cube, small_cube }
-
-fn at(x: Int, y: Int, z: Int) -> Position { Position { x, y, z } }
-
-const corner = at(1, 1, 1)
+import ./samples { Percent, SmallSize, at, corner, gated_cube, scattered_cube, small_cube }
 
 test "a maze that was solved by hand" {
   expect shortest_route(small_cube(), corner, at(3, 3, 3))

@@ -1,8 +1,5 @@
-import ./cube { Face }
 import ./plain
-import ./samples { Percent, SmallSize, scattered_cube, small_cube }
-
-const corner = Position { x: 1, y: 1, z: 1 }
+import ./samples { Percent, SmallSize, corner, scattered_cube, small_cube }
 
 // Returns every possible position, whether or not the rod can get there.
 fn Space.positions(self) -> List<Position> {
@@ -82,10 +79,5 @@ test "the shadows are where the rod can go on each plate" (
   var space = Space(size), rng = random.new(seed)
   start = space.random_position(cube, edit rng) else return
   _ = space.survey(start)
-  var expected = [Squares {}; 3]
-  for at, _ in plain.distances(cube, start) {
-    for index, face in Face.all { expected[index].add(at.on(face)) }
-  }
-
-  expect space.shadows() == expected
+  expect space.shadows() == plain.visited(cube, start)
 }

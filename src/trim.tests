@@ -1,7 +1,5 @@
 import ./plain
-import ./samples { Percent, SmallSize, drawn, gated_cube, pinned, small_cube }
-
-const corner = Position { x: 1, y: 1, z: 1 }
+import ./samples { Percent, SmallSize, corner, drawn, gated_cube, pinned, small_cube }
 
 test "the rod gets to a dead end, but not to a slot that another plate keeps it from" {
   var cube = small_cube()

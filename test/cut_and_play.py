@@ -9,10 +9,11 @@ import subprocess
 import tempfile
 from collections import deque, namedtuple
 from fractions import Fraction
+from itertools import takewhile
 from pathlib import Path
 from xml.etree import ElementTree
 
-PITCH, THICKNESS = "2.5", "3.2"
+PROJECT = Path(__file__).resolve().parent.parent
 PLATES = ("front", "top", "left")
 MOVES = {
     "left": (-1, 0, 0), "right": (1, 0, 0),
@@ -35,6 +36,15 @@ LETTERS = {
 }
 SIDES = {offset: name for name, offset in MOVES.items()}
 
+# In millimeters, as they're typed.
+Dimensions = namedtuple("Dimensions", "pitch thickness")
+DEFAULT = Dimensions("4", "3")
+INCHES = Dimensions("4.7625", "1.5875")
+FINE = Dimensions("2.5", "3.2")
+
+# What's asked of the program. Each drawing is its plate, its left column, its top row and its rows.
+Design = namedtuple("Design", "size tries dimensions drawings max_wall", defaults=((), None))
+
 Cube = namedtuple("Cube", "printed solution panels length dead_ends reached")
 
 
@@ -53,25 +63,26 @@ def distances(start, neighbors):
     return found
 
 
-def lines_of(group, color):
+def lines_of(group, color, dimensions):
     """Returns a panel's lines of one color, in squares from its plate's top left corner."""
     lines = {"red": [], "blue": []}
     for shape in group:
         points = [tuple(map(Fraction, point.split(","))) for point in shape.get("points").split()]
         lines[shape.get("stroke")].append(points)
 
+    pitch, thickness = map(Fraction, dimensions)
     outer = lines["red"][-1]
-    origin = [min(point[axis] for point in outer) + Fraction(THICKNESS) for axis in (0, 1)]
+    origin = [min(point[axis] for point in outer) + thickness for axis in (0, 1)]
     return [
-        [[(a - b) / Fraction(PITCH) for a, b in zip(point, origin)] for point in line]
+        [[(a - b) / pitch for a, b in zip(point, origin)] for point in line]
         for line in lines[color]
     ]
 
 
-def cut_out(group, size):
+def cut_out(group, design):
     """Returns a panel's slots, and checks that what's left is in one piece."""
-    slots = set()
-    for corners in lines_of(group, "red")[:-1]:
+    size, slots = design.size, set()
+    for corners in lines_of(group, "red", design.dimensions)[:-1]:
         assert all(n.denominator == 1 and 0 < n < size for corner in corners for n in corner)
         for (x, y), (next_x, next_y) in zip(corners, corners[1:] + corners[:1]):
             assert x == next_x or y == next_y
@@ -84,13 +95,14 @@ def cut_out(group, size):
     return slots
 
 
-def wall_lengths(slots, size):
+def wall_lengths(slots, design):
     """Returns how many millimeters each solid square is from the frame, if it's joined to that."""
+    size, pitch = design.size, Fraction(design.dimensions.pitch)
     solid = {(column, row) for column in range(size) for row in range(size)} - slots
     frame = {square for square in solid if {0, size - 1} & set(square)}
     sides = [(-1, 0), (1, 0), (0, -1), (0, 1)]
     found = distances(None, lambda at: {add(at, side) for side in sides} & solid if at else frame)
-    return {square: (steps - 1) * Fraction(PITCH) for square, steps in found.items() if square}
+    return {square: (steps - 1) * pitch for square, steps in found.items() if square}
 
 
 def read_mark(line):
@@ -111,9 +123,10 @@ def read_mark(line):
 class Panel:
     """A panel that's been put on the cube, going by its engraving alone."""
 
-    def __init__(self, group, size):
-        self.size, self.slots = size, cut_out(group, size)
-        self.marks = [read_mark(line) for line in lines_of(group, "blue")]
+    def __init__(self, group, design):
+        size = design.size
+        self.size, self.slots = size, cut_out(group, design)
+        self.marks = [read_mark(line) for line in lines_of(group, "blue", design.dimensions)]
         assert all(min(square) >= 0 and max(square) < size for _, square in self.marks)
         assert not any(square in self.slots for _, square in self.marks)
 
@@ -183,44 +196,57 @@ def play(solution, panels):
     return length, dead_ends, reached
 
 
-def make(size, tries, drawings, max_wall, *flags):
+def run(design, flags):
+    """Returns the lines that the program prints, its sheet of panels and its solution."""
     folder = Path(tempfile.mkdtemp(dir=".")) / "cube"
     Path("pins.txt").write_text("".join(
-        f"{face} {left} {top}\n" + "\n".join(rows) + "\n" for face, left, top, rows in drawings
+        f"{face} {left} {top}\n" + "\n".join(rows) + "\n"
+        for face, left, top, rows in design.drawings
     ))
-    options = f"--pins pins.txt --tries {tries} --pitch {PITCH} --thickness {THICKNESS}"
-    options += f" --max-wall {max_wall}" if max_wall else ""
-    command = [os.environ["PROGRAM"], str(size), "-o", folder, *options.split(), *flags]
+    pitch, thickness = design.dimensions
+    options = f"--pins pins.txt --tries {design.tries} --pitch {pitch} --thickness {thickness}"
+    options += f" --max-wall {design.max_wall}" if design.max_wall else ""
+    command = [os.environ["PROGRAM"], str(design.size), "-o", folder, *options.split(), *flags]
     printed = subprocess.check_output(command, text=True).splitlines()
-
     sheet = ElementTree.parse(folder / "panels.svg").getroot()
-    panels = {group.get("id"): Panel(group, size) for group in sheet}
+    return printed, sheet, (folder / "solution.txt").read_text()
+
+
+def assemble(design, sheet):
+    """Returns the six panels by name, and checks that each goes on its own face."""
+    panels = {group.get("id"): Panel(group, design) for group in sheet}
     assert len(sheet) == 6 and {name: panel.face for name, panel in panels.items()} == {
         "front": "front", "top": "up", "left": "left",
         "back": "back", "bottom": "down", "right": "right",
     }
     for face, opposite in [("front", "back"), ("top", "bottom"), ("left", "right")]:
-        mirrored = {(size - 1 - column, row) for column, row in panels[opposite].slots}
+        mirrored = {(design.size - 1 - column, row) for column, row in panels[opposite].slots}
         assert panels[face].slots == mirrored
+    return panels
 
-    for face, left, top, rows in drawings:
+
+def check_pins(design, panels):
+    for face, left, top, rows in design.drawings:
         for row, line in enumerate(rows, top):
             for column, symbol in enumerate(line, left):
                 assert symbol in (".", "o" if (column, row) in panels[face].slots else "#")
 
-    solution = (folder / "solution.txt").read_text()
-    if max_wall:
-        walls = [max(wall_lengths(panels[face].slots, size).values()) for face in PLATES]
-        assert max(walls) <= Fraction(max_wall), walls
-        assert [Fraction(told) for told in re.findall(r"([\d.]+) mm", printed[2])] == walls
-        assert solution.splitlines()[1] == printed[2]
 
+def check_walls(design, panels, printed, solution):
+    walls = [max(wall_lengths(panels[face].slots, design).values()) for face in PLATES]
+    assert max(walls) <= Fraction(design.max_wall), walls
+    assert [Fraction(told) for told in re.findall(r"([\d.]+) mm", printed[2])] == walls
+    assert solution.splitlines()[1] == printed[2]
+
+
+def make(design, *flags):
+    """Returns the cube that the program designs, once that has passed every check."""
+    printed, sheet, solution = run(design, flags)
+    panels = assemble(design, sheet)
+    check_pins(design, panels)
+    if design.max_wall:
+        check_walls(design, panels, printed, solution)
     return Cube(printed, solution, panels, *play(solution, panels.values()))
-
-
-def design(size, tries, drawings=(), max_wall=None):
-    cube = make(size, tries, drawings, max_wall)
-    return cube.length, cube.dead_ends
 
 
 def squares_with(symbols, left, top, rows):
@@ -230,10 +256,10 @@ def squares_with(symbols, left, top, rows):
     }
 
 
-def trim(size, tries, drawings=(), max_wall=None):
+def trim(design):
     """Returns how many squares are spared, and how many unused ones stay cut without a pin."""
-    whole = make(size, tries, drawings, max_wall)
-    trimmed = make(size, tries, drawings, max_wall, "--trim")
+    size, drawings, max_wall = design.size, design.drawings, design.max_wall
+    whole, trimmed = make(design), make(design, "--trim")
     assert trimmed.reached == whole.reached and trimmed.printed[:2] == whole.printed[:2]
     moves = re.compile(r"Start at.*The goal is .*?\n", re.DOTALL)
     assert moves.search(trimmed.solution)[0] == moves.search(whole.solution)[0]
@@ -248,7 +274,7 @@ def trim(size, tries, drawings=(), max_wall=None):
 
         pins = set().union(*(squares_with("o", *rest) for name, *rest in drawings if name == face))
         for square in panel.slots - pins - set(map(panel.crossing, whole.reached)):
-            length = wall_lengths(panel.slots - {square}, size).get(square)
+            length = wall_lengths(panel.slots - {square}, design).get(square)
             assert length is None or (max_wall and length > Fraction(max_wall)), (face, square)
             kept += 1
 
@@ -258,49 +284,73 @@ def trim(size, tries, drawings=(), max_wall=None):
     return spared, kept
 
 
-heart = [".oo#oo.", "ooooooo", ".ooooo.", "..ooo..", "...o..."]
-slash = ["..#o", ".#o#", "#o#.", "o#.."]
+def example_drawings():
+    """Returns the drawings of examples/heart.txt, at the places that they have at size 21."""
+    lines = (PROJECT / "examples/heart.txt").read_text().splitlines()
+    window, letter = (
+        list(takewhile(bool, lines[lines.index(heading) + 1:])) for heading in ("front", "top 1 1")
+    )
+    return [("front", 6, 6, window), ("top", 1, 1, letter)]
 
-design(5, 0)
-for small in (7, 9, 11, 13):
-    design(small, 1000)
-design(21, 100_000, [("front", 7, 8, heart), ("top", 2, 3, slash), ("left", 1, 1, slash)])
-design(63, 20_000, [("front", 55, 57, heart), ("left", 58, 58, slash)])
 
-# Random slots give a route of about 90 steps, so this fails if the search stops working.
-length, dead_ends = design(15, 1_000_000)
-assert length >= 240 and dead_ends >= 110, (length, dead_ends)
+EXAMPLE = example_drawings()
 
-# Stock that's sold in inches.
-PITCH, THICKNESS = "4.7625", "1.5875"
-design(17, 1000, [("front", 5, 6, heart)])
-design(17, 1000, [("front", 5, 6, heart)], max_wall="42.8625")
+# These have no border, so they cut squares that are off the slots' lines.
+BARE_HEART = [".oo#oo.", "ooooooo", ".ooooo.", "..ooo..", "...o..."]
+SLASH = ["..#o", ".#o#", "#o#.", "o#.."]
 
-# With no pins, there's a maze at the least limit that isn't refused, even with no tries.
-PITCH, THICKNESS = "4", "3"
-for size, least in [(5, 8), (13, 24), (15, 24), (61, 120), (63, 120)]:
-    design(size, 0, max_wall=least)
 
-# These are the drawings of examples/heart.txt.
-window = ".#######. ##oo#oo## #ooooooo# #ooooooo# ##ooooo## .##ooo##. ..##o##.. ...###...".split()
-letter = "####### ####### ##ooo## ##o#### ##ooo## ####o## ##ooo## ####### #######".split()
-drawings = [("front", 6, 6, window), ("top", 1, 1, letter)]
-assert design(15, 1_000_000, max_wall=32)[0] >= 240
-assert design(21, 1_000_000, drawings, max_wall=64)[0] >= 250
-assert design(31, 1_000_000, max_wall=80)[0] >= 1500
-design(63, 20_000, drawings, max_wall=120)
+def check_blank_cubes():
+    make(Design(5, 0, FINE))
+    for size in (7, 9, 11, 13):
+        make(Design(size, 1000, FINE))
 
-assert trim(31, 1000) == (584, 0)
-assert trim(7, 1_000_000, [("front", 1, 1, ["..#.."] * 5)]) == (17, 0)
+    # Random slots give a route of about 90 steps, so this fails if the search stops working.
+    cube = make(Design(15, 1_000_000, FINE))
+    assert cube.length >= 240 and cube.dead_ends >= 110, (cube.length, cube.dead_ends)
 
-# The rod gets to only some of these decorations.
-assert trim(21, 0, drawings)[0] > 0
-assert trim(63, 0, drawings, max_wall=160)[0] > 0
 
-# Three unused squares would be over this limit, and one would fall out from among these pins.
-assert trim(15, 0, max_wall=24) == (249, 3)
-assert trim(7, 500, [
-    ("front", 1, 1, ".oo.o .o.oo o..oo .o.o. ..#oo".split()),
-    ("top", 1, 1, "..oo. o.ooo o..oo .oooo .oo.o".split()),
-    ("left", 1, 1, ".o.o. o..o. oooo. ooo.o ooo..".split()),
-])[1] == 1
+def check_decorations():
+    on_each_plate = [("front", 7, 8, BARE_HEART), ("top", 2, 3, SLASH), ("left", 1, 1, SLASH)]
+    make(Design(21, 100_000, FINE, on_each_plate))
+    make(Design(63, 20_000, FINE, [("front", 55, 57, BARE_HEART), ("left", 58, 58, SLASH)]))
+
+
+def check_inches():
+    for max_wall in (None, "42.8625"):
+        make(Design(17, 1000, INCHES, [("front", 5, 6, BARE_HEART)], max_wall))
+
+
+def check_limits():
+    # With no pins, there's a maze at the least limit that isn't refused, even with no tries.
+    for size, least in [(5, 8), (13, 24), (15, 24), (61, 120), (63, 120)]:
+        make(Design(size, 0, DEFAULT, max_wall=least))
+
+    assert make(Design(15, 1_000_000, DEFAULT, max_wall=32)).length >= 240
+    assert make(Design(21, 1_000_000, DEFAULT, EXAMPLE, max_wall=64)).length >= 250
+    assert make(Design(31, 1_000_000, DEFAULT, max_wall=80)).length >= 1500
+    make(Design(63, 20_000, DEFAULT, EXAMPLE, max_wall=120))
+
+
+def check_trimming():
+    assert trim(Design(31, 1000, DEFAULT)) == (584, 0)
+    assert trim(Design(7, 1_000_000, DEFAULT, [("front", 1, 1, ["..#.."] * 5)])) == (17, 0)
+
+    # The rod gets to only some of these decorations.
+    assert trim(Design(21, 0, DEFAULT, EXAMPLE))[0] > 0
+    assert trim(Design(63, 0, DEFAULT, EXAMPLE, max_wall=160))[0] > 0
+
+    # Three unused squares would be over this limit, and one would fall out from among these pins.
+    assert trim(Design(15, 0, DEFAULT, max_wall=24)) == (249, 3)
+    assert trim(Design(7, 500, DEFAULT, [
+        ("front", 1, 1, ".oo.o .o.oo o..oo .o.o. ..#oo".split()),
+        ("top", 1, 1, "..oo. o.ooo o..oo .oooo .oo.o".split()),
+        ("left", 1, 1, ".o.o. o..o. oooo. ooo.o ooo..".split()),
+    ]))[1] == 1
+
+
+check_blank_cubes()
+check_decorations()
+check_inches()
+check_limits()
+check_trimming()

@@ -1,35 +1,21 @@
 #!/usr/bin/env python3
-"""Checks that a million tries still give the files that the plain search gave.
+"""Checks that a million tries still give the files that earlier versions gave, by their digests.
 
-The digests were taken from the program before it was tuned, whose search is src/plain_search.stet.
+It also checks three options that should leave the usual maze of size 15 as it is: sizes in inches,
+a limit that it already keeps, and trimming that spares nothing.
 """
 import hashlib
 import os
+import shutil
 import subprocess
+import tempfile
+from collections import namedtuple
 from pathlib import Path
 
-HEART = """\
-front
-.#######.
-##oo#oo##
-#ooooooo#
-#ooooooo#
-##ooooo##
-.##ooo##.
-..##o##..
-...###...
-top 1 1
-#######
-#######
-##ooo##
-##o####
-##ooo##
-####o##
-##ooo##
-#######
-#######
-"""
+PROJECT = Path(__file__).resolve().parent.parent
+
 DIGESTS = {
+    # These are from before the search was tuned, when it was the one in src/plain_search.stet.
     "15 --seed 1": "93d0d33b621e1f22",
     "15 --seed 2": "e4fb0f0642d4044d",
     "15 --seed 3": "3586153b1be4ec58",
@@ -48,40 +34,52 @@ DIGESTS = {
     "11 --pins slash.txt": "7df4af44097fe132",
 }
 
-Path("heart.txt").write_text(HEART)
-Path("slash.txt").write_text("front\n....#o#\n...#o#.\n..#o#..\n.#o#...\n#o#....\n")
-for number, (arguments, digest) in enumerate(DIGESTS.items()):
-    folder = Path(f"maze-{number}")
-    subprocess.run([os.environ["PROGRAM"], *arguments.split(), "-o", folder], check=True)
-    saved = (folder / "panels.svg").read_bytes() + (folder / "solution.txt").read_bytes()
-    assert hashlib.sha256(saved).hexdigest().startswith(digest), arguments
+ROUTE = "The shortest route takes 276 steps, and the maze has 136 dead ends.\n"
+SIZES = "The cube is 66 mm wide. Its rods have to be under 4 mm thick and over 118 mm long.\n"
 
-# Sizes in inches leave the maze as it is.
-inches = "15 -o inches --pitch 4.7625 --thickness 1.5875"
-assert subprocess.check_output([os.environ["PROGRAM"], *inches.split()], text=True) == (
-    "The shortest route takes 276 steps, and the maze has 136 dead ends.\n"
-    "The cube is 74.6125 mm wide. Its rods have to be under 4.7625 mm thick"
-    " and over 136.525 mm long.\n"
-)
-assert Path("inches/solution.txt").read_bytes() == Path("maze-0/solution.txt").read_bytes()
+Run = namedtuple("Run", "printed panels solution")
 
-# So does a limit that the maze already keeps.
-walls = "The longest walls are 64 mm on the front plate, 56 mm on the top and 56 mm on the left.\n"
-limited = "15 -o limited --max-wall 64"
-assert subprocess.check_output([os.environ["PROGRAM"], *limited.split()], text=True) == (
-    "The shortest route takes 276 steps, and the maze has 136 dead ends.\n"
-    "The cube is 66 mm wide. Its rods have to be under 4 mm thick and over 118 mm long.\n" + walls
-)
-assert Path("limited/panels.svg").read_bytes() == Path("maze-0/panels.svg").read_bytes()
-first, *rest = Path("maze-0/solution.txt").read_text().splitlines(keepends=True)
-assert Path("limited/solution.txt").read_text() == "".join([first, walls, *rest])
 
-# Trimming leaves both files as they are if the rod gets to every slot.
-trimmed = "15 -o trimmed --trim"
-assert subprocess.check_output([os.environ["PROGRAM"], *trimmed.split()], text=True) == (
-    "The shortest route takes 276 steps, and the maze has 136 dead ends.\n"
-    "The cube is 66 mm wide. Its rods have to be under 4 mm thick and over 118 mm long.\n"
-    "Trimming spared 0 squares.\n"
-)
-for name in ("panels.svg", "solution.txt"):
-    assert Path("trimmed", name).read_bytes() == Path("maze-0", name).read_bytes()
+def run(arguments):
+    folder = Path(tempfile.mkdtemp(dir=".")) / "cube"
+    command = [os.environ["PROGRAM"], *arguments.split(), "-o", folder]
+    printed = subprocess.check_output(command, text=True)
+    return Run(printed, *((folder / name).read_bytes() for name in ("panels.svg", "solution.txt")))
+
+
+def check_digests():
+    shutil.copy(PROJECT / "examples/heart.txt", "heart.txt")
+    Path("slash.txt").write_text("front\n....#o#\n...#o#.\n..#o#..\n.#o#...\n#o#....\n")
+    for arguments, digest in DIGESTS.items():
+        _, panels, solution = run(arguments)
+        assert hashlib.sha256(panels + solution).hexdigest().startswith(digest), arguments
+
+
+def check_inches(usual):
+    inches = run("15 --pitch 4.7625 --thickness 1.5875")
+    assert inches.printed == ROUTE + (
+        "The cube is 74.6125 mm wide. Its rods have to be under 4.7625 mm thick"
+        " and over 136.525 mm long.\n"
+    )
+    assert inches.solution == usual.solution
+
+
+def check_kept_limit(usual):
+    walls = (
+        "The longest walls are 64 mm on the front plate, 56 mm on the top and 56 mm on the left.\n"
+    )
+    first, *rest = usual.solution.splitlines(keepends=True)
+    solution = b"".join([first, walls.encode(), *rest])
+    assert run("15 --max-wall 64") == Run(ROUTE + SIZES + walls, usual.panels, solution)
+
+
+def check_nothing_to_trim(usual):
+    printed = ROUTE + SIZES + "Trimming spared 0 squares.\n"
+    assert run("15 --trim") == Run(printed, usual.panels, usual.solution)
+
+
+check_digests()
+usual = run("15 --seed 1")
+check_inches(usual)
+check_kept_limit(usual)
+check_nothing_to_trim(usual)

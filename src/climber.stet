@@ -57,7 +57,7 @@ pub inline fn Climber.try_change<G: Gauge>(edit self, lattices: [Lattice], tempe
   }
 
   proposal = draw.proposal else return @try_unusual(lattices, draw, temperature)
-  change = proposal.change
+  change = proposal.change()
 
   // This is `try_unusual` cut down to the usual case, in which the cube can wait for the verdict.
   bar = Bar(@score, temperature, @rng.float())
@@ -97,19 +97,19 @@ inline fn Climber.draw<G>(edit self) -> Draw {
 fn Climber.try_unusual<G: Gauge>(edit self, lattices: [Lattice], draw: Draw, temperature: F64) {
   Draw { face, proposal, next_start } = draw
   if next_start is :goal and @goal is none { @goal = @gauge.goal(@cube, @start, edit @flood) }
-  if proposal?.change is some(change) {
+  if proposal?.change() is some(change) {
     change.apply(edit @cube.plates[face])
     if @region is not none { @gauge.change(face, change.opened, change.closed) }
   }
 
   is_unchanged = next_start is :same
     and @region is none
-    and not (proposal?.change is some(change) and @is_in_reach(face, change))
+    and not (proposal?.change() is some(change) and @is_in_reach(face, change))
   if is_unchanged { _ = @rng.float() }  // The same score meets any bar, but one is still drawn.
   is_kept = is_unchanged or @try_next_start(lattices, next_start, temperature)
   tried = proposal else return
   if is_kept { return @routers[face].make(tried) }
-  change = tried.change
+  change = tried.change()
   change.undo(edit @cube.plates[face])
   if @region is not none { @gauge.undo(face, change.opened, change.closed) }
 }

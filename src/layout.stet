@@ -14,25 +14,26 @@ pub data Layout { cube: Cube, start: Position, lattices: List<Lattice>, routers:
 // Chooses the changes to one plate.
 pub type Router = unlimited(Loops) | limited(LimitedRouter)
 
-// A change, and what it does to the plate's Loops, if it has any.
-pub type Proposal { pub readonly change: Change, in_loops: LoopChange? }
+// A change, with whatever its router will need if the plate keeps it.
+pub type Proposal = unlimited(LoopChange) | limited(Change)
+
+pub inline fn Proposal.change(self) -> Change {
+  match self {
+    :unlimited(chosen) => chosen.change
+    :limited(change) => change
+  }
+}
 
 pub inline fn Router.propose(self, slots: Squares, edit rng: Rng) -> Proposal? {
   match self {
-    :unlimited(loops) => {
-      (change, in_loops) = try loops.random_change(edit rng)
-      Proposal { change, in_loops }
-    }
-    :limited(router) => Proposal {
-      change: try router.random_change(slots, edit rng),
-      in_loops: none,
-    }
+    :unlimited(loops) => :unlimited(try loops.random_change(edit rng))
+    :limited(router) => :limited(try router.random_change(slots, edit rng))
   }
 }
 
 // The proposal has to be this router's latest. Within a limit, there's nothing to bring up to date.
 pub inline fn Router.make(edit self, proposal: Proposal) {
-  if edit self is :unlimited(loops) and proposal.in_loops is some(chosen) { loops.make(chosen) }
+  if edit self is :unlimited(loops) and proposal is :unlimited(chosen) { loops.make(chosen) }
 }
 
 // Starts from random slots. While the rod fits nowhere in them, it spends tries on random changes,
@@ -50,8 +51,8 @@ pub fn Layout.unlimited(pins: Pins, edit tries: Int, edit rng: Rng) -> Layout? {
   while found is none and tries > 0 {
     tries -= 1
     face = rng.below(3)
-    (change, chosen) = loops[face].random_change(edit rng) else continue
-    change.apply(edit cube.plates[face])
+    chosen = loops[face].random_change(edit rng) else continue
+    chosen.change.apply(edit cube.plates[face])
     loops[face].make(chosen)
     found = space.random_position(cube, edit rng)
   }
@@ -67,7 +68,15 @@ pub fn Layout.unlimited(pins: Pins, edit tries: Int, edit rng: Rng) -> Layout? {
 // A climber can't change which cells are solid, or how many gates are closed. So this spends a
 // sixteenth of the tries on more drafts, at one try for each square of a plate, and starts from the
 // best. While the rod can't move in any, it goes on, and returns none if the tries run out.
-pub fn Layout.limited(pins: Pins, most_steps: Size, edit tries: Int, edit rng: Rng) -> Layout? {
+//
+// Without `inline`, small cubes take 5% longer. It seems to matter where on the stack
+// islands.find_beyond's rows then fall, so time size 15 within 32 mm after a change here.
+pub inline fn Layout.limited(
+  pins: Pins,
+  most_steps: Size,
+  edit tries: Int,
+  edit rng: Rng,
+) -> Layout? {
   (all_tries, cost) = (tries, pins.size * pins.size)
   var best = random_draft(pins, most_steps, :tidy, edit rng)
   while tries - cost >= (if best is none { 0 } else { all_tries - all_tries / 16 }) {

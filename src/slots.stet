@@ -57,8 +57,8 @@ inline fn loop_of(packed: Entry) -> u32 { packed & ((1 << loop_bits) - 1) }
 // This sorts last, and its gate is past the end of every loop's words.
 const no_entry = u32.max_value()
 
-// A change as Loops sees it: the opened gate's entry, and the closed one's number.
-pub type LoopChange { opened: Entry, bridge: u16 }
+// A change that Loops chose. It remembers the opened gate's entry and the closed one's number.
+pub type LoopChange { pub readonly change: Change, opened: Entry, bridge: u16 }
 
 // Makes a loop around each piece that's loose while every gate is open.
 fn Loops.around_pieces(size: GridSize, slots: Squares, gates: [Square]) -> Loops {
@@ -92,7 +92,7 @@ fn Loops.around_pieces(size: GridSize, slots: Squares, gates: [Square]) -> Loops
 
 // Chooses evenly among the closed gates, and then among the bridges for that one. Returns none if
 // there's no gate to open, or none to close.
-pub inline fn Loops.random_change(self, edit rng: Rng) -> (Change, LoopChange)? {
+pub inline fn Loops.random_change(self, edit rng: Rng) -> LoopChange? {
   if @count == 0 { return none }
   found = @closed[1 + rng.below(@count)]
   (gate, loop_index) = (gate_of(found), loop_of(found))
@@ -112,7 +112,7 @@ pub inline fn Loops.random_change(self, edit rng: Rng) -> (Change, LoopChange)? 
 
   bridge = 64 * words_before + grid.nth_bit(@word(loop_index, words_before), chosen - bits_before)
   change = Change { opened: @gates[gate].unpacked(), closed: @gates[bridge].unpacked() }
-  (change, LoopChange { opened: found, bridge: u16(bridge) })
+  LoopChange { change, opened: found, bridge: u16(bridge) }
 }
 
 // The change has to have been chosen since the last one was made.

@@ -4,8 +4,8 @@ import ./plain_slots
 import ./samples { Percent, SmallSize, drawn, random_pins }
 
 fn reroute(edit slots: Squares, edit loops: Loops, edit rng: Rng) {
-  (change, chosen) = loops.random_change(edit rng) else return
-  change.apply(edit slots)
+  chosen = loops.random_change(edit rng) else return
+  chosen.change.apply(edit slots)
   loops.make(chosen)
 }
 
@@ -24,7 +24,7 @@ test "a change moves the bridge to any other gate of the loop" {
   }
 
   for _ in 0..50 {
-    (change, _) = loops.random_change(edit rng) else panic("there's a loop")
+    change = loops.random_change(edit rng)?.change else panic("there's a loop")
     change.apply(edit slots)
     expect slots.list().size == 7
     bridges.extend(lattice.gates.filter(gate => not slots.has(gate)))

@@ -20,7 +20,6 @@ None.
 
 ## Other rules that a user would notice
 ### The maze
-- The size counts the squares along one side of a plate, frame included.
 - A step is one square, so the way from one junction to the next takes at least two.
 - A dead end is a position that the rod can reach and can leave in only one direction, other than
   the start and the goal.

@@ -1,17 +1,33 @@
 # mazecut
 
-Designs a hand-held cube maze for a laser cutter. Three rods, joined at right angles, slide through
-slots in the cube's faces, and can only go where all three plates let them. mazecut tests a million
-small slot changes in search of a long route with many dead ends.
+mazecut designs a hand-held puzzle cube for you to make with a laser cutter. Inside the cube, three rods
+are joined at right angles, and their ends stick out through slots in its faces. The player slides them
+from a start to a goal. Opposite faces have the same slots, so there are three patterns, or *plates*, and
+the rods can only go where all three let them. That hides a three-dimensional maze in the cube.
+
+The program tests a million small changes to the slots, in search of a long route with many dead ends.
+It then saves the outlines to cut, and the solution.
+
+## Designing a maze
+Build the program, and run it from the top of this project. This example makes a cube with a heart in
+its front and a letter S in its top:
 
     stet build
-    tmp/main 15 --out tmp/plain
     tmp/main 21 --out tmp/heart --pins examples/heart.txt --seed 7
-    tmp/main 31 --out tmp/short --max-wall 80
-    tmp/main 31 --out tmp/easy --tries 1000 --trim
 
-The number is how many squares wide a plate is: odd, from 5 to 63. `--out` names a new folder, which
-gets **panels.svg**, the cutting outlines, and **solution.txt**, the moves and a drawing of each plate.
+The second command takes under a second, and prints:
+
+    The shortest route takes 540 steps, and the maze has 269 dead ends.
+    The cube is 90 mm wide. Its rods have to be under 4 mm thick and over 166 mm long.
+
+A plate is a grid of squares. Some are cut, as slots, and the rest are left as walls. The outermost ones
+are its *frame*, which is never cut. The 21 is how many squares wide a plate is, frame included, and has
+to be odd, from 5 to 63.
+
+`--out` names a new folder, which gets two files. **panels.svg** has the outlines to cut, and
+**solution.txt** has the moves and a drawing of each plate. Nothing that already exists is replaced, so
+give each design its own folder. Only the size and the folder are required, so
+`tmp/main 15 --out tmp/plain` makes a plain cube.
 
 | Option | Default | Meaning |
 |-|-|-|
@@ -28,54 +44,32 @@ spelling. To use two pins files, join them. `--trim` may be repeated.
 
 Millimeters may have four decimal places, so 1/8 inch is 3.175 and 3/16 is 4.7625.
 
-Every time on this page was measured on four cores of an AMD EPYC with AVX-512, with the default options
-unless it says otherwise. Fewer cores, or a slower processor, take longer. These are with no pins, and
-[a large drawing can take a minute or more](#drawings-that-are-slow):
+The command exits with 1 if it finds no way for the rod to move, 2 for bad options or pins or a limit that
+can't be kept, and 3 if it can't save. The new folder's parent has to exist. If it doesn't, or isn't a
+folder, you're told before the search.
 
-| Size | Time | Steps | Dead ends |
-|-|-|-|-|
-| 15 | 0.06 s | 276 | 136 |
-| 31 | 0.2 s | 2,694 | 1,349 |
-| 63 | 1.5 s | 16,810 | 10,975 |
+## Making the cube
+No cube has been cut from real material yet, and nothing checks how strong a wall is, so try a piece of
+your material first.
 
-It exits with 1 if it finds no way for the rod to move, 2 for bad options or pins or a limit that can't be
-kept, and 3 if it can't save. The new folder's parent has to exist. If it doesn't, or isn't a folder,
-you're told before the search.
-
-## Limiting the walls
-Walls hang from the frame, and players push the rod against them. `--max-wall` limits how far any solid
-square is from the frame, going a square at a time through the material. Each plate's longest wall is
-then printed, and is the second line of solution.txt.
-
-**It measures length, and doesn't promise strength.** A wall within the limit may still be one square
-wide and carry many branches or a whole decoration, so try a piece of your material first.
-
-If the maze that you'd get anyway keeps the limit, you get that one. Otherwise it searches again, within
-the limit. A tight limit costs steps. These are with no pins, and the time is the longest in its row:
-
-| Size | No limit | A loose limit | A tight one | The least allowed | Time |
-|-|-|-|-|-|-|
-| 15 | 276 | 274 at 48 mm | 276 at 32 mm | 120 at 24 mm | 0.2 s |
-| 31 | 2,694 | 2,552 at 120 mm | 2,428 at 80 mm | 948 at 56 mm | 0.8 s |
-| 63 | 16,810 | 13,700 at 320 mm | 4,016 at 160 mm | 2,318 at 120 mm | 4 s |
-
-The search never cuts a `#`, nor an unpinned square whose column and row are both even. If one of those
-has to be over the limit, you're told at once which plate needs the most, and how much. To keep any other
-limit, the search may leave a junction solid, or split a plate's slots.
-
-## Trimming
-An easy maze has many slots that are never used, which cost laser time and weaken the plates. `--trim`
-finds the same maze, and then leaves solid each square that the rod doesn't pass through at any position
-that it can reach. Dead ends stay, so it plays just as before. Both files show the trimmed plates, and one
-more line is printed, which counts the squares of the front, top and left plates:
-
-    Trimming spared 584 squares.
-
-An unused square is still cut if it's pinned as `o`, or if as a solid square it would fall out or be over
-`--max-wall`. The longest walls that you're told are those of the trimmed plates. At size 63, trimming
-takes under 0.2 s, both with no pins and with all three plates pinned wide open.
+1. Engrave the blue lines and cut the red ones. They're at true size, so set any kerf offset in your
+   cutter's software. The upper row is the front, top and left, and the lower row is their mirror
+   images: the back, bottom and right.
+2. Join three square rods at their middles, at right angles. The command prints the thickness that they
+   have to be under, which is the slots' width, and the length that they have to be over. Choose rods
+   that are **as near the slots' width as will still slide**, since thin ones can twist.
+3. Hold the panels around the rods with the engraving outward. The letters F and L go upright and
+   uppermost, with both Fs at the left and both Ls at the back. Both Ts go at the back left, with their
+   bars along the back edge. Opposite slots then line up. Mind the Ts: if you swap the top and the
+   bottom, they still fit, but the bars are along the left edge and the maze is another one.
+4. On each panel, the triangles mark the column and row where the rod starts, and the crosses its goal.
+   Slide each panel on with **the rod through its starting square**. The rods fit in other places too,
+   but some of those have no way to the start or the goal.
 
 ## Decorations
+To put a picture or a letter in a plate, draw it in a text file and name that with `--pins`. The squares
+that you draw are *pinned*, which means that the search has to leave them as they are.
+
 A pins file has any number of drawings. Each is headed by its plate: `front`, `top` or `left`. It's
 centered, unless the heading gives the column and row of its top left square, counting from 0.
 
@@ -89,6 +83,7 @@ centered, unless the heading gives the column and row of its top left square, co
 
 `o` is cut, `#` is solid, and `.` is left to the search. A drawing is refused if it cuts the plate's
 outermost squares, or rings any material with cuts. Touching at a corner doesn't count as a join.
+A drawing that's large, or has no solid border, [can take a minute or more](#drawings-that-are-slow).
 
 Draw free squares as periods, and not as spaces. Every row of a drawing needs the same indent as its first,
 character for character, so a tab isn't a space. A heading may have any indent. A drawing's rows also have
@@ -99,6 +94,62 @@ You can join pins files, even ones that begin with a byte order mark, if each en
 Without one, the next file's heading can run into a comment. If that comment has its own line, you're told
 of a gap. **A heading that's run into a row's own comment can't be recognized,** as in `### // The endtop`,
 and the rows below it are read as more of the same drawing.
+
+## Limiting the walls
+Walls hang from the frame, and players push the rod against them. `--max-wall` limits how far any solid
+square is from the frame, going a square at a time through the material. Each plate's longest wall is
+then printed, and is the second line of solution.txt.
+
+    $ tmp/main 31 --out tmp/short --max-wall 80
+    The shortest route takes 2,428 steps, and the maze has 1,288 dead ends.
+    The cube is 130 mm wide. Its rods have to be under 4 mm thick and over 246 mm long.
+    The longest walls are 80 mm on the front plate, 80 mm on the top and 80 mm on the left.
+
+**It measures length, and doesn't promise strength.** A wall within the limit may still be one square
+wide and carry many branches or a whole decoration, so try a piece of your material first.
+
+If the maze that you'd get anyway keeps the limit, you get that one. Otherwise it searches again, within
+the limit. A tight limit costs steps, as [a table below](#times) shows.
+
+The search never cuts a `#`, nor an unpinned square whose column and row are both even. If one of those
+has to be over the limit, you're told at once which plate needs the most, and how much. To keep any other
+limit, the search may leave a junction solid, or split a plate's slots.
+
+## Trimming
+An easy maze has many slots that are never used, which cost laser time and weaken the plates. `--trim`
+finds the same maze, and then leaves solid each square that the rod doesn't pass through at any position
+that it can reach. Dead ends stay, so it plays just as before. Both files show the trimmed plates, and one
+more line is printed, which counts the squares of the front, top and left plates:
+
+    $ tmp/main 31 --out tmp/easy --tries 1000 --trim
+    The shortest route takes 246 steps, and the maze has 203 dead ends.
+    The cube is 130 mm wide. Its rods have to be under 4 mm thick and over 246 mm long.
+    Trimming spared 584 squares.
+
+An unused square is still cut if it's pinned as `o`, or if as a solid square it would fall out or be over
+`--max-wall`. The longest walls that you're told are those of the trimmed plates.
+
+## Times
+Every time on this page was measured on four cores of an AMD EPYC with AVX-512, with the default options
+unless it says otherwise. Fewer cores, or a slower processor, take longer. These are with no pins, and
+[a large drawing can take a minute or more](#drawings-that-are-slow):
+
+| Size | Time | Steps | Dead ends |
+|-|-|-|-|
+| 15 | 0.06 s | 276 | 136 |
+| 31 | 0.2 s | 2,694 | 1,349 |
+| 63 | 1.5 s | 16,810 | 10,975 |
+
+This table gives the route's steps within a limit on the walls. It's with no pins too, and the time is the
+longest in its row:
+
+| Size | No limit | A loose limit | A tight one | The least allowed | Time |
+|-|-|-|-|-|-|
+| 15 | 276 | 274 at 48 mm | 276 at 32 mm | 120 at 24 mm | 0.2 s |
+| 31 | 2,694 | 2,552 at 120 mm | 2,428 at 80 mm | 948 at 56 mm | 0.8 s |
+| 63 | 16,810 | 13,700 at 320 mm | 4,016 at 160 mm | 2,318 at 120 mm | 4 s |
+
+At size 63, trimming takes under 0.2 s, both with no pins and with all three plates pinned wide open.
 
 ### Drawings that are slow
 Slots run along the odd columns and rows. If a drawing cuts a square that's off those lines, or leaves
@@ -121,22 +172,20 @@ give an easier maze. These times are for size 63, with one square window in the 
 They aren't upper limits. On another machine, the first three took 3, 17 and 34 s, the third took 62 s
 with `--max-wall 160`, and the last took 90 s.
 
-## Making the cube
-1. Engrave the blue lines and cut the red ones. They're at true size, so set any kerf offset in your
-   cutter's software. The upper row is the front, top and left, and the lower row is their mirror
-   images: the back, bottom and right.
-2. Join three square rods at their middles. The command prints their thickness and length.
-3. Hold the panels around the rods with the engraving outward. The letters F and L go upright and
-   uppermost, with both Fs at the left and both Ls at the back. Both Ts go at the back left, with their
-   bars along the back edge. Opposite slots then line up. Mind the Ts: if you swap the top and the
-   bottom, they still fit, but the bars are along the left edge and the maze is another one.
-4. On each panel, the triangles mark the column and row where the rod starts, and the crosses its goal.
-   Slide each panel on with **the rod through its starting square**. The rods fit in other places too,
-   but some of those have no way to the start or the goal.
-
 ## What's proved, and what's tested
-All that's said here about the rods takes them to stay square to the panels. Nothing checks where loose
-ones could go by twisting.
+If you get the files, no piece of a plate will fall out, and your decorations are as you drew them. The
+outlines are those of the maze that the solution solves, and no solution is shorter. No wall is over your
+limit, if you gave one. These rules are checked on every run, before anything is saved, and it's proved
+that a maze which breaks one can't pass. It's also proved that trimming doesn't change how a maze plays.
+
+*Proved* means that Stet's prover has shown it for every input, and *tested* means that it held for the
+inputs that were tried. That the search finds a maze at all, or a hard one, is only tested. So are reading
+the numbers that you type, writing the files to the disk, and the steps for making the cube.
+
+None of this covers real material. Nothing checks how strong a wall is, and all that's said here about the
+rods takes them to stay square to the panels. Nothing checks where loose ones could go by twisting.
+
+The rest of this part gives the details, for someone who reviews or changes the program.
 
 ### The maze and its outlines
 The search isn't proved, and nor is tracing the outlines. Instead, these rules are **checked on every
@@ -223,9 +272,10 @@ ones to review.
   with no vectors, and runs on one core or more. It can only run what its own machine has, and nothing
   has been run on ARM, or on an x86 chip without AVX2.
 
-No cube has been cut from real material yet, and nothing checks how strong a wall is.
-
 ## The code
+The command's stages are in `run`, in src/main.stet. `stet prove` proves the claims, and
+`stet test --scripts` runs the tests in src/ and the scripts in test/.
+
 | In src/ | Job |
 |-|-|
 | grid, cube, pins, millimeters | Plates as bitboards, positions, decorations and exact lengths |

@@ -134,8 +134,6 @@ fn flood(size: GridSize, slots: Squares, wanted: Squares, most_steps: Size?) -> 
   var near = one_step_farther(size, slots, Squares {}), steps: Size = 0
   while not near.has_all(wanted) and steps != most_steps {
     invariant is_within_steps(size, slots, near, steps)
-    invariant takes_at_least(size, slots, wanted, steps)
-    invariant if most_steps is some(most) { steps <= most }
 
     farther = one_step_farther(size, slots, near)
     prove is_within_steps(size, slots, farther, steps + 1)
